@@ -1,0 +1,15 @@
+# Notes
+
+## Open questions
+- **What is a neighbor?** A type doesn't say where its pins sit, and in a two-row connector pin 1 touches pin 6. So a short is reported between any pins, whatever their numbers.
+- **What does a tester's table look like?** The spec gives no format. Here it's a list of rows, each with a pin and the path of a signal that the pin has continuity with. Reading a tester's own file is left to the caller.
+- **What about pins that are spare, or joined on purpose?** The spec gives every pin exactly one signal. So a spare pin needs a field, and is reported as open if it has no wire. Grounds that are joined on purpose are reported as a short.
+- **May a bus's items be records or arrays?** They're refused, since n such items wouldn't take n pins.
+
+## Rules that must always hold
+1. An accepted map gives every pin from 1 to the connector's count exactly one signal, and leaves no signal out.
+2. A description with no mistake in it is accepted.
+3. A refusal names every field on each shared pin, and lists every unassigned pin.
+4. A bus of n items takes n consecutive pins, in item order.
+5. A tester's table that matches the map gives an empty report.
+6. A bad harness never passes: any other table gives a fault, or is rejected.
