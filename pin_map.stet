@@ -1,0 +1,210 @@
+// Lays a connector's fields out on its pins, or says why they don't fit.
+
+part of pinouts
+
+// The signal that each pin of a connector should carry.
+pub type PinMap { signals: List<Text> }
+
+pub fn PinMap.pin_count(self) -> Size { @signals.size }
+
+// Returns the path of the signal on a pin, or none if the connector has no such pin.
+pub fn PinMap.signal(self, pin: Int) -> Str? {
+  claim (result is not none) == (1 <= pin <= @pin_count())
+
+  if 1 <= pin <= @signals.size { @signals[pin - 1] } else { none }
+}
+
+// Every mistake in a connector's description. Each list is in pin order.
+pub data Refusal {
+  shared: List<ClaimedPin>,
+  // Pins below 1, or above the connector's count.
+  out_of_range: List<ClaimedPin>,
+  unassigned: List<Int>,
+}
+
+// A pin, and the paths of the signals that claim it, in the order that they're declared.
+pub data ClaimedPin { pin: Int, signals: List<Text> }
+
+fn Refusal.is_empty(self) -> Bool {
+  @shared.is_empty() and @out_of_range.is_empty() and @unassigned.is_empty()
+}
+
+// The paths of the signals that claim each pin. A pin that none claims has no entry.
+type SignalsByPin = Map<Int, List<Text>>
+
+// One signal, or a bus of them.
+data Field { path: Text, first_pin: Size, bus_size: Size? = none }
+
+fn Field.signal_path(self, item: Int) -> Text {
+  if @bus_size is none { @path } else { "{@path}[{item}]" }
+}
+
+// A signal takes one pin, and a bus takes one for each item.
+spec fn takes(field: Field, pin: Int) -> Bool {
+  match field.bus_size {
+    none => pin == field.first_pin
+    some(size) => field.first_pin <= pin < field.first_pin + size
+  }
+}
+
+spec fn takers(fields: [Field], pin: Int) -> Int { fields.count(field => takes(field, pin)) }
+
+// Says that `signals` has the path of each signal that claims the pin, and no more than that many.
+spec fn names_all(fields: [Field], pin: Int, signals: [Text]) -> Bool {
+  signals.size == takers(fields, pin) and every field in fields {
+    if takes(field, pin) { signals.has(field.signal_path(pin - field.first_pin)) }
+  }
+}
+
+fn lay_out(fields: [Field], pin_count: Size) -> PinMap fails Refusal {
+  claim succeeds == every pin: Int {
+    takers(fields, pin) == if 1 <= pin <= pin_count { 1 } else { 0 }
+  }
+
+  claim if succeeds { result.pin_count() == pin_count }
+
+  // Each signal is on the pin that it asked for, so a bus is consecutive and in item order.
+  claim if succeeds {
+    every field in fields {
+      every item in 0..(field.bus_size else 1) {
+        result.signal(field.first_pin + item) == field.signal_path(item)
+      }
+    }
+  }
+
+  claim if fails Refusal(refusal) {
+    every pin: Int {
+      refusal.unassigned.has(pin) == (1 <= pin <= pin_count and takers(fields, pin) == 0)
+    }
+  }
+
+  claim if fails Refusal(refusal) {
+    every pin: Int {
+      refusal.shared.any(each => each.pin == pin) == (takers(fields, pin) > 1)
+    }
+  }
+
+  claim if fails Refusal(refusal) {
+    every pin: Int {
+      refusal.out_of_range.any(each => each.pin == pin)
+        == (not (1 <= pin <= pin_count) and takers(fields, pin) > 0)
+    }
+  }
+
+  claim if fails Refusal(refusal) {
+    every each in refusal.shared + refusal.out_of_range {
+      names_all(fields, each.pin, each.signals)
+    }
+  }
+
+  claimed = signals_by_pin(fields)
+  refusal = Refusal {
+    shared: shared_pins(claimed),
+    out_of_range: out_of_range_pins(claimed, pin_count),
+    unassigned: unclaimed_pins(claimed, pin_count),
+  }
+
+  // Each entry is a pin with the wrong number of signals, so no refusal is needless.
+  prove if refusal.shared.first() is some(each) { takers(fields, each.pin) > 1 }
+  prove if refusal.out_of_range.first() is some(each) {
+    takers(fields, each.pin) > 0 and not (1 <= each.pin <= pin_count)
+  }
+
+  prove if refusal.unassigned.first() is some(pin) {
+    takers(fields, pin) == 0 and 1 <= pin <= pin_count
+  }
+
+  if not refusal.is_empty() { fail refusal }
+
+  prove every pin, signals in claimed { 1 <= pin <= pin_count and signals.size == 1 }
+  prove every field in fields {
+    every item in 0..(field.bus_size else 1) {
+      takes(field, field.first_pin + item)
+        and claimed.get(field.first_pin + item) is some(signals)
+        and signals[0] == field.signal_path(item)
+    }
+  }
+
+  PinMap { signals: List.filled_by(pin_count, at => claimed[at + 1][0]) }
+}
+
+fn shared_pins(claimed: SignalsByPin) -> List<ClaimedPin> {
+  claim every pin, signals in claimed {
+    if signals.size > 1 { result.any(each => each.pin == pin) }
+  }
+
+  claim every each in result {
+    claimed.get(each.pin) == each.signals and each.signals.size > 1
+  }
+
+  in_pin_order(claimed).filter(each => each.signals.size > 1)
+}
+
+fn out_of_range_pins(claimed: SignalsByPin, pin_count: Size) -> List<ClaimedPin> {
+  claim every pin, _ in claimed { 1 <= pin <= pin_count or result.any(each => each.pin == pin) }
+  claim every each in result {
+    claimed.get(each.pin) == each.signals and not (1 <= each.pin <= pin_count)
+  }
+
+  in_pin_order(claimed).filter(each => not (1 <= each.pin <= pin_count))
+}
+
+fn in_pin_order(claimed: SignalsByPin) -> List<ClaimedPin> {
+  claim every pin, _ in claimed { result.any(each => each.pin == pin) }
+  claim every each in result { claimed.get(each.pin) == each.signals }
+
+  claimed.keys().sorted().map(pin => ClaimedPin { pin, signals: claimed[pin] })
+}
+
+fn unclaimed_pins(claimed: SignalsByPin, pin_count: Size) -> List<Int> {
+  claim every pin: Int {
+    result.has(pin) == (1 <= pin <= pin_count and not claimed.has(pin))
+  }
+
+  var pins = List<Int>()
+  for pin in 1..pin_count + 1 {
+    if not claimed.has(pin) { pins.push(pin) }
+  }
+
+  pins
+}
+
+fn signals_by_pin(fields: [Field]) -> SignalsByPin {
+  claim every pin: Int { result.has(pin) == (takers(fields, pin) > 0) }
+  claim every pin, signals in result { names_all(fields, pin, signals) }
+
+  var claimed = SignalsByPin()
+  for at, field in fields {
+    invariant every pin: Int { claimed.has(pin) == (takers(fields[..at], pin) > 0) }
+    invariant every pin, signals in claimed { names_all(fields[..at], pin, signals) }
+
+    add_signals(edit claimed, field)
+  }
+
+  claimed
+}
+
+fn add_signals(edit claimed: SignalsByPin, field: Field) {
+  claim every pin: Int {
+    if takes(field, pin) {
+      claimed.get(pin) is some(signals)
+        and signals == ((old claimed).get(pin) else []) + [field.signal_path(pin - field.first_pin)]
+    } else {
+      claimed.get(pin) == (old claimed).get(pin)
+    }
+  }
+
+  for item in 0..(field.bus_size else 1) {
+    invariant every pin: Int {
+      if field.first_pin <= pin < field.first_pin + item {
+        claimed.get(pin) is some(signals)
+          and signals
+            == ((old claimed).get(pin) else []) + [field.signal_path(pin - field.first_pin)]
+      } else {
+        claimed.get(pin) == (old claimed).get(pin)
+      }
+    }
+
+    claimed.get_or_insert(field.first_pin + item, []).push(field.signal_path(item))
+  }
+}
