@@ -14,19 +14,35 @@ pub fn PinMap.signal(self, pin: Int) -> Str? {
   if 1 <= pin <= @signals.size { @signals[pin - 1] } else { none }
 }
 
-// Every mistake in a connector's description. Each list is in pin order.
+// Every mistake in a connector's description. Fields are in the order that they're declared, and
+// pins are in rising order.
 pub data Refusal {
+  bad_fields: List<BadField>,
   shared: List<ClaimedPin>,
-  // Pins below 1, or above the connector's count.
+  // Pin 0, and pins above the connector's count.
   out_of_range: List<ClaimedPin>,
   unassigned: List<Int>,
 }
+
+// A field whose pins can't be read from its type. It takes no pins.
+pub data BadField { path: Text, problem: FieldProblem }
+
+pub type FieldProblem =
+  // A signal's rules don't allow exactly one pin number.
+  | no_single_pin
+  // The rules of a bus's items give neither its first pin, nor exactly `size` pins.
+  | no_run_of_pins(size: Size)
+  // A bus's items are records or arrays.
+  | compound_items
 
 // A pin, and the paths of the signals that claim it, in the order that they're declared.
 pub data ClaimedPin { pin: Int, signals: List<Text> }
 
 fn Refusal.is_empty(self) -> Bool {
-  @shared.is_empty() and @out_of_range.is_empty() and @unassigned.is_empty()
+  @bad_fields.is_empty()
+    and @shared.is_empty()
+    and @out_of_range.is_empty()
+    and @unassigned.is_empty()
 }
 
 // The paths of the signals that claim each pin. A pin that none claims has no entry.
@@ -56,10 +72,11 @@ spec fn names_all(fields: [Field], pin: Int, signals: [Text]) -> Bool {
   }
 }
 
-fn lay_out(fields: [Field], pin_count: Size) -> PinMap fails Refusal {
-  claim succeeds == every pin: Int {
-    takers(fields, pin) == if 1 <= pin <= pin_count { 1 } else { 0 }
-  }
+fn lay_out(fields: [Field], bad_fields: [BadField], pin_count: Size) -> PinMap fails Refusal {
+  claim succeeds
+    == (bad_fields.is_empty() and every pin: Int {
+      takers(fields, pin) == if 1 <= pin <= pin_count { 1 } else { 0 }
+    })
 
   claim if succeeds { result.pin_count() == pin_count }
 
@@ -72,6 +89,7 @@ fn lay_out(fields: [Field], pin_count: Size) -> PinMap fails Refusal {
     }
   }
 
+  claim if fails Refusal(refusal) { refusal.bad_fields == bad_fields }
   claim if fails Refusal(refusal) {
     every pin: Int {
       refusal.unassigned.has(pin) == (1 <= pin <= pin_count and takers(fields, pin) == 0)
@@ -99,6 +117,7 @@ fn lay_out(fields: [Field], pin_count: Size) -> PinMap fails Refusal {
 
   claimed = signals_by_pin(fields)
   refusal = Refusal {
+    bad_fields,
     shared: shared_pins(claimed),
     out_of_range: out_of_range_pins(claimed, pin_count),
     unassigned: unclaimed_pins(claimed, pin_count),

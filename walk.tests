@@ -1,0 +1,107 @@
+fn refusal_of<T: Signals>(pin_count: Size) -> Refusal {
+  _ = derive<T>(pin_count) catch refusal { return refusal }
+  panic("the type was accepted")
+}
+
+type LanePin = Int where 3 <= it <= 6
+type FromNine = u8 where it == 9
+data Usb { minus: Int where it == 7, plus: Int where it == 8 }
+
+data Dock {
+  ground: Int where it == 2,
+  power: Int where it == 1,
+  lanes: [LanePin; 4],
+  usb: Usb,
+  select: [FromNine; 2],
+}
+
+test "signals, buses and nested records get their pins" {
+  expect derive<Dock>(10).signals == [
+    "power", "ground", "lanes[0]", "lanes[1]", "lanes[2]", "lanes[3]", "usb.minus", "usb.plus",
+    "select[0]", "select[1]",
+  ]
+}
+
+test "the count has to be the connector's own" {
+  expect refusal_of<Dock>(12).unassigned == [11, 12]
+  expect refusal_of<Dock>(9).out_of_range == [ClaimedPin { pin: 10, signals: ["select[1]"] }]
+}
+
+data Crowded { reset: Int where it == 4, lanes: [LanePin; 4], usb: Usb, spare: Usb }
+
+test "a refusal names the fields on each shared pin, and lists each unassigned pin" {
+  expect refusal_of<Crowded>(9) == Refusal {
+    bad_fields: [],
+    shared: [
+      ClaimedPin { pin: 4, signals: ["reset", "lanes[1]"] },
+      ClaimedPin { pin: 7, signals: ["usb.minus", "spare.minus"] },
+      ClaimedPin { pin: 8, signals: ["usb.plus", "spare.plus"] },
+    ],
+    out_of_range: [],
+    unassigned: [1, 2, 9],
+  }
+}
+
+const clock_pin = 3
+type AtLeastFour = Int where it >= 4
+type Five = distinct Int where 4 < it < 6
+type Eight = Int where it == 8
+type Nine = Int where it == 9
+type Odd = Int where it % 2 == 1
+
+data Spellings {
+  closed: u16 where 1 <= it <= 1,
+  open: i8 where it > 1 and it < 3,
+  named: u64 where it == clock_pin,
+  narrowed: AtLeastFour where it <= 4,
+  own_type: Five,
+  by_record: i32,
+  odd: Odd where it == 7,
+  pair: (Eight, Nine),
+  size: Size where it == 10,
+} where by_record == 6
+
+test "a rule can be written in any way that makes a range" {
+  expect derive<Spellings>(10).signals == [
+    "closed", "open", "named", "narrowed", "own_type", "by_record", "odd", "pair.0", "pair.1",
+    "size",
+  ]
+}
+
+data Vague {
+  fine: Int where it == 1,
+  bare: Int,
+  wide: LanePin,
+  endless: AtLeastFour,
+  either: Int where it == 2 or it == 3,
+  impossible: AtLeastFour where it == 2,
+  negative: Int where it == -2,
+  huge: u64 where it == 0xffff_ffff_ffff_ffff,
+  short: [LanePin; 3],
+  long: [LanePin; 5],
+  ports: [Usb; 2],
+  grid: [[LanePin; 2]; 2],
+}
+
+test "a field whose pins would be a guess is refused, even if the rest fill the connector" {
+  expect refusal_of<Vague>(1).bad_fields.map(field => (field.path, field.problem)) == [
+    ("bare", :no_single_pin),
+    ("wide", :no_single_pin),
+    ("endless", :no_single_pin),
+    ("either", :no_single_pin),
+    ("impossible", :no_single_pin),
+    ("negative", :no_single_pin),
+    ("huge", :no_single_pin),
+    ("short", :no_run_of_pins(3)),
+    ("long", :no_run_of_pins(5)),
+    ("ports", :compound_items),
+    ("grid", :compound_items),
+  ]
+}
+
+data Blank {}
+
+test "a record with no fields assigns nothing" {
+  expect refusal_of<Blank>(2).unassigned == [1, 2]
+  expect derive<Blank>(0).pin_count() == 0
+}
