@@ -2,15 +2,32 @@
 
 pub module
 
-part pin_map, walk
+part pin_map, walk, messages
 
-import type_parts { Array, End, Range, Rule }
+import type_parts { Array, End, Range, Refused, Rule }
 
 must be proved
 
-// Derives the pin map that T describes, for a connector whose pins are 1 to `pin_count`.
+// A type that describes a whole connector. Its map is derived as the program is built, so a mistake
+// in the type stops the build at its line:
+//
+//     Sensor is pinouts.Connector { pin_count = 6 }
+pub trait Connector: Signals {
+  const pin_count: Size
+  internal const map: PinMap = derive_or_stop_build<Self>(Self.pin_count)
+}
+
+pub fn pin_map<C: Connector>() -> PinMap { C.map }
+
+// Derives the pin map that T describes, for a connector whose pins are 1 to `pin_count`. This is
+// for a caller that wants a refusal as data, and not as a build error.
 pub fn derive<T: Signals>(pin_count: Size) -> PinMap fails Refusal {
   var found = Findings {}
   T.find_fields(Position {}, edit found)
   lay_out(found.fields, found.bad_fields, pin_count)
+}
+
+fn derive_or_stop_build<T: Signals>(pin_count: Size) -> PinMap fails Refused {
+  // The compiler shows only one error for each line, so one message has to hold every mistake.
+  derive<T>(pin_count) catch refusal { fail Refused { message: "{refusal}" } }
 }

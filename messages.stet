@@ -1,0 +1,53 @@
+// Puts maps and refusals into words.
+
+part of pinouts
+
+// A line for each pin, such as "3: data[0]".
+pub PinMap is Shown {
+  fn text(self) -> Text {
+    List.filled_by(@signals.size, at => "{at + 1}: {@signals[at]}").join("\n")
+  }
+}
+
+pub Refusal is Shown {
+  fn text(self) -> Text { @messages().join("; ") }
+}
+
+// Returns a sentence for each bad field, shared pin and pin that's out of range, and one that lists
+// the unassigned pins.
+fn Refusal.messages(self) -> List<Text> {
+  var messages = @bad_fields.map(field => field.message())
+  for each in @shared {
+    messages.push("pin {each.pin} is claimed by {listed(each.signals)}")
+  }
+
+  for each in @out_of_range {
+    messages.push("the connector has no pin {each.pin} for {listed(each.signals)}")
+  }
+
+  if not @unassigned.is_empty() {
+    messages.push("no signal is assigned to {listed_pins(@unassigned)}")
+  }
+
+  messages
+}
+
+fn BadField.message(self) -> Text {
+  match @problem {
+    :no_single_pin =>
+      "{@path} needs a range rule that allows one pin number, such as `where it == 1`"
+    :no_run_of_pins(size) => "the items of {@path} need a range rule that gives its first pin, or exactly its {size.with_noun("pin", "pins")}"
+    :compound_items => "the items of {@path} have to be integers, since each takes one pin"
+  }
+}
+
+// Writes "pin 1", or "pins 1, 2 and 3".
+fn listed_pins(pins: [Int]) -> Text {
+  "{if pins.size == 1 { "pin" } else { "pins" }} {listed(pins.map(pin => "{pin}"))}"
+}
+
+// Writes "a", "a and b", or "a, b and c".
+fn listed(words: [Text]) -> Text {
+  if words.size <= 2 { return words.join(" and ") }
+  "{words[..words.size - 1].join(", ")} and {words[words.size - 1]}"
+}

@@ -1,0 +1,35 @@
+#!/bin/sh
+# A mistake in a connector's type has to stop the build, even if nothing asks for its map.
+set -e
+
+mkdir -p tmp/refused_build
+cd tmp/refused_build
+
+# Builds a program whose three-pin connector has these fields.
+build_with() {
+  cat > fan.stet <<END
+import pinouts
+
+data Fan { $1 }
+
+Fan is pinouts.Connector { pin_count = 3 }
+
+fn main() { Console.print("built") }
+END
+  stet build fan.stet --dev -o fan > build.log 2>&1
+}
+
+expect_refusal() {
+  if build_with "$1"; then
+    echo "this was built: $1"
+    exit 1
+  fi
+  grep -F "$2" build.log || { cat build.log; exit 1; }
+}
+
+build_with 'ground: Int where it == 1, power: Int where it == 2, speed: Int where it == 3'
+test "$(./fan)" = built
+
+expect_refusal 'ground: Int where it == 1, power: Int where it == 1' \
+  'pin 1 is claimed by ground and power; no signal is assigned to pins 2 and 3'
+expect_refusal 'ground: Text' 'A signal is an integer whose rule gives its pin'

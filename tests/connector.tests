@@ -1,0 +1,24 @@
+// These see only what a user of the package does.
+
+import pinouts
+
+data Fan { ground: Int where it == 1, power: Int where it == 2, speed: Int where it == 3 }
+
+Fan is pinouts.Connector { pin_count = 3 }
+
+test "a connector's line gives it a map" {
+  expect "{pinouts.pin_map<Fan>()}" == "1: ground\n2: power\n3: speed"
+}
+
+type Buzzer { drive: Int where it == 2, ground: Int where it == 1, part_number: Text = "" }
+
+Buzzer is pinouts.Signals {
+  may read
+  skip part_number
+}
+
+Buzzer is pinouts.Connector { pin_count = 2 }
+
+test "a type can lend its private fields, and skip one that isn't a signal" {
+  expect "{pinouts.pin_map<Buzzer>()}" == "1: ground\n2: drive"
+}
