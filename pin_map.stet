@@ -120,7 +120,7 @@ fn lay_out(fields: [Field], bad_fields: [BadField], pin_count: Size) -> PinMap f
     bad_fields,
     shared: shared_pins(claimed),
     out_of_range: out_of_range_pins(claimed, pin_count),
-    unassigned: unclaimed_pins(claimed, pin_count),
+    unassigned: missing_pins(claimed, pin_count),
   }
 
   // Each entry is a pin with the wrong number of signals, so no refusal is needless.
@@ -175,14 +175,15 @@ fn in_pin_order(claimed: SignalsByPin) -> List<ClaimedPin> {
   claimed.keys().sorted().map(pin => ClaimedPin { pin, signals: claimed[pin] })
 }
 
-fn unclaimed_pins(claimed: SignalsByPin, pin_count: Size) -> List<Int> {
+// Returns the connector's pins that have no entry.
+fn missing_pins<V>(by_pin: Map<Int, V>, pin_count: Size) -> List<Int> {
   claim every pin: Int {
-    result.has(pin) == (1 <= pin <= pin_count and not claimed.has(pin))
+    result.has(pin) == (1 <= pin <= pin_count and not by_pin.has(pin))
   }
 
   var pins = List<Int>()
   for pin in 1..pin_count + 1 {
-    if not claimed.has(pin) { pins.push(pin) }
+    if not by_pin.has(pin) { pins.push(pin) }
   }
 
   pins

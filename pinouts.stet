@@ -2,7 +2,7 @@
 
 pub module
 
-part pin_map, walk, messages
+part pin_map, walk, continuity, messages
 
 import type_parts { Array, End, Range, Refused, Rule }
 

@@ -1,0 +1,117 @@
+import pinouts { Miswire, Reading, Report, UnknownPin }
+
+type DataPin = Int where 2 <= it <= 3
+data Link { power: Int where it == 1, data: [DataPin; 2], ground: Int where it == 4 }
+
+Link is pinouts.Connector { pin_count = 4 }
+
+// Checks a table that's given as the signals that each pin reaches, starting from pin 1.
+fn report_for(reached: [[Str]]) -> Report {
+  var table = List<Reading>()
+  for at, signals in reached {
+    for signal in signals { table.push(Reading { pin: at + 1, signal }) }
+  }
+
+  pinouts.pin_map<Link>().check(table)
+}
+
+const no_faults = Report { open: [], shorts: [], miswired: [] }
+
+test "a matching table gives an empty report" {
+  expect report_for([["power"], ["data[0]"], ["data[1]"], ["ground"]]).is_empty()
+}
+
+test "a pin with no row, or a row with no signal, is open" {
+  table = [
+    Reading { pin: 4, signal: "ground" },
+    Reading { pin: 3, signal: none },
+    Reading { pin: 2, signal: "data[0]" },
+  ]
+  expect pinouts.pin_map<Link>().check(table) == Report { ..no_faults, open: [1, 3] }
+  expect report_for([]) == Report { ..no_faults, open: [1, 2, 3, 4] }
+}
+
+test "a short between neighbors is reported once, and not as a miswire" {
+  expect report_for([["power"], ["data[0]", "data[1]"], ["data[1]", "data[0]"], ["ground"]])
+    == Report { ..no_faults, shorts: [[2, 3]] }
+}
+
+test "a short is reported between distant pins, even if only one side recorded it" {
+  expect report_for([["power"], ["data[0]"], ["data[1]"], ["ground", "power"]])
+    == Report { ..no_faults, shorts: [[1, 4]] }
+}
+
+test "swapped wires are both miswired" {
+  expect report_for([["power"], ["data[1]"], ["data[0]"], ["ground"]]) == Report {
+    ..no_faults,
+    miswired: [
+      Miswire { pin: 2, expected: "data[0]", found: ["data[1]"] },
+      Miswire { pin: 3, expected: "data[1]", found: ["data[0]"] },
+    ],
+  }
+}
+
+test "a second wire on a pin is a miswire, even if the map doesn't know its signal" {
+  expect report_for([["shield", "power"], ["data[0]"], ["data[1]", "ground"], []]) == Report {
+    open: [4],
+    shorts: [],
+    miswired: [
+      Miswire { pin: 1, expected: "power", found: ["power", "shield"] },
+      Miswire { pin: 3, expected: "data[1]", found: ["data[1]", "ground"] },
+    ],
+  }
+}
+
+test "a table with a pin that the connector lacks is rejected" {
+  pin = each(Int.min_value(), 0, 5, Int.max_value())
+  expect pinouts.pin_map<Link>().check([Reading { pin, signal: none }]) fails UnknownPin { pin }
+}
+
+data Jack { tip: Int where it == 1, ring: Int where it == 2, sleeve: Int where it == 3 }
+
+Jack is pinouts.Connector { pin_count = 3 }
+
+// The report for a Jack, worked out by searching the table for each question.
+fn plain_report(table: [Reading]) -> Report {
+  pins = [1, 2, 3]
+  sorted_names = ["ring", "shield", "sleeve", "tip"]
+  var report = no_faults
+  for name in sorted_names {
+    joined = pins.filter(pin => table.has(Reading { pin, signal: name }))
+    if joined.size > 1 { report.shorts.push_unique(joined) }
+  }
+
+  report.shorts.sort()
+  for (pin, expected) in [(1, "tip"), (2, "ring"), (3, "sleeve")] {
+    found: List<Text> =
+      sorted_names.filter(name => table.has(Reading { pin, signal: name })).map(name => Text(name))
+    only_here = found.filter(name => table.all(row => row.signal != name or row.pin == pin))
+    if found.is_empty() {
+      report.open.push(pin)
+    } else if not found.has(expected) or only_here.any(name => name != expected) {
+      report.miswired.push(Miswire { pin, expected, found })
+    }
+  }
+
+  report
+}
+
+test "every table of three pins and four signals gets the plain report, in any order" {
+  map = pinouts.pin_map<Jack>()
+  names = ["tip", "ring", "sleeve", "shield"]
+  rows = List.filled_by(12, at => Reading { pin: at / 4 + 1, signal: names[at % 4] })
+  var empty_reports = 0
+  for chosen in 0..1 << 12 {
+    var table = List<Reading>()
+    for at, row in rows {
+      if ((chosen >> at) & 1) == 1 { table.push(row) }
+    }
+
+    report = map.check(table)
+    expect report == plain_report(table)
+    expect map.check(table.reversed() + table) == report
+    if report.is_empty() { empty_reports += 1 }
+  }
+
+  expect empty_reports == 1
+}
