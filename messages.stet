@@ -1,4 +1,4 @@
-// Puts maps and refusals into words.
+// Puts maps, refusals and reports into words.
 
 part of pinouts
 
@@ -39,6 +39,26 @@ fn BadField.message(self) -> Text {
     :no_run_of_pins(size) => "the items of {@path} need a range rule that gives its first pin, or exactly its {size.with_noun("pin", "pins")}"
     :compound_items => "the items of {@path} have to be integers, since each takes one pin"
   }
+}
+
+// A line for each fault, or "no faults".
+pub Report is Shown {
+  fn text(self) -> Text {
+    if @is_empty() { return "no faults" }
+    opens = @open.map(pin => "pin {pin} is open")
+    shorts = @shorts.map(pins => "{listed_pins(pins)} are shorted")
+    (opens + shorts + @miswired.map(miswire => miswire.message())).join("\n")
+  }
+}
+
+fn Miswire.message(self) -> Text {
+  // These names come from the tester, so they may be blank, or have stray spaces or line breaks.
+  found = listed(@found.map(signal => json.quote(signal)))
+  "pin {@pin} should carry {@expected}, but is wired to {found}"
+}
+
+pub UnknownPin is Shown {
+  fn text(self) -> Text { "the table has pin {@pin}, which the connector doesn't" }
 }
 
 // Writes "pin 1", or "pins 1, 2 and 3".

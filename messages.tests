@@ -38,3 +38,21 @@ test "a refusal prints on one line" {
 
   expect "{refusal}" == "pin 1 is claimed by a and b; no signal is assigned to pin 2"
 }
+
+test "a report prints a line for each fault" {
+  report = Report {
+    open: [1, 9],
+    shorts: [[2, 3]],
+    miswired: [Miswire { pin: 4, expected: "ground", found: ["ground\r", "shield"] }],
+  }
+
+  expect "{report}".lines() == [
+    "pin 1 is open",
+    "pin 9 is open",
+    "pins 2 and 3 are shorted",
+    `pin 4 should carry ground, but is wired to "ground\r" and "shield"`,
+  ]
+
+  expect "{Report { open: [], shorts: [], miswired: [] }}" == "no faults"
+  expect "{UnknownPin { pin: 12 }}" == "the table has pin 12, which the connector doesn't"
+}

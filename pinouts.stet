@@ -4,6 +4,7 @@ pub module
 
 part pin_map, walk, continuity, messages
 
+import json
 import type_parts { Array, End, Range, Refused, Rule }
 
 must be proved
