@@ -82,6 +82,7 @@ pub fn PinMap.check(self, table: [Reading]) -> Report fails UnknownPin {
     }
   }
 
+  // A pin that's neither open nor miswired has its own signal.
   prove every at, expected in @signals {
     if signals_on.get(at + 1) is some(found) and not is_miswired(expected, found, pins_on) {
       reaches(table, at + 1, expected)

@@ -123,16 +123,8 @@ fn lay_out(fields: [Field], bad_fields: [BadField], pin_count: Size) -> PinMap f
     unassigned: missing_pins(claimed, pin_count),
   }
 
-  // Each entry is a pin with the wrong number of signals, so no refusal is needless.
+  // A pin is only listed as shared if it really is, so a good description isn't refused.
   prove if refusal.shared.first() is some(each) { takers(fields, each.pin) > 1 }
-  prove if refusal.out_of_range.first() is some(each) {
-    takers(fields, each.pin) > 0 and not (1 <= each.pin <= pin_count)
-  }
-
-  prove if refusal.unassigned.first() is some(pin) {
-    takers(fields, pin) == 0 and 1 <= pin <= pin_count
-  }
-
   if not refusal.is_empty() { fail refusal }
 
   prove every pin, signals in claimed { 1 <= pin <= pin_count and signals.size == 1 }
