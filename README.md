@@ -86,6 +86,8 @@ For any map and table:
 - The report is empty exactly when every pin reaches its own signal and no other.
 - A pin is reported as open exactly when it reaches no signal.
 
+No index, lookup or sum in the package's own code can go out of range.
+
 ## What's only tested
 
 - Walking a type to read its fields' rules and sizes, spelling their paths, and stopping the build.

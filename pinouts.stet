@@ -8,6 +8,7 @@ import json
 import type_parts { Array, End, Range, Refused, Rule }
 
 must be proved
+must only panic explicitly
 
 // A type that describes a whole connector. Its map is derived as the program is built, so a mistake
 // in the type stops the build at its line:
