@@ -42,6 +42,67 @@ test "a refusal names the fields on each shared pin, and lists each unassigned p
   }
 }
 
+type One = Int where it == 1
+type Two = Int where it == 2
+
+data Channel { clock: One, data: [LanePin; 4], pair: (Two, Usb) }
+data Card { channel: Channel }
+data Rack { card: Card }
+
+test "a path has every name from the connector down, at any depth" {
+  expect derive<Rack>(8).signals == [
+    "card.channel.clock", "card.channel.pair.0", "card.channel.data[0]", "card.channel.data[1]",
+    "card.channel.data[2]", "card.channel.data[3]", "card.channel.pair.1.minus",
+    "card.channel.pair.1.plus",
+  ]
+}
+
+data Faulty { bare: Int, short: [LanePin; 3], ports: [Usb; 2], data: [One; 2], usb: Usb }
+data Slot { faulty: Faulty }
+data FaultyRack { left: Slot, right: (One, Card) }
+
+test "a refusal gives whole paths too" {
+  expect refusal_of<FaultyRack>(7) == Refusal {
+    bad_fields: [
+      BadField { path: "left.faulty.bare", problem: :no_single_pin },
+      BadField { path: "left.faulty.short", problem: :no_run_of_pins(3) },
+      BadField { path: "left.faulty.ports", problem: :compound_items },
+    ],
+    shared: [
+      ClaimedPin { pin: 1, signals: ["left.faulty.data[0]", "right.0", "right.1.channel.clock"] },
+      ClaimedPin { pin: 2, signals: ["left.faulty.data[1]", "right.1.channel.pair.0"] },
+      ClaimedPin { pin: 7, signals: ["left.faulty.usb.minus", "right.1.channel.pair.1.minus"] },
+      ClaimedPin { pin: 8, signals: ["left.faulty.usb.plus", "right.1.channel.pair.1.plus"] },
+    ],
+    out_of_range: [
+      ClaimedPin { pin: 8, signals: ["left.faulty.usb.plus", "right.1.channel.pair.1.plus"] },
+    ],
+    unassigned: [],
+  }
+}
+
+data Integers {
+  a: i8 where it == 1,
+  b: i16 where it == 2,
+  c: i32 where it == 3,
+  d: Int where it == 4,
+  e: i128 where it == 5,
+  f: u8 where it == 6,
+  g: u16 where it == 7,
+  h: u32 where it == 8,
+  i: u64 where it == 9,
+}
+
+test "every integer type can be a signal" {
+  expect derive<Integers>(9).signals == ["a", "b", "c", "d", "e", "f", "g", "h", "i"]
+}
+
+data Held { boxed: Box<One>, frozen: Frozen<Two> }
+
+test "a Box or a Frozen stands for what it holds" {
+  expect derive<Held>(2).signals == ["boxed", "frozen"]
+}
+
 const clock_pin = 3
 type AtLeastFour = Int where it >= 4
 type Five = distinct Int where 4 < it < 6
