@@ -49,6 +49,14 @@ demo/main.stet is a longer example.
 
 A rule can be on the field, on a named type, or on the record that has the field. It has to compare with numbers or constants, so `it == 1 or it == 2` isn't a range. A field is refused if its pins would be a guess, and so is a pin outside 1 to `pin_count`.
 
+On a record, each rule has to be about just one of that record's own fields, so put commas between them:
+
+| The record's rules | What they give |
+|-|-|
+| `where a == 1, b == 2` | Both pins |
+| `where a == 1 and b == 2` | Neither. It's one rule about two fields, which is ignored, so `a` and `b` are refused unless they have other rules |
+| `where serial.transmit == 7`, or `where data[0] == 3` | Nothing. Put the rule on the inner record, or on the items' type |
+
 If the record has private fields, or one that isn't a signal, add a line for `Signals`:
 
 ```stet

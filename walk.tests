@@ -3,6 +3,10 @@ fn refusal_of<T: Signals>(pin_count: Size) -> Refusal {
   panic("the type was accepted")
 }
 
+const no_mistakes = Refusal { bad_fields: [], shared: [], out_of_range: [], unassigned: [] }
+
+fn no_single_pin(path: Str) -> BadField { BadField { path, problem: :no_single_pin } }
+
 type LanePin = Int where 3 <= it <= 6
 type FromNine = u8 where it == 9
 data Usb { minus: Int where it == 7, plus: Int where it == 8 }
@@ -127,6 +131,48 @@ test "a rule can be written in any way that makes a range" {
     "closed", "open", "named", "narrowed", "own_type", "by_record", "odd", "pair.0", "pair.1",
     "size",
   ]
+}
+
+data Listed { a: Int, b: Int, c: AtLeastFour } where a == 1, b >= 2 and b <= 2, c <= 4
+data Joined { a: Int, b: Int } where a == 1 and b == 2
+
+test "a record's rules give pins if each is about one field" {
+  expect refusal_of<Listed>(4) == Refusal { ..no_mistakes, unassigned: [3] }
+  expect refusal_of<Listed>(0).out_of_range == [
+    ClaimedPin { pin: 1, signals: ["a"] },
+    ClaimedPin { pin: 2, signals: ["b"] },
+    ClaimedPin { pin: 4, signals: ["c"] },
+  ]
+}
+
+test "a record's rule that joins two fields with `and` gives neither a pin" {
+  expect refusal_of<Joined>(2) == Refusal {
+    ..no_mistakes,
+    bad_fields: [no_single_pin("a"), no_single_pin("b")],
+    unassigned: [1, 2],
+  }
+}
+
+data Inner { a: Int }
+data Outer { a: Int, inner: Inner } where a == 1
+data Reaching { inner: Inner, pair: (Int, Two) } where inner.a == 1, pair.0 == 3
+
+test "a record's rule doesn't reach the fields of one inside it" {
+  expect refusal_of<Outer>(1) == Refusal { ..no_mistakes, bad_fields: [no_single_pin("inner.a")] }
+  expect refusal_of<Reaching>(3).bad_fields == [no_single_pin("inner.a"), no_single_pin("pair.0")]
+}
+
+data Contradicted { a: One } where a == 2
+
+test "a record's rule applies together with its field's" {
+  expect refusal_of<Contradicted>(0).bad_fields == [no_single_pin("a")]
+}
+
+data Unread { a: One, even: Odd where it == 2, data: [LanePin; 4] }
+  where a == 5 and even == 5, data.size == 4
+
+test "a condition that isn't a range of numbers rules no pin out" {
+  expect derive<Unread>(6).signals == ["a", "even", "data[0]", "data[1]", "data[2]", "data[3]"]
 }
 
 data Vague {
