@@ -86,10 +86,14 @@ fn first_pin_between(low: Int?, high: Int?, width: Size) -> Size? {
   if last == first or last == first + width - 1 { first } else { none }
 }
 
-// An integer's bounds arrive closed, so `it < 4` has the end 3.
+// An integer's bounds arrive closed, so `it < 4` has the end 3. One that doesn't fit in an Int has
+// only its words, and the nearest Int stands in for it, since no pin lies between the two.
 fn whole_end(end: End?) -> Int? {
   bound = try end
-  if bound.is_open { none } else { bound.whole }
+  match bound.whole {
+    some(whole) => if bound.is_open { none } else { whole }
+    none => if bound.words.starts_with("-") { Int.min_value() } else { Int.max_value() }
+  }
 }
 
 fn ranges_of(rules: [Rule]) -> List<Range> { rules.filter_map(rule => rule.range) }

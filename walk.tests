@@ -206,6 +206,25 @@ test "a field whose pins would be a guess is refused, even if the rest fill the 
   ]
 }
 
+type AboveInt = u64 where it >= 0xffff_ffff_ffff_fff0
+type BelowInt = i128 where it < -0xffff_ffff_ffff_fff0
+type AroundInt = i128 where -0xffff_ffff_ffff_fff0 < it < 0xffff_ffff_ffff_fff0
+
+data Huge {
+  above: AboveInt where it == 1,
+  below: BelowInt where it == 2,
+  around: AroundInt where it == 3,
+  endless: AroundInt where it >= 4,
+}
+
+test "a bound that doesn't fit in an Int applies like any other" {
+  expect refusal_of<Huge>(4) == Refusal {
+    ..no_mistakes,
+    bad_fields: [no_single_pin("above"), no_single_pin("below"), no_single_pin("endless")],
+    unassigned: [1, 2, 4],
+  }
+}
+
 data Blank {}
 
 test "a record with no fields assigns nothing" {
