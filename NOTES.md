@@ -19,7 +19,8 @@
 - A field that's refused for its rule takes no pins, so the ones that it was meant to have are listed as unassigned too.
 - A rule for pin 0 is refused as out of range. One for a negative number, or one above 2^56, is refused as giving no pin number.
 - A field that isn't an integer, an array, a record or a tuple is a compile error, and not a `Refusal`. A Box or a Frozen stands for what it holds.
-- An array of no items takes no pins, and a connector may have none.
+- An integer type's own limits aren't rules, so `u8 where it >= 255` gives no pin.
+- An array of no items takes no pins, though its items still need a rule. A connector may have no pins.
 - A table's signal has to be spelled exactly as its path is. Any other name, even a blank one, is a wrong signal.
 - A row that repeats changes nothing, and nor does a row with no signal for a pin that has others.
 - A pin can be both shorted and miswired.

@@ -56,15 +56,83 @@ internal data Position { path: Text = "", ranges: List<Range> = [], bus_size: Si
 
 internal type Findings { fields: List<Field> = [], bad_fields: List<BadField> = [] }
 
+// Says that the number meets every range that limits the value itself.
+spec fn allows(ranges: [Range], number: Int) -> Bool {
+  every range in ranges {
+    if range.part == "" and range.unit == :number {
+      (if whole_end(range.low) is some(low) { low <= number })
+        and (if whole_end(range.high) is some(high) { number <= high })
+    }
+  }
+}
+
+// Says that the ranges allow the `count` numbers from `first` on, and no others.
+spec fn allows_just(ranges: [Range], first: Int, count: Int) -> Bool {
+  every number: Int { allows(ranges, number) == (first <= number < first + count) }
+}
+
+// Says that the rules allow just the number `first`, or just the pins of a bus that starts there.
+spec fn starts_at(at: Position, first: Int) -> Bool {
+  allows_just(at.ranges, first, 1)
+    or (at.bus_size is some(size) and allows_just(at.ranges, first, size))
+}
+
 fn Findings.add_number(edit self, at: Position) {
-  ranges = at.ranges.filter(range => range.part == "" and range.unit == :number)
-  low = ranges.filter_map(range => whole_end(range.low)).max()
-  high = ranges.filter_map(range => whole_end(range.high)).min()
+  // No field is left out, and none is given a pin by a guess.
+  claim (@bad_fields == old @bad_fields and any first_pin: Size {
+    starts_at(at, first_pin)
+      and @fields == old @fields + [Field { path: at.path, first_pin, bus_size: at.bus_size }]
+  })
+    or (@fields == old @fields and any problem: FieldProblem {
+      @bad_fields == old @bad_fields + [BadField { path: at.path, problem }]
+    })
+
+  // A field whose rules give its pins isn't refused.
+  claim every first_pin: Size {
+    if starts_at(at, first_pin) and allows(at.ranges, first_pin) { @bad_fields == old @bad_fields }
+  }
+
+  (low, high) = tightest_ends(at.ranges)
+  proof ends_of_run(at.ranges, low, high, 1)
+  proof ends_of_run(at.ranges, low, high, at.bus_size else 1)
   match (first_pin_between(low, high, at.bus_size else 1), at.bus_size) {
     (some(first_pin), bus_size) => @fields.push(Field { path: at.path, first_pin, bus_size })
     (none, none) => @add_bad_field(at, :no_single_pin)
     (none, some(size)) => @add_bad_field(at, :no_run_of_pins(size))
   }
+}
+
+// Says that these are the lowest and the highest number that the ranges allow. None is no limit.
+spec fn are_ends(ranges: [Range], low: Int?, high: Int?) -> Bool {
+  every number: Int {
+    allows(ranges, number)
+      == ((if low is some(first) { first <= number })
+        and (if high is some(last) { number <= last }))
+  }
+}
+
+// The numbers just inside and just outside a run settle where its ends are.
+proof fn ends_of_run(ranges: [Range], low: Int?, high: Int?, count: Size) {
+  require are_ends(ranges, low, high)
+
+  claim every first: Size {
+    if count > 0 and allows_just(ranges, first, count) {
+      low == first and high == first + count - 1
+    }
+  } by {
+    prove allows(ranges, first) and allows(ranges, first + count - 1)
+    prove not allows(ranges, first - 1) and not allows(ranges, first + count)
+  }
+}
+
+fn tightest_ends(ranges: [Range]) -> (Int?, Int?) {
+  claim are_ends(ranges, result.0, result.1)
+
+  own = ranges.filter(range => range.part == "" and range.unit == :number)
+  (
+    own.filter_map(range => whole_end(range.low)).max(),
+    own.filter_map(range => whole_end(range.high)).min(),
+  )
 }
 
 fn Findings.add_bad_field(edit self, at: Position, problem: FieldProblem) {
@@ -100,6 +168,14 @@ fn ranges_of(rules: [Rule]) -> List<Range> { rules.filter_map(rule => rule.range
 
 // Returns the ranges that a record puts on one field, as if they were the field's own.
 fn ranges_on(name: Str, ranges: [Range]) -> List<Range> {
+  claim every range in ranges {
+    if range.part == name { result.has(Range { ..range, part: "" }) }
+  }
+
+  claim every own in result {
+    any range in ranges { range.part == name and own == Range { ..range, part: "" } }
+  }
+
   ranges.filter(range => range.part == name).map(range => Range { ..range, part: "" })
 }
 

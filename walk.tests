@@ -225,6 +225,34 @@ test "a bound that doesn't fit in an Int applies like any other" {
   }
 }
 
+data Edges {
+  below: Int where it == -1,
+  zero: Int where it == 0,
+  last: Int where it == 0x100_0000_0000_0000,
+  above: Int where it == 0x100_0000_0000_0001,
+  top: u8 where it >= 255,
+}
+
+test "only the numbers from 0 to 2^56 are read as pins, and only rules limit them" {
+  expect refusal_of<Edges>(0) == Refusal {
+    ..no_mistakes,
+    bad_fields: [no_single_pin("below"), no_single_pin("above"), no_single_pin("top")],
+    out_of_range: [
+      ClaimedPin { pin: 0, signals: ["zero"] },
+      ClaimedPin { pin: 1 << 56, signals: ["last"] },
+    ],
+  }
+}
+
+data Narrow { empty: [One; 0], single: [One; 1] }
+data Unplaced { empty: [Int; 0] }
+
+test "an array of no items takes no pins, but still needs a rule" {
+  expect derive<Narrow>(1).signals == ["single[0]"]
+  expect refusal_of<Unplaced>(0).bad_fields
+    == [BadField { path: "empty", problem: :no_run_of_pins(0) }]
+}
+
 data Blank {}
 
 test "a record with no fields assigns nothing" {
