@@ -10,6 +10,9 @@ pub fn PinMap.pin_count(self) -> Size { @signals.size }
 // Returns the path of the signal on a pin, or none if the connector has no such pin.
 pub fn PinMap.signal(self, pin: Int) -> Str? {
   claim (result is not none) == (1 <= pin <= @pin_count())
+  claim every at, signal in @signals {
+    if pin == at + 1 { result == signal }
+  }
 
   if 1 <= pin <= @signals.size { @signals[pin - 1] } else { none }
 }
@@ -52,6 +55,11 @@ type SignalsByPin = Map<Int, List<Text>>
 data Field { path: Text, first_pin: Size, bus_size: Size? = none }
 
 fn Field.signal_path(self, item: Int) -> Text {
+  claim if @bus_size is none { result == @path }
+  claim if @bus_size is not none {
+    result.bytes == @path.bytes + ['['] + signed_decimal(item) + [']']
+  }
+
   if @bus_size is none { @path } else { "{@path}[{item}]" }
 }
 

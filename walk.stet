@@ -180,5 +180,7 @@ fn ranges_on(name: Str, ranges: [Range]) -> List<Range> {
 }
 
 fn child_path(parent: Str, name: Str) -> Text {
+  claim result.bytes == if parent == "" { name.bytes } else { parent.bytes + ['.'] + name.bytes }
+
   if parent.is_empty() { name } else { "{parent}.{name}" }
 }
