@@ -1,0 +1,155 @@
+// A test can't generate types, so this script writes a program that declares many, and runs it.
+// Each connector starts from the map that it should have, and its rules are written to fit that.
+
+import exec
+import io
+import random
+
+const connector_count = 60
+const max_depth = 5
+const integers: List<Text> = ["Int", "Size", "i8", "i16", "i32", "i128", "u8", "u16", "u32", "u64"]
+
+// The names repeat at every level, and some start with others, so a mix-up would show.
+const names: List<Text> = ["a", "ab", "data", "data2"]
+
+// A connector stops growing at this many pins, so that all its bounds fit in an i8.
+const enough_pins = 60
+
+type Writer {
+  rng: random.Rng,
+  declarations: List<Text> = [],
+  // The map of the connector that's being written.
+  paths: List<Text> = [],
+}
+
+// Declares a type, such as `type T7 = Int`, and returns its name.
+fn Writer.declare(edit self, keyword: Str, definition: Str) -> Text {
+  name = "T{@declarations.size}"
+  @declarations.push("{keyword} {name} {definition}")
+  name
+}
+
+// Returns one of the ways to say that `name` is from `low` to `high`.
+fn Writer.range_rule(edit self, name: Str, low: Int, high: Int) -> Text {
+  match @rng.below(4) {
+    0 if low == high => "{name} == {low}"
+    1 => "{low - 1} < {name} < {high + 1}"
+    2 => "{name} <= {high} and {name} >= {low}"
+    else => "{low} <= {name} <= {high}"
+  }
+}
+
+fn Writer.integer(edit self) -> Text { integers[@rng.below(integers.size)] }
+
+// Declares an integer type that allows the numbers from `low` to `high`.
+fn Writer.ranged(edit self, low: Int, high: Int) -> Text {
+  integer = @integer()
+  rule = @range_rule("it", low, high)
+  match @rng.below(3) {
+    0 => @declare("type", "= {integer} where {rule}")
+    // Stet doesn't allow a rule on a distinct Size.
+    1 if integer != "Size" => @declare("type", "= distinct {integer} where {rule}")
+    else => {
+      wider_rule = @range_rule("it", low, high + 2)
+      wider = @declare("type", "= {integer} where {wider_rule}")
+      @declare("type", "= {wider} where it <= {high}")
+    }
+  }
+}
+
+// Gives a signal the next pin, and returns that.
+fn Writer.assign(edit self, path: Str) -> Int {
+  @paths.push(path)
+  @paths.size
+}
+
+// Returns a type for the field at `path`, with records at most `depth` levels deep.
+fn Writer.field_type(edit self, path: Str, depth: Int) -> Text {
+  may_nest = depth > 0 and @paths.size < enough_pins
+  match @rng.below(if may_nest { 8 } else { 2 }) {
+    0 => {
+      pin = @assign(path)
+      @ranged(pin, pin)
+    }
+    1 => @bus(path)
+    2 => @tuple("{path}.", depth - 1)
+    else => @record("{path}.", depth - 1)
+  }
+}
+
+fn Writer.bus(edit self, path: Str) -> Text {
+  // Some buses are long enough for an index of two digits.
+  size = 1 + @rng.below(if @paths.size < enough_pins { 12 } else { 2 })
+  first = @paths.size + 1
+  for item in 0..size { _ = @assign("{path}[{item}]") }
+  last = if @rng.chance(0.5) { first } else { @paths.size }
+  "[{@ranged(first, last)}; {size}]"
+}
+
+// The second item gets its pins first, so the pins' order isn't that of the declarations.
+fn Writer.tuple(edit self, prefix: Str, depth: Int) -> Text {
+  second = @field_type("{prefix}1", depth)
+  first = @field_type("{prefix}0", depth)
+  "({first}, {second})"
+}
+
+fn Writer.record(edit self, prefix: Str, depth: Int) -> Text {
+  var fields = List<Text>(), rules = List<Text>()
+  field_count = 1 + @rng.below(names.size)
+  for name in @rng.sample(names, field_count) {
+    if @rng.chance(0.6) {
+      fields.push("{name}: {@field_type("{prefix}{name}", depth)}")
+      continue
+    }
+
+    pin = @assign("{prefix}{name}")
+    match @rng.below(3) {
+      0 => fields.push("{name}: {@integer()} where {@range_rule("it", pin, pin)}")
+      1 => {
+        fields.push("{name}: {@integer()}")
+        rules.push(@range_rule(name, pin, pin))
+      }
+      else => {
+        fields.push("{name}: {@ranged(pin, pin + 2)}")
+        rules.push("{name} <= {pin}")
+      }
+    }
+  }
+
+  @rng.shuffle(edit fields)
+  where_clause = if rules.is_empty() { "" } else { " where {rules.join(", ")}" }
+  @declare("data", "\{ {fields.join(", ")} }{where_clause}")
+}
+
+fn main() -> u8 {
+  var writer = Writer { rng: random.new(1) }, prints = "", expected = List<Text>()
+  for _ in 0..connector_count {
+    writer.paths.clear()
+    connector = writer.record("", max_depth)
+    writer.declarations.push(
+      "{connector} is pinouts.Connector \{ pin_count = {writer.paths.size} }"
+    )
+    prints.add("  Console.print(\"{connector}\\n\{pinouts.pin_map<{connector}>()}\")\n")
+    expected.push(connector)
+    for at, path in writer.paths { expected.push("{at + 1}: {path}") }
+  }
+
+  io.make_folders("tmp/generated_types")
+  io.save(
+    "tmp/generated_types/main.stet",
+    "import pinouts\n\n{writer.declarations.join("\n")}\n\nfn main() \{\n{prints}}\n",
+  )
+
+  printed = exec.output("stet run tmp/generated_types/main.stet")
+  lines = printed.lines()
+  for at in 0..max(lines.size, expected.size) {
+    got = lines.get(at) else "nothing"
+    wanted = expected.get(at) else "nothing"
+    if got != wanted {
+      Console.print("line {at + 1} of what tmp/generated_types prints is {got}, and not {wanted}")
+      return 1
+    }
+  }
+
+  0
+}
