@@ -73,7 +73,7 @@ Sensor is pinouts.Signals {
 | `pin_map<C>()` | Returns the `PinMap` of a type that has a `Connector` line. |
 | `derive<T>(pin_count)` | Returns the map of a type that needs no such line, or fails with a `Refusal`, which lists `bad_fields`, and `shared`, `out_of_range` and `unassigned` pins. |
 | `map.signal(pin)`, `map.pin_count()` | Return the path on a pin, if there's such a pin, and the number of pins. |
-| `map.check(table)` | Returns a `Report`, which `is_empty()` for a good harness. It fails with `UnknownPin` if a row's pin isn't on the connector. |
+| `map.check(table)` | Returns a `Report`, which `is_empty()` for a good harness. It fails with `UnknownPin` if a row's pin isn't on the connector, and names the first such pin. |
 
 A table has a `Reading` for each pin and signal that have continuity, in any order. A report has:
 - `open`: the pins that have no row, or only rows whose signal is `none`.

@@ -19,7 +19,8 @@ pub data Report {
 // is every signal that it reaches, sorted.
 pub data Miswire { pin: Int, expected: Text, found: List<Text> }
 
-// The table has a pin that the connector doesn't, so it's probably of another connector.
+// The table has a pin that the connector doesn't, so it's probably of another connector. `pin` is
+// from the first such row.
 pub data UnknownPin { pin: Int }
 
 pub fn Report.is_empty(self) -> Bool {
@@ -44,6 +45,11 @@ spec fn matches(map: PinMap, table: [Reading]) -> Bool {
 // The rows may come in any order, and may repeat.
 pub fn PinMap.check(self, table: [Reading]) -> Report fails UnknownPin {
   claim fails == any row in table { row.pin < 1 or row.pin > @pin_count() }
+  claim if fails UnknownPin(unknown) {
+    table.first_where(row => row.pin < 1 or row.pin > @pin_count()) is some(stray)
+      and unknown.pin == stray.pin
+  }
+
   claim if succeeds { result.is_empty() == matches(self, table) }
   claim if succeeds {
     every pin: Int {

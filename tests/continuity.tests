@@ -67,6 +67,17 @@ test "a table with a pin that the connector lacks is rejected" {
   expect pinouts.pin_map<Link>().check([Reading { pin, signal: none }]) fails UnknownPin { pin }
 }
 
+test "the pin that's named is the first that the connector lacks, among any other rows" {
+  table = [
+    Reading { pin: 1, signal: "power" },
+    Reading { pin: 9, signal: "ground" },
+    Reading { pin: 0, signal: "power" },
+    Reading { pin: 12, signal: none },
+    Reading { pin: 4, signal: "ground" },
+  ]
+  expect pinouts.pin_map<Link>().check(table) fails UnknownPin { pin: 9 }
+}
+
 data Jack { tip: Int where it == 1, ring: Int where it == 2, sleeve: Int where it == 3 }
 
 Jack is pinouts.Connector { pin_count = 3 }
