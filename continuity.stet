@@ -42,6 +42,24 @@ spec fn matches(map: PinMap, table: [Reading]) -> Bool {
   }
 }
 
+spec fn reaches_another(table: [Reading], pin: Int, signal: Str) -> Bool {
+  any row in table { row.pin != pin and row.signal == signal }
+}
+
+// The signal reaches a pin that isn't its own, and another pin too.
+spec fn shows_short(map: PinMap, table: [Reading], signal: Str) -> Bool {
+  any row in table {
+    row.signal == signal
+      and map.signal(row.pin) != signal
+      and reaches_another(table, row.pin, signal)
+  }
+}
+
+// Says that `pins` has every pin that reaches the signal, and no other.
+spec fn are_pins_on(table: [Reading], signal: Str, pins: [Int]) -> Bool {
+  every pin: Int { pins.has(pin) == reaches(table, pin, signal) }
+}
+
 // The rows may come in any order, and may repeat.
 pub fn PinMap.check(self, table: [Reading]) -> Report fails UnknownPin {
   claim fails == any row in table { row.pin < 1 or row.pin > @pin_count() }
@@ -57,12 +75,51 @@ pub fn PinMap.check(self, table: [Reading]) -> Report fails UnknownPin {
     }
   }
 
+  // Every short is listed with all its pins, and nothing else is.
+  claim if succeeds {
+    every signal: Text {
+      if shows_short(self, table, signal) {
+        any pins in result.shorts { are_pins_on(table, signal, pins) }
+      }
+    }
+  }
+
+  claim if succeeds {
+    every pins in result.shorts {
+      any signal: Text {
+        shows_short(self, table, signal) and are_pins_on(table, signal, pins)
+      }
+    }
+  }
+
+  claim if succeeds { rises(result.open) and rises(result.shorts) }
+  claim if succeeds {
+    every pins in result.shorts { rises(pins) }
+  }
+
   if table.first_where(row => @signal(row.pin) is none) is some(row) {
     fail UnknownPin { pin: row.pin }
   }
 
   signals_on = signals_reached(table)
   pins_on = pins_reached(table)
+
+  prove every signal, pins in pins_on {
+    is_short(self, signal, pins) == shows_short(self, table, signal)
+  } by {
+    short_in_table(self, table, signal, pins)
+  }
+
+  prove every signal: Text {
+    if shows_short(self, table, signal) { pins_on.has(signal) }
+  }
+
+  shorts = find_shorts(self, pins_on)
+  prove every signal, pins in pins_on {
+    every short in shorts {
+      if lists(pins, short) { are_pins_on(table, signal, short) }
+    }
+  }
 
   // A signal on the wrong pin always shows up as a short or as a miswire.
   prove every row in table {
@@ -97,7 +154,7 @@ pub fn PinMap.check(self, table: [Reading]) -> Report fails UnknownPin {
 
   Report {
     open: missing_pins(signals_on, @pin_count()),
-    shorts: find_shorts(self, pins_on),
+    shorts,
     miswired: find_miswires(self, signals_on, pins_on),
   }
 }
@@ -155,18 +212,94 @@ fn is_short(map: PinMap, signal: Str, pins: Set<Int>) -> Bool {
   pins.size > 1 and pins.any(pin => map.signal(pin) != signal)
 }
 
+proof fn short_in_table(map: PinMap, table: [Reading], signal: Str, pins: Set<Int>) {
+  require every pin: Int { pins.has(pin) == reaches(table, pin, signal) }
+
+  claim is_short(map, signal, pins) == shows_short(map, table, signal)
+
+  prove every pin in pins { (pins.size > 1) == reaches_another(table, pin, signal) } by {
+    shared_in_table(table, pin, signal, pins)
+  }
+
+  prove every row in table {
+    if row.signal == signal { pins.has(row.pin) }
+  }
+}
+
+proof fn shared_in_table(table: [Reading], pin: Int, signal: Str, pins: Set<Int>) {
+  require pins.has(pin), every other: Int { pins.has(other) == reaches(table, other, signal) }
+
+  claim (pins.size > 1) == reaches_another(table, pin, signal)
+
+  spec keys = pins.keys()
+  if pins.size > 1 {
+    prove pins.has(keys[0]) and pins.has(keys[1]) and keys[0] != keys[1]
+  } else {
+    prove every row in table {
+      if row.signal == signal {
+        pins.has(row.pin) and keys.has(row.pin) and row.pin == keys[0]
+      }
+    }
+
+    prove keys.has(pin) and pin == keys[0]
+  }
+}
+
+// Says that the list has the set's items, in rising order.
+spec fn lists<T: Copy + Key + Ordered>(set: Set<T>, items: [T]) -> Bool {
+  rises(items) and every item: T { items.has(item) == set.has(item) }
+}
+
+fn in_order<T: Copy + Key + Ordered>(set: Set<T>) -> List<T> {
+  claim lists(set, result)
+
+  set.keys().sorted()
+}
+
+spec fn is_listed_short(map: PinMap, pins_on: PinsOnSignal, short: [Int]) -> Bool {
+  any signal, pins in pins_on { is_short(map, signal, pins) and lists(pins, short) }
+}
+
 fn find_shorts(map: PinMap, pins_on: PinsOnSignal) -> List<List<Int>> {
   claim result.is_empty() == every signal, pins in pins_on { not is_short(map, signal, pins) }
+  claim every signal, pins in pins_on {
+    if is_short(map, signal, pins) {
+      any short in result { lists(pins, short) }
+    }
+  }
+
+  claim every short in result { is_listed_short(map, pins_on, short) }
+  claim rises(result)
 
   var shorts = List<List<Int>>()
   for signal, pins in pins_on {
-    if is_short(map, signal, pins) { shorts.push(pins.keys().sorted()) }
+    invariant every short in shorts { is_listed_short(map, pins_on, short) }
+    invariant every done, its_pins in pins_on {
+      if not _rest.has(done) and is_short(map, done, its_pins) {
+        any short in shorts { lists(its_pins, short) }
+      }
+    }
+
+    if is_short(map, signal, pins) { shorts.push(in_order(pins)) }
   }
 
   // A short shows up once for each signal that passes through it.
-  shorts.sort()
-  shorts.dedup()
+  sort_without_repeats(edit shorts)
   shorts
+}
+
+fn sort_without_repeats(edit groups: List<List<Int>>) {
+  claim every group in old groups { groups.has(group) }
+  claim every group in groups { (old groups).has(group) }
+  claim rises(groups)
+
+  prove is_strict_weak_order(groups, (a, b) => a < b)
+  groups.sort()
+  prove every at in 1..groups.size { not (groups[at] < groups[at - 1]) }
+  prove every at in 1..groups.size { groups[at - 1] <= groups[at] }
+  groups.dedup()
+  prove every at in 1..groups.size { groups[at - 1] != groups[at] }
+  prove every at in 1..groups.size { not (groups[at] < groups[at - 1]) }
 }
 
 // If a pin has its own signal, and shares each of its others with another pin, the short explains

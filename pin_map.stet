@@ -73,6 +73,11 @@ spec fn takes(field: Field, pin: Int) -> Bool {
 
 spec fn takers(fields: [Field], pin: Int) -> Int { fields.count(field => takes(field, pin)) }
 
+// Says that the items are in rising order, so none repeats.
+spec fn rises<T: Exact + Ordered>(items: [T]) -> Bool {
+  every at in 1..items.size { items[at - 1] < items[at] }
+}
+
 // Says that `signals` has the path of each signal that claims the pin, and no more than that many.
 spec fn names_all(fields: [Field], pin: Int, signals: [Text]) -> Bool {
   signals.size == takers(fields, pin) and every field in fields {
@@ -180,6 +185,8 @@ fn missing_pins<V>(by_pin: Map<Int, V>, pin_count: Size) -> List<Int> {
   claim every pin: Int {
     result.has(pin) == (1 <= pin <= pin_count and not by_pin.has(pin))
   }
+
+  claim rises(result)
 
   var pins = List<Int>()
   for pin in 1..pin_count + 1 {

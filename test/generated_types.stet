@@ -64,6 +64,7 @@ fn Writer.assign(edit self, path: Str) -> Int {
 }
 
 // Returns a type for the field at `path`, with records at most `depth` levels deep.
+// allow(may-not-terminate): `depth` falls with each record or tuple, and none is written at 0.
 fn Writer.field_type(edit self, path: Str, depth: Int) -> Text {
   may_nest = depth > 0 and @paths.size < enough_pins
   match @rng.below(if may_nest { 8 } else { 2 }) {
