@@ -60,6 +60,24 @@ spec fn are_pins_on(table: [Reading], signal: Str, pins: [Int]) -> Bool {
   every pin: Int { pins.has(pin) == reaches(table, pin, signal) }
 }
 
+// The pin reaches a signal that isn't its own. Either it lacks its own, or no other pin has that
+// one.
+spec fn shows_miswire(map: PinMap, table: [Reading], pin: Int) -> Bool {
+  map.signal(pin) is some(own) and any row in table {
+    row.pin == pin
+      and row.signal is some(signal)
+      and signal != own
+      and not (reaches(table, pin, own) and reaches_another(table, pin, signal))
+  }
+}
+
+// Says that the miswire has its pin's own signal, and each one that the pin reaches, in order.
+spec fn is_accurate(map: PinMap, table: [Reading], miswire: Miswire) -> Bool {
+  map.signal(miswire.pin) == miswire.expected and rises(miswire.found) and every signal: Text {
+    miswire.found.has(signal) == reaches(table, miswire.pin, signal)
+  }
+}
+
 // The rows may come in any order, and may repeat.
 pub fn PinMap.check(self, table: [Reading]) -> Report fails UnknownPin {
   claim fails == any row in table { row.pin < 1 or row.pin > @pin_count() }
@@ -92,7 +110,20 @@ pub fn PinMap.check(self, table: [Reading]) -> Report fails UnknownPin {
     }
   }
 
-  claim if succeeds { rises(result.open) and rises(result.shorts) }
+  claim if succeeds {
+    every pin: Int {
+      result.miswired.any(each => each.pin == pin) == shows_miswire(self, table, pin)
+    }
+  }
+
+  claim if succeeds {
+    every miswire in result.miswired { is_accurate(self, table, miswire) }
+  }
+
+  claim if succeeds {
+    rises(result.open) and rises(result.shorts) and rises(result.miswired.map(each => each.pin))
+  }
+
   claim if succeeds {
     every pins in result.shorts { rises(pins) }
   }
@@ -120,6 +151,15 @@ pub fn PinMap.check(self, table: [Reading]) -> Report fails UnknownPin {
       if lists(pins, short) { are_pins_on(table, signal, short) }
     }
   }
+
+  prove every at, expected in @signals {
+    (signals_on.get(at + 1) is some(found) and is_miswired(expected, found, pins_on))
+      == shows_miswire(self, table, at + 1)
+  } by {
+    miswire_in_table(self, table, at + 1, signals_on, pins_on)
+  }
+
+  miswired = find_miswires(self, signals_on, pins_on)
 
   // A signal on the wrong pin always shows up as a short or as a miswire.
   prove every row in table {
@@ -152,11 +192,7 @@ pub fn PinMap.check(self, table: [Reading]) -> Report fails UnknownPin {
     }
   }
 
-  Report {
-    open: missing_pins(signals_on, @pin_count()),
-    shorts,
-    miswired: find_miswires(self, signals_on, pins_on),
-  }
+  Report { open: missing_pins(signals_on, @pin_count()), shorts, miswired }
 }
 
 // The table, looked up from each end. Neither has an entry for what reaches nothing.
@@ -313,16 +349,73 @@ fn is_shared(signal: Str, pins_on: PinsOnSignal) -> Bool {
   pins_on.get(signal) is some(pins) and pins.size > 1
 }
 
+proof fn miswire_in_table(
+  map: PinMap,
+  table: [Reading],
+  pin: Int,
+  signals_on: SignalsOnPin,
+  pins_on: PinsOnSignal,
+) {
+  require signals_on.has(pin) == is_wired(table, pin)
+  require if signals_on.get(pin) is some(found) {
+    every signal: Text { found.has(signal) == reaches(table, pin, signal) }
+  }
+
+  require every row in table {
+    if row.signal is some(signal) { pins_on.has(signal) }
+  }
+
+  require every signal, pins in pins_on {
+    every other: Int { pins.has(other) == reaches(table, other, signal) }
+  }
+
+  claim shows_miswire(map, table, pin)
+    == (map.signal(pin) is some(own)
+      and signals_on.get(pin) is some(found)
+      and is_miswired(own, found, pins_on))
+
+  if signals_on.get(pin) is some(found) {
+    prove every signal in found {
+      is_shared(signal, pins_on) == reaches_another(table, pin, signal)
+    } by {
+      prove reaches(table, pin, signal) and pins_on.has(signal)
+      shared_in_table(table, pin, signal, pins_on[signal])
+    }
+
+    prove every row in table {
+      if row.pin == pin and row.signal is some(signal) { found.has(signal) }
+    }
+  }
+}
+
 fn find_miswires(map: PinMap, signals_on: SignalsOnPin, pins_on: PinsOnSignal) -> List<Miswire> {
   claim result.is_empty() == every at, expected in map.signals {
     if signals_on.get(at + 1) is some(found) { not is_miswired(expected, found, pins_on) }
   }
 
+  claim every at, expected in map.signals {
+    if signals_on.get(at + 1) is some(found) and is_miswired(expected, found, pins_on) {
+      result.any(each => each.pin == at + 1)
+    }
+  }
+
+  claim every each in result {
+    map.signal(each.pin) == each.expected
+      and signals_on.get(each.pin) is some(found)
+      and is_miswired(each.expected, found, pins_on)
+      and lists(found, each.found)
+  }
+
+  claim rises(result.map(each => each.pin))
+
   var miswired = List<Miswire>()
   for at, expected in map.signals {
+    invariant every each in miswired { each.pin <= at }
+    invariant every i in 1..miswired.size { miswired[i - 1].pin < miswired[i].pin }
+
     pin = at + 1
     if signals_on.get(pin) is some(found) and is_miswired(expected, found, pins_on) {
-      miswired.push(Miswire { pin, expected, found: found.keys().sorted() })
+      miswired.push(Miswire { pin, expected, found: in_order(found) })
     }
   }
 
