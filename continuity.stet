@@ -78,6 +78,17 @@ spec fn is_accurate(map: PinMap, table: [Reading], miswire: Miswire) -> Bool {
   }
 }
 
+// The pin and its own signal reach each other, and neither reaches anything else.
+spec fn is_sound(map: PinMap, table: [Reading], pin: Int) -> Bool {
+  map.signal(pin) is some(own) and reaches(table, pin, own) and every row in table {
+    if row.signal is some(signal) { (row.pin == pin) == (signal == own) }
+  }
+}
+
+spec fn Report.blames(self, pin: Int) -> Bool {
+  @open.has(pin) or @shorts.any(pins => pins.has(pin)) or @miswired.any(each => each.pin == pin)
+}
+
 // The rows may come in any order, and may repeat.
 pub fn PinMap.check(self, table: [Reading]) -> Report fails UnknownPin {
   claim fails == any row in table { row.pin < 1 or row.pin > @pin_count() }
@@ -126,6 +137,20 @@ pub fn PinMap.check(self, table: [Reading]) -> Report fails UnknownPin {
 
   claim if succeeds {
     every pins in result.shorts { rises(pins) }
+  }
+
+  // However faults are sorted into kinds, nobody is sent to rework a sound pin, and no pin with a
+  // wrong signal is passed over.
+  claim if succeeds {
+    every pin: Int {
+      if is_sound(self, table, pin) { not result.blames(pin) }
+    }
+  }
+
+  claim if succeeds {
+    every row in table {
+      if row.signal is some(signal) and @signal(row.pin) != signal { result.blames(row.pin) }
+    }
   }
 
   if table.first_where(row => @signal(row.pin) is none) is some(row) {

@@ -62,6 +62,25 @@ test "a second wire on a pin is a miswire, even if the map doesn't know its sign
   }
 }
 
+test "a pin can be both shorted and miswired" {
+  expect report_for([["power"], ["power"], ["data[1]"], ["ground"]]) == Report {
+    open: [],
+    shorts: [[1, 2]],
+    miswired: [Miswire { pin: 2, expected: "data[0]", found: ["power"] }],
+  }
+}
+
+test "a signal that's spelled any other way is a wrong one" {
+  spelling = each("", "Power", "power ", " power", "power\r", "pow")
+  expect report_for([[spelling], ["data[0]"], ["data[1]"], ["ground"]])
+    == Report { ..no_faults, miswired: [Miswire { pin: 1, expected: "power", found: [spelling] }] }
+}
+
+test "a row with no signal changes nothing for a pin that has others" {
+  table = [Reading { pin: 1, signal: none }, Reading { pin: 1, signal: "power" }]
+  expect pinouts.pin_map<Link>().check(table) == Report { ..no_faults, open: [2, 3, 4] }
+}
+
 test "a table with a pin that the connector lacks is rejected" {
   pin = each(Int.min_value(), 0, 5, Int.max_value())
   expect pinouts.pin_map<Link>().check([Reading { pin, signal: none }]) fails UnknownPin { pin }
@@ -125,4 +144,25 @@ test "every table of three pins and four signals gets the plain report, in any o
   }
 
   expect empty_reports == 1
+}
+
+type FromOne = Int where it == 1
+data Backplane { lane: [FromOne; 10_000] }
+
+test "each fault on a large connector is found, and no other" {
+  var table = List.filled_by(10_000, at => Reading { pin: at + 1, signal: "lane[{at}]" })
+  table[9_999].signal = none
+  table[9].signal = "lane[99]"
+  table[99].signal = "lane[9]"
+  for pin in [9_000, 2, 300] { table.push(Reading { pin, signal: "lane[4999]" }) }
+  table.push(Reading { pin: 12, signal: "lane[10]" })
+
+  expect pinouts.derive<Backplane>(10_000).check(table.reversed()) == Report {
+    open: [10_000],
+    shorts: [[2, 300, 5_000, 9_000], [11, 12]],
+    miswired: [
+      Miswire { pin: 10, expected: "lane[9]", found: ["lane[99]"] },
+      Miswire { pin: 100, expected: "lane[99]", found: ["lane[9]"] },
+    ],
+  }
 }
