@@ -78,6 +78,17 @@ spec fn rises<T: Exact + Ordered>(items: [T]) -> Bool {
   every at in 1..items.size { items[at - 1] < items[at] }
 }
 
+// The paths of the signals that claim the pin, in the order that they're declared.
+spec fn claimants(fields: [Field], pin: Int) -> [Text] {
+  fields.filter(field => takes(field, pin)).map(field => field.signal_path(pin - field.first_pin))
+}
+
+spec fn pins_rise(claimed: [ClaimedPin]) -> Bool {
+  every later in 0..claimed.size {
+    every earlier in 0..later { claimed[earlier].pin < claimed[later].pin }
+  }
+}
+
 // Says that `signals` has the path of each signal that claims the pin, and no more than that many.
 spec fn names_all(fields: [Field], pin: Int, signals: [Text]) -> Bool {
   signals.size == takers(fields, pin) and every field in fields {
@@ -128,6 +139,16 @@ fn lay_out(fields: [Field], bad_fields: [BadField], pin_count: Size) -> PinMap f
     }
   }
 
+  claim if fails Refusal(refusal) {
+    every each in refusal.shared + refusal.out_of_range {
+      each.signals == claimants(fields, each.pin)
+    }
+  }
+
+  claim if fails Refusal(refusal) {
+    pins_rise(refusal.shared) and pins_rise(refusal.out_of_range) and rises(refusal.unassigned)
+  }
+
   claimed = signals_by_pin(fields)
   refusal = Refusal {
     bad_fields,
@@ -161,6 +182,8 @@ fn shared_pins(claimed: SignalsByPin) -> List<ClaimedPin> {
     claimed.get(each.pin) == each.signals and each.signals.size > 1
   }
 
+  claim pins_rise(result)
+
   in_pin_order(claimed).filter(each => each.signals.size > 1)
 }
 
@@ -170,12 +193,15 @@ fn out_of_range_pins(claimed: SignalsByPin, pin_count: Size) -> List<ClaimedPin>
     claimed.get(each.pin) == each.signals and not (1 <= each.pin <= pin_count)
   }
 
+  claim pins_rise(result)
+
   in_pin_order(claimed).filter(each => not (1 <= each.pin <= pin_count))
 }
 
 fn in_pin_order(claimed: SignalsByPin) -> List<ClaimedPin> {
   claim every pin, _ in claimed { result.any(each => each.pin == pin) }
   claim every each in result { claimed.get(each.pin) == each.signals }
+  claim pins_rise(result)
 
   claimed.keys().sorted().map(pin => ClaimedPin { pin, signals: claimed[pin] })
 }
@@ -199,11 +225,13 @@ fn missing_pins<V>(by_pin: Map<Int, V>, pin_count: Size) -> List<Int> {
 fn signals_by_pin(fields: [Field]) -> SignalsByPin {
   claim every pin: Int { result.has(pin) == (takers(fields, pin) > 0) }
   claim every pin, signals in result { names_all(fields, pin, signals) }
+  claim every pin, signals in result { signals == claimants(fields, pin) }
 
   var claimed = SignalsByPin()
   for at, field in fields {
     invariant every pin: Int { claimed.has(pin) == (takers(fields[..at], pin) > 0) }
     invariant every pin, signals in claimed { names_all(fields[..at], pin, signals) }
+    invariant every pin, signals in claimed { signals == claimants(fields[..at], pin) }
 
     add_signals(edit claimed, field)
   }
