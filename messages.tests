@@ -56,3 +56,66 @@ test "a report prints a line for each fault" {
   expect "{Report { open: [], shorts: [], miswired: [] }}" == "no faults"
   expect "{UnknownPin { pin: 12 }}" == "the table has pin 12, which the connector doesn't"
 }
+
+// Returns the numbers that the text has, in order.
+fn numbers_in(text: Str) -> List<Int> {
+  text.split_in(not_digits).filter_map(word => word.to_int())
+}
+
+const not_digits = ascii_set_where(c => c is not '0'..='9')
+
+// Each signal's path has a number, so a text's numbers show what it names.
+fn paths_for(numbers: [u16]) -> List<Text> { numbers.map(number => "s{number}") }
+
+fn claimed_pins(claims: [(u16, List<u16>)]) -> List<ClaimedPin> {
+  claims.map(((pin, signals)) => ClaimedPin { pin, signals: paths_for(signals) })
+}
+
+fn as_ints(numbers: [u16]) -> List<Int> { numbers.map(number => Int(number)) }
+
+test "a refusal's text leaves out no field or pin" (
+  bad: List<u16>,
+  shared: List<(u16, List<u16>)>,
+  out_of_range: List<(u16, List<u16>)>,
+  unassigned: List<u16>,
+) {
+  refusal = Refusal {
+    bad_fields: paths_for(bad).map(path => BadField { path, problem: :compound_items }),
+    shared: claimed_pins(shared),
+    out_of_range: claimed_pins(out_of_range),
+    unassigned: as_ints(unassigned),
+  }
+
+  var named = as_ints(bad)
+  for (pin, signals) in shared + out_of_range {
+    named.push(pin)
+    named += as_ints(signals)
+  }
+
+  expect numbers_in("{refusal}") == named + as_ints(unassigned)
+}
+
+test "a report's text leaves out no pin or signal" (
+  open: List<u16>,
+  shorts: List<List<u16>>,
+  miswired: List<(u16, u16, List<u16>)>,
+) {
+  report = Report {
+    open: as_ints(open),
+    shorts: shorts.map(pins => as_ints(pins)),
+    miswired: miswired.map(((pin, expected, found)) => {
+      Miswire { pin, expected: "s{expected}", found: paths_for(found) }
+    }),
+  }
+
+  var named = as_ints(open)
+  for pins in shorts { named += as_ints(pins) }
+  for (pin, expected, found) in miswired { named += as_ints([pin, expected]) + as_ints(found) }
+  expect numbers_in("{report}") == named
+}
+
+test "a long list of unassigned pins isn't cut short" {
+  unassigned = List.filled_by(1_000, at => at + 1)
+  refusal = Refusal { bad_fields: [], shared: [], out_of_range: [], unassigned }
+  expect numbers_in("{refusal}") == unassigned
+}

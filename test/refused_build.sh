@@ -32,4 +32,14 @@ test "$(./fan)" = built
 
 expect_refusal 'ground: Int where it == 1, power: Int where it == 1' \
   'pin 1 is claimed by ground and power; no signal is assigned to pins 2 and 3'
-expect_refusal 'ground: Text' 'A signal is an integer whose rule gives its pin'
+
+# Each kind of mistake stops the build by itself.
+good='a: Int where it == 1, b: Int where it == 2, c: Int where it == 3'
+expect_refusal 'a: Int where it == 1, b: Int where it == 2' 'no signal is assigned to pin 3'
+expect_refusal "$good, d: Int where it == 3" 'pin 3 is claimed by c and d'
+expect_refusal "$good, d: Int where it == 4" 'the connector has no pin 4 for d'
+expect_refusal "$good, d: Int" 'd needs a range rule that allows one pin number'
+
+for other in Text Bool F64 'Int?' 'List<Int>' '[Text; 2]'; do
+  expect_refusal "$good, d: $other" 'A signal is an integer whose rule gives its pin'
+done
