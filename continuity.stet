@@ -121,6 +121,7 @@ pub fn PinMap.check(self, table: [Reading]) -> Report fails UnknownPin {
     }
   }
 
+  // Every miswired pin is listed, and no other is.
   claim if succeeds {
     every pin: Int {
       result.miswired.any(each => each.pin == pin) == shows_miswire(self, table, pin)
@@ -160,6 +161,7 @@ pub fn PinMap.check(self, table: [Reading]) -> Report fails UnknownPin {
   signals_on = signals_reached(table)
   pins_on = pins_reached(table)
 
+  // The index shows the same shorts as the rows do.
   prove every signal, pins in pins_on {
     is_short(self, signal, pins) == shows_short(self, table, signal)
   } by {
@@ -177,6 +179,7 @@ pub fn PinMap.check(self, table: [Reading]) -> Report fails UnknownPin {
     }
   }
 
+  // The indexes show the same miswires too.
   prove every at, expected in @signals {
     (signals_on.get(at + 1) is some(found) and is_miswired(expected, found, pins_on))
       == shows_miswire(self, table, at + 1)
@@ -273,39 +276,6 @@ fn is_short(map: PinMap, signal: Str, pins: Set<Int>) -> Bool {
   pins.size > 1 and pins.any(pin => map.signal(pin) != signal)
 }
 
-proof fn short_in_table(map: PinMap, table: [Reading], signal: Str, pins: Set<Int>) {
-  require every pin: Int { pins.has(pin) == reaches(table, pin, signal) }
-
-  claim is_short(map, signal, pins) == shows_short(map, table, signal)
-
-  prove every pin in pins { (pins.size > 1) == reaches_another(table, pin, signal) } by {
-    shared_in_table(table, pin, signal, pins)
-  }
-
-  prove every row in table {
-    if row.signal == signal { pins.has(row.pin) }
-  }
-}
-
-proof fn shared_in_table(table: [Reading], pin: Int, signal: Str, pins: Set<Int>) {
-  require pins.has(pin), every other: Int { pins.has(other) == reaches(table, other, signal) }
-
-  claim (pins.size > 1) == reaches_another(table, pin, signal)
-
-  spec keys = pins.keys()
-  if pins.size > 1 {
-    prove pins.has(keys[0]) and pins.has(keys[1]) and keys[0] != keys[1]
-  } else {
-    prove every row in table {
-      if row.signal == signal {
-        pins.has(row.pin) and keys.has(row.pin) and row.pin == keys[0]
-      }
-    }
-
-    prove keys.has(pin) and pin == keys[0]
-  }
-}
-
 // Says that the list has the set's items, in rising order.
 spec fn lists<T: Copy + Key + Ordered>(set: Set<T>, items: [T]) -> Bool {
   rises(items) and every item: T { items.has(item) == set.has(item) }
@@ -354,13 +324,10 @@ fn sort_without_repeats(edit groups: List<List<Int>>) {
   claim every group in groups { (old groups).has(group) }
   claim rises(groups)
 
+  // The prover doesn't assume that `<` on lists is an order that can be sorted by.
   prove is_strict_weak_order(groups, (a, b) => a < b)
   groups.sort()
-  prove every at in 1..groups.size { not (groups[at] < groups[at - 1]) }
-  prove every at in 1..groups.size { groups[at - 1] <= groups[at] }
   groups.dedup()
-  prove every at in 1..groups.size { groups[at - 1] != groups[at] }
-  prove every at in 1..groups.size { not (groups[at] < groups[at - 1]) }
 }
 
 // If a pin has its own signal, and shares each of its others with another pin, the short explains
@@ -372,45 +339,6 @@ fn is_miswired(expected: Str, found: Set<Text>, pins_on: PinsOnSignal) -> Bool {
 
 fn is_shared(signal: Str, pins_on: PinsOnSignal) -> Bool {
   pins_on.get(signal) is some(pins) and pins.size > 1
-}
-
-proof fn miswire_in_table(
-  map: PinMap,
-  table: [Reading],
-  pin: Int,
-  signals_on: SignalsOnPin,
-  pins_on: PinsOnSignal,
-) {
-  require signals_on.has(pin) == is_wired(table, pin)
-  require if signals_on.get(pin) is some(found) {
-    every signal: Text { found.has(signal) == reaches(table, pin, signal) }
-  }
-
-  require every row in table {
-    if row.signal is some(signal) { pins_on.has(signal) }
-  }
-
-  require every signal, pins in pins_on {
-    every other: Int { pins.has(other) == reaches(table, other, signal) }
-  }
-
-  claim shows_miswire(map, table, pin)
-    == (map.signal(pin) is some(own)
-      and signals_on.get(pin) is some(found)
-      and is_miswired(own, found, pins_on))
-
-  if signals_on.get(pin) is some(found) {
-    prove every signal in found {
-      is_shared(signal, pins_on) == reaches_another(table, pin, signal)
-    } by {
-      prove reaches(table, pin, signal) and pins_on.has(signal)
-      shared_in_table(table, pin, signal, pins_on[signal])
-    }
-
-    prove every row in table {
-      if row.pin == pin and row.signal is some(signal) { found.has(signal) }
-    }
-  }
 }
 
 fn find_miswires(map: PinMap, signals_on: SignalsOnPin, pins_on: PinsOnSignal) -> List<Miswire> {
@@ -436,7 +364,6 @@ fn find_miswires(map: PinMap, signals_on: SignalsOnPin, pins_on: PinsOnSignal) -
   var miswired = List<Miswire>()
   for at, expected in map.signals {
     invariant every each in miswired { each.pin <= at }
-    invariant every i in 1..miswired.size { miswired[i - 1].pin < miswired[i].pin }
 
     pin = at + 1
     if signals_on.get(pin) is some(found) and is_miswired(expected, found, pins_on) {

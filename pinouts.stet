@@ -2,7 +2,7 @@
 
 pub module
 
-part pin_map, walk, continuity, messages
+part pin_map, walk, continuity, lemmas, messages
 
 import json
 import type_parts { Array, End, Range, Refused, Rule }

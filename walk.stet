@@ -111,7 +111,7 @@ spec fn are_ends(ranges: [Range], low: Int?, high: Int?) -> Bool {
   }
 }
 
-// The numbers just inside and just outside a run settle where its ends are.
+// If the ranges allow just one run of numbers, their ends are that run's.
 proof fn ends_of_run(ranges: [Range], low: Int?, high: Int?, count: Size) {
   require are_ends(ranges, low, high)
 
@@ -119,9 +119,6 @@ proof fn ends_of_run(ranges: [Range], low: Int?, high: Int?, count: Size) {
     if count > 0 and allows_just(ranges, first, count) {
       low == first and high == first + count - 1
     }
-  } by {
-    prove allows(ranges, first) and allows(ranges, first + count - 1)
-    prove not allows(ranges, first - 1) and not allows(ranges, first + count)
   }
 }
 
