@@ -84,20 +84,29 @@ Maps, refusals and reports can all be printed.
 
 ## What's proved
 
-Given the first pin and the size that were read for each field:
+Given the ranges that were collected for an integer or an array of them, with their bounds as numbers:
+- It's recorded once, under the path that it was given, either with a first pin or as a bad field.
+- It gets a first pin only if its ranges allow just that number, or just its bus's pins. If they do, and that number is from 0 to 2^56, it isn't a bad field.
+
+Given the first pin and the size that were recorded for each field:
 - A description is accepted exactly when no field is bad, each pin from 1 to the count is claimed once, and no other pin is claimed.
-- An accepted map has that many pins, with each signal on the pin that it claimed. A bus of n items has n consecutive pins, in item order.
-- A refusal lists exactly the shared, out-of-range and unassigned pins, and names every signal that claims a shared or out-of-range one.
+- An accepted map has that many pins, with each signal on the pin that it claimed. A bus of n items has n consecutive pins, in item order, and item i's path is the bus's with `[i]` after it.
+- A refusal lists exactly the shared, out-of-range and unassigned pins, each list in rising order with no repeats. For a shared or out-of-range pin, it names exactly the signals that claim it, in the order that their fields were recorded.
 
 For any map and table:
-- The table is rejected exactly when it has a pin that the connector doesn't.
+- The table is rejected exactly when it has a pin that the connector doesn't, and `UnknownPin` names the first such pin.
 - The report is empty exactly when every pin reaches its own signal and no other.
 - A pin is reported as open exactly when it reaches no signal.
+- A group is reported as a short exactly when it's all the pins that reach some signal, there are at least two, and at least one of them shouldn't carry it.
+- A pin is reported as miswired exactly when it reaches a signal that isn't its own, and either lacks its own or is the only pin to reach that one. The entry has the pin's own signal, and exactly the ones that it reaches.
+- Every list in a report is in rising order, with no repeats.
+- A pin that reaches a wrong signal is always somewhere in the report. One that reaches just its own signal, which no other pin reaches, never is.
 
 No index, lookup or sum in the package's own code can go out of range.
 
 ## What's only tested
 
-- Walking a type to read its fields' rules and sizes, spelling their paths, and stopping the build.
-- Which pins are listed as shorted or miswired. That's compared with a plain version on all 4,096 tables of three pins and four signals.
-- The order of each list, and the wording of messages.
+- Walking a type: visiting every field in order, collecting its rules, reading their bounds and an array's size, and passing paths down. Two steps of that are proved, which are joining a name to its parent's path and picking a field's ranges out of its record's, but not that the walk gives them the right values. Besides fixed types, test/generated_types.stet writes 60 connectors, with nested records, tuples and buses, and compares each one's map with the map that it was written from.
+- Which `problem` a bad field is given.
+- That `derive` and `pin_map` pass on what the walk found, and that a mistake stops the build.
+- The wording of messages, and that they leave out no pin or signal.
