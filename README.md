@@ -86,7 +86,7 @@ Maps, refusals and reports can all be printed.
 
 Given the ranges that were collected for an integer or an array of them, with their bounds as numbers:
 - It's recorded once, under the path that it was given, either with a first pin or as a bad field.
-- It gets a first pin only if its ranges allow just that number, or just its bus's pins. If they do, and that number is from 0 to 2^56, it isn't a bad field.
+- It gets a first pin only if its ranges allow just that number, or just its bus's pins. If they do, and the lowest number that they allow is from 0 to 2^56, it isn't a bad field.
 
 Given the first pin and the size that were recorded for each field:
 - A description is accepted exactly when no field is bad, each pin from 1 to the count is claimed once, and no other pin is claimed.
