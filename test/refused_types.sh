@@ -1,0 +1,51 @@
+#!/bin/sh
+# A type that can't describe signals has to stop the build. These programs call `derive`, so a
+# refusal can't be what stops them.
+set -e
+
+# They're a project of their own, as a user's is, since a line inside this package lends private
+# fields without `may read`.
+rm -rf tmp/refused_types
+mkdir -p tmp/refused_types
+cd tmp/refused_types
+head -n 1 ../../package.stet > package.stet
+stet add ../.. harness/pinouts > add.log 2>&1 || { cat add.log; exit 1; }
+
+# Builds a program that prints the map of a one-pin Plug. Each argument is a line that it declares.
+build_with() {
+  {
+    echo 'import harness/pinouts'
+    echo 'type One = Int where it == 1'
+    printf '%s\n' "$@"
+    echo 'fn main() { Console.print("{pinouts.derive<Plug>(1)}") }'
+  } > plug.stet
+  stet build plug.stet --dev -o plug > build.log 2>&1
+}
+
+expect_map() {
+  map=$1
+  shift
+  build_with "$@" || { cat build.log; exit 1; }
+  test "$(./plug)" = "$map" || { echo "this doesn't give $map: $*"; exit 1; }
+}
+
+expect_error() {
+  message=$1
+  shift
+  if build_with "$@"; then
+    echo "this was built: $*"
+    exit 1
+  fi
+  grep -qF "$message" build.log || { cat build.log; exit 1; }
+}
+
+not_integer='A signal is an integer whose rule gives its pin'
+
+expect_map '1: power' 'data Plug { power: One }'
+
+# A rating of 1 volt isn't pin 1.
+expect_error "$not_integer" \
+  'type Volts = Decimal(2)' 'Volts is pinouts.Signals' 'data Plug { rating: Volts where it == 1 }'
+
+# A record whose line doesn't lend its private fields isn't a signal that lacks a rule.
+expect_error 'may read' 'type Plug { power: One }' 'Plug is pinouts.Signals'
