@@ -49,3 +49,27 @@ expect_error "$not_integer" \
 
 # A record whose line doesn't lend its private fields isn't a signal that lacks a rule.
 expect_error 'may read' 'type Plug { power: One }' 'Plug is pinouts.Signals'
+
+# Only an integer is a signal, whatever line its type has, and wherever it's held.
+while IFS='|' read -r holder path; do
+  set -- 'Held is pinouts.Signals' 'data Inner { held: Held }' 'type Wrapped = distinct Box<Held>' \
+    "data Plug { a: $holder }"
+
+  expect_map "1: $path" 'type Held = u8 where it == 1' "$@"
+  expect_map "1: $path" 'type Held = distinct Int where it == 1' "$@"
+  expect_error "$not_integer" 'type Held = low | high' "$@"
+  expect_error "$not_integer" 'type Held = spare | wired(One)' "$@"
+  expect_error "$not_integer" 'type Held = Decimal(0)' "$@"
+  expect_error "$not_integer" 'type Held = distinct F64 where it == 1' "$@"
+  expect_error "$not_integer" 'type Held = distinct Text' "$@"
+  expect_error "$not_integer" 'data Pcb { nets: List<Int> }' 'type Held = index of Pcb.nets' "$@"
+  expect_error 'may read' 'type Held { power: One }' "$@"
+done <<END
+Held|a
+[Held; 1]|a[0]
+Box<Held>|a
+Frozen<Held>|a
+Wrapped|a
+(Held, ())|a.0
+Inner|a.held
+END
