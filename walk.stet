@@ -5,21 +5,24 @@ part of pinouts
 // A type that describes signals: an integer with a range rule, an array of those, or a record of
 // any of them. A `data` record meets it without a line.
 pub trait Signals reads {
-  // The default is for integers.
-  internal find_fields(at: Position, edit found: Findings) uses nothing { found.add_number(at) }
+  // This has no default, which any type could get by writing a line.
+  internal find_fields(at: Position, edit found: Findings) uses nothing
 
   else "A signal is an integer whose rule gives its pin, as in `ground: Int where it == 5`."
 }
 
-Int is Signals
-i8 is Signals
-i16 is Signals
-i32 is Signals
-i128 is Signals
-u8 is Signals
-u16 is Signals
-u32 is Signals
-u64 is Signals
+// The types that can hold a pin number. Other packages can't add one.
+internal trait Integer {}
+
+Int is Integer
+i8 is Integer
+i16 is Integer
+i32 is Integer
+i128 is Integer
+u8 is Integer
+u16 is Integer
+u32 is Integer
+u64 is Integer
 
 // Each `where` on a field or a named type wraps the type beneath it.
 every wrapper of Signals is Signals {
@@ -41,6 +44,11 @@ every record of Signals is Signals {
       )
     }
   }
+}
+
+// Blocks are tried in order, so the wrappers' has already collected this integer's rules.
+every Integer is Signals {
+  fn find_fields(at: Position, edit found: Findings) { found.add_number(at) }
 }
 
 Array<Item: Signals, size> is Signals {
