@@ -73,3 +73,7 @@ Wrapped|a
 (Held, ())|a.0
 Inner|a.held
 END
+
+endless='contains itself'
+
+expect_error "$endless" 'data Plug { power: One, next: Box<Plug> }'
