@@ -77,3 +77,18 @@ END
 endless='contains itself'
 
 expect_error "$endless" 'data Plug { power: One, next: Box<Plug> }'
+
+# The walk has to end, whatever leads back to a type, and wherever that type is. One that's only
+# repeated has an end, and so does one that skips the field that leads back.
+for holder in 'Box<T>' 'Frozen<T>' '(Box<T>, ())' '[Box<T>; 1]' 'Inner<Box<T>>' 'Wrapped<T>'; do
+  set -- 'data Inner<T> { held: T }' 'type Wrapped<T> = distinct Box<T>' "type Holder<T> = $holder"
+
+  expect_error "$endless" 'data Plug { next: Holder<Plug> }' "$@"
+  expect_error "$endless" 'data Plug { a: Socket }' 'data Socket { b: Holder<Plug> }' "$@"
+  expect_error "$endless" 'data Plug { a: Chain }' 'data Chain { next: Holder<Chain> }' "$@"
+  expect_error "$endless" 'type Plug = distinct Holder<Plug>' "$@"
+  expect_map '1: a' 'data Plug { a: One, b: Holder<Plug> }' \
+    'Plug is pinouts.Signals { skip b }' "$@"
+done
+
+expect_map '1: held.held' 'data Inner<T> { held: T }' 'type Plug = Inner<Box<Inner<Box<One>>>>'
