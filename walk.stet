@@ -26,14 +26,20 @@ u64 is Integer
 
 // Each `where` on a field or a named type wraps the type beneath it.
 every wrapper of Signals is Signals {
+  const end_check: () = stop_build_if_endless(Self.facts.full_name, Self.facts.nests)
+
   fn find_fields(at: Position, edit found: Findings) {
+    end_check
     inner = Position { ..at, ranges: at.ranges + ranges_of(Self.facts.rules) }
     for part<F> in Self { F.find_fields(inner, edit found) }
   }
 }
 
 every record of Signals is Signals {
+  const end_check: () = stop_build_if_endless(Self.facts.full_name, Self.facts.nests)
+
   fn find_fields(at: Position, edit found: Findings) {
+    end_check
     if at.bus_size is not none { return found.add_bad_field(at, :compound_items) }
     ranges = ranges_of(Self.facts.rules)
     for part<F> in Self {
@@ -55,6 +61,14 @@ Array<Item: Signals, size> is Signals {
   fn find_fields(at: Position, edit found: Findings) {
     if at.bus_size is not none { return found.add_bad_field(at, :compound_items) }
     Item.find_fields(Position { path: at.path, bus_size: size }, edit found)
+  }
+}
+
+// The walk of a type that contains itself would never end. A block's constant is only worked out if
+// its code names it, so each `find_fields` that goes through parts names its `end_check`.
+fn stop_build_if_endless(type_name: Str, contains_itself: Bool) fails Refused {
+  if contains_itself {
+    fail Refused { message: "`{type_name}` contains itself, so its signals would never end" }
   }
 }
 
