@@ -82,9 +82,24 @@ internal type Findings { fields: List<Field> = [], bad_fields: List<BadField> = 
 spec fn allows(ranges: [Range], number: Int) -> Bool {
   every range in ranges {
     if range.part == "" and range.unit == :number {
-      (if whole_end(range.low) is some(low) { low <= number })
-        and (if whole_end(range.high) is some(high) { number <= high })
+      (if range.low is some(low) { meets_low(low, number) })
+        and (if range.high is some(high) { meets_high(high, number) })
     }
+  }
+}
+
+// A bound with no `whole` is beyond every Int, on the side that its sign gives.
+spec fn meets_low(low: End, number: Int) -> Bool {
+  match low.whole {
+    some(whole) => number > whole or (number == whole and not low.is_open)
+    none => low.words.starts_with("-")
+  }
+}
+
+spec fn meets_high(high: End, number: Int) -> Bool {
+  match high.whole {
+    some(whole) => number < whole or (number == whole and not high.is_open)
+    none => not high.words.starts_with("-")
   }
 }
 
@@ -125,7 +140,7 @@ fn Findings.add_number(edit self, at: Position) {
 }
 
 // Says that these are the lowest and the highest number that the ranges allow. None is no limit.
-spec fn are_ends(ranges: [Range], low: Int?, high: Int?) -> Bool {
+spec fn are_ends(ranges: [Range], low: i128?, high: i128?) -> Bool {
   every number: Int {
     allows(ranges, number)
       == ((if low is some(first) { first <= number })
@@ -134,7 +149,7 @@ spec fn are_ends(ranges: [Range], low: Int?, high: Int?) -> Bool {
 }
 
 // If the ranges allow just one run of numbers, their ends are that run's.
-proof fn ends_of_run(ranges: [Range], low: Int?, high: Int?, count: Size) {
+proof fn ends_of_run(ranges: [Range], low: i128?, high: i128?, count: Size) {
   require are_ends(ranges, low, high)
 
   claim every first: Size {
@@ -144,13 +159,13 @@ proof fn ends_of_run(ranges: [Range], low: Int?, high: Int?, count: Size) {
   }
 }
 
-fn tightest_ends(ranges: [Range]) -> (Int?, Int?) {
+fn tightest_ends(ranges: [Range]) -> (i128?, i128?) {
   claim are_ends(ranges, result.0, result.1)
 
   own = ranges.filter(range => range.part == "" and range.unit == :number)
   (
-    own.filter_map(range => whole_end(range.low)).max(),
-    own.filter_map(range => whole_end(range.high)).min(),
+    own.filter_map(range => closed_end(range.low, 1)).max(),
+    own.filter_map(range => closed_end(range.high, -1)).min(),
   )
 }
 
@@ -160,7 +175,7 @@ fn Findings.add_bad_field(edit self, at: Position, problem: FieldProblem) {
 
 // Returns the first pin of a field that takes `width` pins, if its rules allow either just that
 // number, or exactly the pins that it takes. Any other range would need a guess.
-fn first_pin_between(low: Int?, high: Int?, width: Size) -> Size? {
+fn first_pin_between(low: i128?, high: i128?, width: Size) -> Size? {
   claim if result is some(pin) { low == pin }
   claim (result is not none)
     == (low is some(first)
@@ -173,13 +188,15 @@ fn first_pin_between(low: Int?, high: Int?, width: Size) -> Size? {
   if last == first or last == first + width - 1 { first } else { none }
 }
 
-// An integer's bounds arrive closed, so `it < 4` has the end 3. One that doesn't fit in an Int has
-// only its words, and the nearest Int stands in for it, since no pin lies between the two.
-fn whole_end(end: End?) -> Int? {
+// Returns the number at one end of a range, where `inward` is the step from that end into the
+// range. A bound that doesn't fit in an Int has only its words, and the first number past the Ints
+// stands in for it.
+fn closed_end(end: End?, inward: i8) -> i128? {
   bound = try end
   match bound.whole {
-    some(whole) => if bound.is_open { none } else { whole }
-    none => if bound.words.starts_with("-") { Int.min_value() } else { Int.max_value() }
+    some(whole) => if bound.is_open { i128(whole) + inward } else { i128(whole) }
+    none if bound.words.starts_with("-") => i128(Int.min_value()) - 1
+    none => i128(Int.max_value()) + 1
   }
 }
 
