@@ -47,7 +47,9 @@ demo/main.stet is a longer example.
 | `data: [DataPin; 2]` | One for each item, in order. The items' rule gives either exactly those pins, or just the first, as in `it == 3` | `data[0]`, `data[1]` |
 | `serial: Serial`, a record or a tuple | Its own fields' pins, numbered on the whole connector | `serial.transmit`, or `serial.0` |
 
-A rule can be on the field, on a named type, or on the record that has the field. It has to compare with numbers or constants, so `it == 1 or it == 2` isn't a range. A field is refused if its pins would be a guess, and so is a pin outside 1 to `pin_count`.
+A rule can be on the field, on a named type, or on the record that has the field. It has to use `==`, `<`, `<=`, `>` or `>=`, with numbers or with constants that call no function. So `it == 1 or it == 2`, `it != 2` and `it is 3..=6` aren't ranges, and nor is `it == n` for a type's parameter `n`. A field is refused if its ranges would leave its pins a guess, and so is a pin outside 1 to `pin_count`.
+
+**A rule that isn't a range is ignored, even if it contradicts the map.** A bus whose items say `where 1 <= it <= 3, it != 2` still gets pin 2.
 
 On a record, each rule has to be about just one of that record's own fields, so put commas between them:
 
@@ -84,7 +86,7 @@ Maps, refusals and reports can all be printed.
 
 ## What's proved
 
-Given the ranges that were collected for an integer or an array of them, with their bounds as numbers:
+Given the ranges that were collected for an integer or an array of them:
 - It's recorded once, under the path that it was given, either with a first pin or as a bad field.
 - It gets a first pin only if its ranges allow just that number, or just its bus's pins. If they do, and the lowest number that they allow is from 0 to 2^56, it isn't a bad field.
 
@@ -106,7 +108,8 @@ No index, lookup or sum in the package's own code can go out of range.
 
 ## What's only tested
 
-- Walking a type: visiting every field in order, collecting its rules, reading their bounds and an array's size, and passing paths down. Two steps of that are proved, which are joining a name to its parent's path and picking a field's ranges out of its record's, but not that the walk gives them the right values. Besides fixed types, test/generated_types.stet writes 60 connectors, with nested records, tuples and buses, and compares each one's map with the map that it was written from.
+- Walking a type: visiting every field in order, collecting its range rules, reading an array's size, and passing paths down. Two steps of that are proved, which are joining a name to its parent's path and picking a field's ranges out of its record's, but not that the walk gives them the right values. Besides fixed types, test/generated_types.stet writes 60 connectors, with nested records, tuples and buses, and compares each one's map with the map that it was written from.
+- That a type is a compile error if it contains itself, or has a field that can't be a signal.
 - Which `problem` a bad field is given.
 - That `derive` and `pin_map` pass on what the walk found, and that a mistake stops the build.
 - The wording of messages, and that they leave out no pin or signal.
