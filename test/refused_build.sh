@@ -10,6 +10,8 @@ build_with() {
   cat > fan.stet <<END
 import pinouts
 
+type NotTwo = Int where 1 <= it <= 3, it != 2
+
 data Fan { $1 }
 
 Fan is pinouts.Connector { pin_count = 3 }
@@ -39,6 +41,7 @@ expect_refusal 'a: Int where it == 1, b: Int where it == 2' 'no signal is assign
 expect_refusal "$good, d: Int where it == 3" 'pin 3 is claimed by c and d'
 expect_refusal "$good, d: Int where it == 4" 'the connector has no pin 4 for d'
 expect_refusal "$good, d: Int" 'd needs a range rule that allows one pin number'
+expect_refusal 'd: [NotTwo; 3]' "d has the rule \`it != 2\`, which isn't a range"
 
 for other in Text Bool F64 'Int?' 'List<Int>' '[Text; 2]'; do
   expect_refusal "$good, d: $other" 'A signal is an integer whose rule gives its pin'

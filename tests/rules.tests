@@ -1,0 +1,45 @@
+// What a user is told about a rule that the map can't follow.
+
+import pinouts { Signals }
+
+// Returns the text of T's map, or of its refusal.
+fn outcome<T: Signals>(pin_count: Size) -> Text {
+  map = pinouts.derive<T>(pin_count) catch refusal { return "{refusal}" }
+  "{map}"
+}
+
+type NotTwo = Int where 1 <= it <= 3, it != 2
+data Gapped { d: [NotTwo; 3] }
+
+test "a rule on a bus's items that isn't a range is refused, and leaves no pin unassigned" {
+  expect outcome<Gapped>(3) == "d has the rule `it != 2`, which isn't a range"
+}
+
+type Lane = Int where 1 <= it <= 4
+data Plug { data: [Lane; 4] } where data[0] == 4, data[3] == 1
+data Socket { data: [Lane; 4] where it[0] == 4 }
+
+test "a bus that's meant to run backward is refused" {
+  expect outcome<Plug>(4).split_text("; ").list() == [
+    "Plug has the rule `data[0] == 4`, which isn't a range",
+    "Plug has the rule `data[3] == 1`, which isn't a range",
+  ]
+  expect outcome<Socket>(4) == "data has the rule `it[0] == 4`, which isn't a range"
+}
+
+data Pair { p: Int where it == 1, n: Int where it == 2 } where p < n
+data Cable { pair: Pair }
+
+test "a harmless rule is refused too, beside the other mistakes" {
+  expect outcome<Cable>(3)
+    == "pair has the rule `p < n`, which isn't a range; no signal is assigned to pin 3"
+}
+
+data Labeled { a: Int where it == 1, b: Int where it == 2, part: Text where it.starts_with("J") }
+  where part.size <= 10
+
+Labeled is Signals { skip part }
+
+test "a skipped field's own rules don't count, and nor does its record's range on it" {
+  expect outcome<Labeled>(2) == "1: a\n2: b"
+}
