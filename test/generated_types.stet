@@ -1,11 +1,12 @@
 // A test can't generate types, so this script writes a program that declares many, and runs it.
 // Each connector starts from the map that it should have, and its rules are written to fit that.
+// Half of them also get stray rules, which aren't ranges. Their refusals have to list just those.
 
 import exec
 import io
 import random
 
-const connector_count = 60
+const connector_count = 120
 const max_depth = 5
 const integers: List<Text> = ["Int", "Size", "i8", "i16", "i32", "i128", "u8", "u16", "u32", "u64"]
 
@@ -20,11 +21,16 @@ type Writer {
   declarations: List<Text> = [],
   // The map of the connector that's being written.
   paths: List<Text> = [],
+  has_strays: Bool = false,
+  // What its refusal should say of each stray rule.
+  complaints: List<Text> = [],
 }
+
+fn Writer.next_name(self) -> Text { "T{@declarations.size}" }
 
 // Declares a type, such as `type T7 = Int`, and returns its name.
 fn Writer.declare(edit self, keyword: Str, definition: Str) -> Text {
-  name = "T{@declarations.size}"
+  name = @next_name()
   @declarations.push("{keyword} {name} {definition}")
   name
 }
@@ -57,6 +63,32 @@ fn Writer.ranged(edit self, low: Int, high: Int) -> Text {
   }
 }
 
+fn Writer.wants_stray(edit self) -> Bool { @has_strays and @rng.chance(0.15) }
+
+// Returns a rule about `name` that isn't a range, and that the refusal should put at `path`.
+fn Writer.stray_rule(edit self, name: Str, path: Str) -> Text {
+  call = "holds({name}, {@complaints.size})"
+  rule = match @rng.below(3) {
+    0 => "not {call}"
+    1 => "{call} or holds({name}, -1)"
+    else => call
+  }
+
+  @complaints.push("{path} has the rule `{rule}`, which isn't a range")
+  rule
+}
+
+// Returns the type for the value at `path`, perhaps inside named types that have stray rules.
+fn Writer.with_strays(edit self, inner: Str, path: Str) -> Text {
+  var outer = Text(inner)
+  while @wants_stray() {
+    rule = @stray_rule("it", path)
+    outer = @declare("type", "= {outer} where {rule}")
+  }
+
+  outer
+}
+
 // Gives a signal the next pin, and returns that.
 fn Writer.assign(edit self, path: Str) -> Int {
   @paths.push(path)
@@ -67,7 +99,7 @@ fn Writer.assign(edit self, path: Str) -> Int {
 // allow(may-not-terminate): `depth` falls with each record or tuple, and none is written at 0.
 fn Writer.field_type(edit self, path: Str, depth: Int) -> Text {
   may_nest = depth > 0 and @paths.size < enough_pins
-  match @rng.below(if may_nest { 8 } else { 2 }) {
+  inner = match @rng.below(if may_nest { 8 } else { 2 }) {
     0 => {
       pin = @assign(path)
       @ranged(pin, pin)
@@ -76,6 +108,8 @@ fn Writer.field_type(edit self, path: Str, depth: Int) -> Text {
     2 => @tuple("{path}.", depth - 1)
     else => @record("{path}.", depth - 1)
   }
+
+  @with_strays(inner, path)
 }
 
 fn Writer.bus(edit self, path: Str) -> Text {
@@ -84,7 +118,8 @@ fn Writer.bus(edit self, path: Str) -> Text {
   first = @paths.size + 1
   for item in 0..size { _ = @assign("{path}[{item}]") }
   last = if @rng.chance(0.5) { first } else { @paths.size }
-  "[{@ranged(first, last)}; {size}]"
+  item = @ranged(first, last)
+  "[{@with_strays(item, path)}; {size}]"
 }
 
 // The second item gets its pins first, so the pins' order isn't that of the declarations.
@@ -97,9 +132,12 @@ fn Writer.tuple(edit self, prefix: Str, depth: Int) -> Text {
 fn Writer.record(edit self, prefix: Str, depth: Int) -> Text {
   var fields = List<Text>(), rules = List<Text>()
   field_count = 1 + @rng.below(names.size)
-  for name in @rng.sample(names, field_count) {
+  field_names = @rng.sample(names, field_count)
+  for name in field_names {
     if @rng.chance(0.6) {
-      fields.push("{name}: {@field_type("{prefix}{name}", depth)}")
+      var field = "{name}: {@field_type("{prefix}{name}", depth)}"
+      if @wants_stray() { field.add(" where {@stray_rule("it", "{prefix}{name}")}") }
+      fields.push(field)
       continue
     }
 
@@ -117,28 +155,59 @@ fn Writer.record(edit self, prefix: Str, depth: Int) -> Text {
     }
   }
 
+  own_path = if prefix.is_empty() { @next_name() } else { Text(prefix.trim_suffix(".")) }
+  for name in field_names {
+    if @wants_stray() {
+      rules.insert(@rng.below(rules.size + 1), @stray_rule(name, own_path))
+    }
+  }
+
   @rng.shuffle(edit fields)
   where_clause = if rules.is_empty() { "" } else { " where {rules.join(", ")}" }
   @declare("data", "\{ {fields.join(", ")} }{where_clause}")
 }
 
+// The program's first lines. It prints a refusal's complaints sorted, one on each line.
+const preamble = """
+  import pinouts
+
+  fn holds<T>(_value: T, number: Int) -> Bool \{ number >= 0 }
+
+  fn complaints<T: pinouts.Signals>(pin_count: Size) -> Text \{
+    _ = pinouts.derive<T>(pin_count) catch refusal \{
+      return "\{refusal}".split_text("; ").map(each => Text(each)).sorted().join("\\n")
+    }
+
+    "accepted"
+  }
+  """
+
 fn main() -> u8 {
   var writer = Writer { rng: random.new(1) }, prints = "", expected = List<Text>()
-  for _ in 0..connector_count {
+  for count in 0..connector_count {
     writer.paths.clear()
+    writer.complaints.clear()
+    writer.has_strays = count >= connector_count / 2
     connector = writer.record("", max_depth)
+    prints.add("  Console.print(\"{connector}\")\n")
+    expected.push(connector)
+    if not writer.complaints.is_empty() {
+      prints.add("  Console.print(complaints<{connector}>({writer.paths.size}))\n")
+      expected += writer.complaints.sorted()
+      continue
+    }
+
     writer.declarations.push(
       "{connector} is pinouts.Connector \{ pin_count = {writer.paths.size} }"
     )
-    prints.add("  Console.print(\"{connector}\\n\{pinouts.pin_map<{connector}>()}\")\n")
-    expected.push(connector)
+    prints.add("  Console.print(\"\{pinouts.pin_map<{connector}>()}\")\n")
     for at, path in writer.paths { expected.push("{at + 1}: {path}") }
   }
 
   io.make_folders("tmp/generated_types")
   io.save(
     "tmp/generated_types/main.stet",
-    "import pinouts\n\n{writer.declarations.join("\n")}\n\nfn main() \{\n{prints}}\n",
+    "{preamble}\n\n{writer.declarations.join("\n")}\n\nfn main() \{\n{prints}}\n",
   )
 
   printed = exec.output("stet run tmp/generated_types/main.stet")
