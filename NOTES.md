@@ -1,7 +1,7 @@
 # Notes
 
 ## Open questions
-- **Should a rule that isn't a range be refused?** Stet gives no range for it, so it's ignored, and an accepted map can contradict its own type. A bus of `Int where 1 <= it <= 3, it != 2` gets pin 2. A bus that's meant to run backward, by `where data[0] == 4, data[3] == 1`, gets pins 1 to 4 in item order. Fields on pins 1 and 2 keep them under `where a == 2 and b == 1`. Refusing such rules would stop all three, but would also refuse harmless ones, such as `where a < b`.
+- **Is a type's `claim` a rule?** The package can't usually see one, since Stet only shows a type's claims if it has a line such as `Json`. So a claim that contradicts the map is normally passed over, and one that's shown is refused as not being a range.
 - **Should a pin pass if one row says that it's open and another has its signal?** It does, since a row with no signal changes nothing for a pin that has others. So if a table joins several runs of the tester, a loose contact passes. It could be reported as open, or the table could be rejected.
 - **Is a blank signal an open pin?** Only `none` is. If a caller passes a tester's empty cells as `""`, or passes "NC", two open pins are reported as miswired, and as shorted to each other. The harness still fails, but for the wrong faults.
 - **What is a neighbor?** A type doesn't say where its pins sit, and in a two-row connector pin 1 touches pin 6. So a short is reported between any pins, whatever their numbers.
@@ -16,10 +16,12 @@
 4. A bus of n items takes n consecutive pins, in item order.
 5. A tester's table that matches the map gives an empty report.
 6. A bad harness never passes: any other table gives a fault, or is rejected.
+7. An accepted description has no rule on a signal that the package passed over.
 
 ## Other rules
 - A field's range rules all apply together.
-- A field that's refused for its rule takes no pins, so the ones that it was meant to have are listed as unassigned too.
+- A field whose ranges don't give its pins takes none, so the ones that it was meant to have are listed as unassigned too.
+- A rule on the whole connector is listed under the name of the type that it's written on. One inside a bus's records is listed with no index, as in `ports.pair`.
 - A rule for pin 0 is refused as out of range. One for a negative number, or one above 2^56, is refused as giving no pin number.
 - A field that isn't an integer, an array, a record or a tuple is a compile error, and not a `Refusal`, even if its type has a line for `Signals`. So is a type that contains itself. A Box or a Frozen stands for what it holds.
 - A generic type's `Connector` line is only checked for the arguments that the program calls `pin_map` with.

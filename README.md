@@ -49,15 +49,15 @@ demo/main.stet is a longer example.
 
 A rule can be on the field, on a named type, or on the record that has the field. It has to use `==`, `<`, `<=`, `>` or `>=`, with numbers or with constants that call no function. So `it == 1 or it == 2`, `it != 2` and `it is 3..=6` aren't ranges, and nor is `it == n` for a type's parameter `n`. A field is refused if its ranges would leave its pins a guess, and so is a pin outside 1 to `pin_count`.
 
-**A rule that isn't a range is ignored, even if it contradicts the map.** A bus whose items say `where 1 <= it <= 3, it != 2` still gets pin 2.
+**Every rule has to be a range, at any depth.** Any other is refused, even a harmless one such as `where a < b`, since the package can't tell whether the map would contradict it. The refusal has the rule, with the path of the field or inner record that it's on, or the name of the connector's type. Fields still take the pins that their ranges give.
 
 On a record, each rule has to be about just one of that record's own fields, so put commas between them:
 
 | The record's rules | What they give |
 |-|-|
 | `where a == 1, b == 2` | Both pins |
-| `where a == 1 and b == 2` | Neither. It's one rule about two fields, which is ignored, so `a` and `b` are refused unless they have other rules |
-| `where serial.transmit == 7`, or `where data[0] == 3` | Nothing. Put the rule on the inner record, or on the items' type |
+| `where a == 1 and b == 2` | Neither. It's one rule about two fields, so it's refused |
+| `where serial.transmit == 7`, or `where data[0] == 3` | A refusal. Put the rule on the inner record, or on the items' type |
 
 If the record has private fields, or one that isn't a signal, add a line for `Signals`:
 
@@ -68,12 +68,14 @@ Sensor is pinouts.Signals {
 }
 ```
 
+A skipped field's own rules don't count, and nor does a range that its record puts on it, such as `part_number.size <= 10`.
+
 ## Calls
 
 | Call | What it does |
 |-|-|
 | `pin_map<C>()` | Returns the `PinMap` of a type that has a `Connector` line. |
-| `derive<T>(pin_count)` | Returns the map of a type that needs no such line, or fails with a `Refusal`, which lists `bad_fields`, and `shared`, `out_of_range` and `unassigned` pins. |
+| `derive<T>(pin_count)` | Returns the map of a type that needs no such line, or fails with a `Refusal`, which lists `bad_rules`, `bad_fields`, and `shared`, `out_of_range` and `unassigned` pins. |
 | `map.signal(pin)`, `map.pin_count()` | Return the path on a pin, if there's such a pin, and the number of pins. |
 | `map.check(table)` | Returns a `Report`, which `is_empty()` for a good harness. It fails with `UnknownPin` if a row's pin isn't on the connector, and names the first such pin. |
 
@@ -86,13 +88,16 @@ Maps, refusals and reports can all be printed.
 
 ## What's proved
 
+Given the rules of one type, each range is handed on, and exactly the other rules are recorded as bad, as they were written. That changes no field.
+
 Given the ranges that were collected for an integer or an array of them:
 - It's recorded once, under the path that it was given, either with a first pin or as a bad field.
 - It gets a first pin only if its ranges allow just that number, or just its bus's pins. If they do, and the lowest number that they allow is from 0 to 2^56, it isn't a bad field.
 
 Given the first pin and the size that were recorded for each field:
-- A description is accepted exactly when no field is bad, each pin from 1 to the count is claimed once, and no other pin is claimed.
+- A description is accepted exactly when no rule or field is bad, each pin from 1 to the count is claimed once, and no other pin is claimed.
 - An accepted map has that many pins, with each signal on the pin that it claimed. A bus of n items has n consecutive pins, in item order, and item i's path is the bus's with `[i]` after it.
+- A refusal has every bad rule and bad field that was recorded.
 - A refusal lists exactly the shared, out-of-range and unassigned pins, each list in rising order with no repeats. For a shared or out-of-range pin, it names exactly the signals that claim it, in the order that their fields were recorded.
 
 For any map and table:
@@ -108,7 +113,7 @@ No index, lookup or sum in the package's own code can go out of range.
 
 ## What's only tested
 
-- Walking a type: visiting every field in order, collecting its range rules, reading an array's size, and passing paths down. Two steps of that are proved, which are joining a name to its parent's path and picking a field's ranges out of its record's, but not that the walk gives them the right values. Besides fixed types, test/generated_types.stet writes 60 connectors, with nested records, tuples and buses, and compares each one's map with the map that it was written from.
+- Walking a type: visiting every field in order, collecting its rules, reading an array's size, and passing paths down. Two steps of that are proved, which are joining a name to its parent's path and picking a field's ranges out of its record's, but not that the walk gives them the right values. Besides fixed types, test/generated_types.stet writes 120 connectors, with nested records, tuples and buses. It compares each one's map with the map that it was written from, or its refusal with the bad rules that were put in it.
 - That a type is a compile error if it contains itself, or has a field that can't be a signal.
 - Which `problem` a bad field is given.
 - That `derive` and `pin_map` pass on what the walk found, and that a mistake stops the build.

@@ -13,10 +13,10 @@ pub Refusal is Shown {
   fn text(self) -> Text { @messages().join("; ") }
 }
 
-// Returns a sentence for each bad field, shared pin and pin that's out of range, and one that lists
-// the unassigned pins.
+// Returns a sentence for each bad rule, bad field, shared pin and pin that's out of range, and one
+// that lists the unassigned pins.
 fn Refusal.messages(self) -> List<Text> {
-  var messages = @bad_fields.map(field => field.message())
+  var messages = @bad_rules.map(rule => rule.message()) + @bad_fields.map(field => field.message())
   for each in @shared {
     messages.push("pin {each.pin} is claimed by {listed(each.signals)}")
   }
@@ -31,6 +31,8 @@ fn Refusal.messages(self) -> List<Text> {
 
   messages
 }
+
+fn BadRule.message(self) -> Text { "{@path} has the rule `{@source}`, which isn't a range" }
 
 fn BadField.message(self) -> Text {
   match @problem {

@@ -73,20 +73,22 @@ fn claimed_pins(claims: [(u16, List<u16>)]) -> List<ClaimedPin> {
 
 fn as_ints(numbers: [u16]) -> List<Int> { numbers.map(number => Int(number)) }
 
-test "a refusal's text leaves out no field or pin" (
+test "a refusal's text leaves out no rule, field or pin" (
+  rules: List<(u16, u16)>,
   bad: List<u16>,
   shared: List<(u16, List<u16>)>,
   out_of_range: List<(u16, List<u16>)>,
   unassigned: List<u16>,
 ) {
   refusal = Refusal {
+    bad_rules: rules.map(((path, number)) => BadRule { path: "s{path}", source: "it != {number}" }),
     bad_fields: paths_for(bad).map(path => BadField { path, problem: :compound_items }),
     shared: claimed_pins(shared),
     out_of_range: claimed_pins(out_of_range),
     unassigned: as_ints(unassigned),
   }
 
-  var named = as_ints(bad)
+  var named = rules.flat_map(((path, number)) => as_ints([path, number])) + as_ints(bad)
   for (pin, signals) in shared + out_of_range {
     named.push(pin)
     named += as_ints(signals)

@@ -20,12 +20,19 @@ pub fn PinMap.signal(self, pin: Int) -> Str? {
 // Every mistake in a connector's description. Fields are in the order that they're declared, and
 // pins are in rising order.
 pub data Refusal {
+  // A type's rules come before those of the types inside it.
+  bad_rules: List<BadRule> = [],
   bad_fields: List<BadField>,
   shared: List<ClaimedPin>,
   // Pin 0, and pins above the connector's count.
   out_of_range: List<ClaimedPin>,
   unassigned: List<Int>,
 }
+
+// A rule that isn't a range, so that a map might contradict it. `source` is the rule as it was
+// written. `path` is the field or inner record that it's on, or for the whole connector, the name
+// of its type.
+pub data BadRule { path: Text, source: Text }
 
 // A field whose pins can't be read from its type. It takes no pins.
 pub data BadField { path: Text, problem: FieldProblem }
@@ -42,7 +49,8 @@ pub type FieldProblem =
 pub data ClaimedPin { pin: Int, signals: List<Text> }
 
 fn Refusal.is_empty(self) -> Bool {
-  @bad_fields.is_empty()
+  @bad_rules.is_empty()
+    and @bad_fields.is_empty()
     and @shared.is_empty()
     and @out_of_range.is_empty()
     and @unassigned.is_empty()
@@ -96,9 +104,10 @@ spec fn names_all(fields: [Field], pin: Int, signals: [Text]) -> Bool {
   }
 }
 
-fn lay_out(fields: [Field], bad_fields: [BadField], pin_count: Size) -> PinMap fails Refusal {
+fn lay_out(fields: [Field], bad_rules: [BadRule], bad_fields: [BadField], pin_count: Size) -> PinMap
+    fails Refusal {
   claim succeeds
-    == (bad_fields.is_empty() and every pin: Int {
+    == (bad_rules.is_empty() and bad_fields.is_empty() and every pin: Int {
       takers(fields, pin) == if 1 <= pin <= pin_count { 1 } else { 0 }
     })
 
@@ -113,7 +122,10 @@ fn lay_out(fields: [Field], bad_fields: [BadField], pin_count: Size) -> PinMap f
     }
   }
 
-  claim if fails Refusal(refusal) { refusal.bad_fields == bad_fields }
+  claim if fails Refusal(refusal) {
+    refusal.bad_rules == bad_rules and refusal.bad_fields == bad_fields
+  }
+
   claim if fails Refusal(refusal) {
     every pin: Int {
       refusal.unassigned.has(pin) == (1 <= pin <= pin_count and takers(fields, pin) == 0)
@@ -151,6 +163,7 @@ fn lay_out(fields: [Field], bad_fields: [BadField], pin_count: Size) -> PinMap f
 
   claimed = signals_by_pin(fields)
   refusal = Refusal {
+    bad_rules,
     bad_fields,
     shared: shared_pins(claimed),
     out_of_range: out_of_range_pins(claimed, pin_count),

@@ -5,19 +5,19 @@ fn bus(path: Str, first_pin: Size, size: Size) -> Field {
 }
 
 fn refusal_for(fields: [Field], pin_count: Size) -> Refusal {
-  _ = lay_out(fields, [], pin_count) catch refusal { return refusal }
+  _ = lay_out(fields, [], [], pin_count) catch refusal { return refusal }
   panic("the fields were accepted")
 }
 
 test "each signal gets its pin, and a bus gets consecutive ones" {
-  map = lay_out([signal("ground", 5), bus("data", 2, 3), signal("power", 1)], [], 5)
+  map = lay_out([signal("ground", 5), bus("data", 2, 3), signal("power", 1)], [], [], 5)
   expect map.signals == ["power", "data[0]", "data[1]", "data[2]", "ground"]
   expect map.pin_count() == 5 and map.signal(1) == "power" and map.signal(5) == "ground"
   expect map.signal(each(Int.min_value(), 0, 6, Int.max_value())) is none
 }
 
 test "a bus of one is still indexed, and an empty one takes no pins" {
-  expect lay_out([bus("one", 1, 1), bus("empty", 1, 0)], [], 1).signals == ["one[0]"]
+  expect lay_out([bus("one", 1, 1), bus("empty", 1, 0)], [], [], 1).signals == ["one[0]"]
 }
 
 test "a refusal has every mistake, in pin order" {

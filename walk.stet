@@ -30,7 +30,8 @@ every wrapper of Signals is Signals {
 
   fn find_fields(at: Position, edit found: Findings) {
     end_check
-    inner = Position { ..at, ranges: at.ranges + ranges_of(Self.facts.rules) }
+    ranges = found.read_rules(at.name_or(Self.facts.name), Self.facts.rules)
+    inner = Position { ..at, ranges: at.ranges + ranges }
     for part<F> in Self { F.find_fields(inner, edit found) }
   }
 }
@@ -40,12 +41,12 @@ every record of Signals is Signals {
 
   fn find_fields(at: Position, edit found: Findings) {
     end_check
-    if at.bus_size is not none { return found.add_bad_field(at, :compound_items) }
-    ranges = ranges_of(Self.facts.rules)
+    is_refused = found.refuse_if_item(at)
+    ranges = found.read_rules(at.name_or(Self.facts.name), Self.facts.rules)
     for part<F> in Self {
       name = if Self.facts.is_tuple { "{part.index}" } else { part.name }
       F.find_fields(
-        Position { path: child_path(at.path, name), ranges: ranges_on(name, ranges) },
+        Position { path: child_path(at.path, name), ranges: ranges_on(name, ranges), is_refused },
         edit found,
       )
     }
@@ -54,13 +55,15 @@ every record of Signals is Signals {
 
 // Blocks are tried in order, so the wrappers' has already collected this integer's rules.
 every Integer is Signals {
-  fn find_fields(at: Position, edit found: Findings) { found.add_number(at) }
+  fn find_fields(at: Position, edit found: Findings) {
+    if not at.is_refused { found.add_number(at) }
+  }
 }
 
 Array<Item: Signals, size> is Signals {
   fn find_fields(at: Position, edit found: Findings) {
-    if at.bus_size is not none { return found.add_bad_field(at, :compound_items) }
-    Item.find_fields(Position { path: at.path, bus_size: size }, edit found)
+    is_refused = found.refuse_if_item(at)
+    Item.find_fields(Position { path: at.path, bus_size: size, is_refused }, edit found)
   }
 }
 
@@ -74,9 +77,58 @@ fn stop_build_if_endless(type_name: Str, contains_itself: Bool) fails Refused {
 
 // Where the walk is, and the range rules that it has met for the value there. `bus_size` is set
 // inside an array.
-internal data Position { path: Text = "", ranges: List<Range> = [], bus_size: Size? = none }
+internal data Position {
+  path: Text = "",
+  ranges: List<Range> = [],
+  bus_size: Size? = none,
+  // This is inside a field that's already refused, where the walk only looks for bad rules.
+  is_refused: Bool = false,
+}
 
-internal type Findings { fields: List<Field> = [], bad_fields: List<BadField> = [] }
+// The whole connector has no path, so it goes by its type's name.
+fn Position.name_or(self, type_name: Str) -> Str {
+  if @path.is_empty() { type_name } else { @path }
+}
+
+internal type Findings {
+  fields: List<Field> = [],
+  bad_rules: List<BadRule> = [],
+  bad_fields: List<BadField> = [],
+}
+
+// Returns the ranges among one type's rules, and records the rest as bad.
+fn Findings.read_rules(edit self, path: Str, rules: [Rule]) -> List<Range> {
+  // No rule is passed over, and no range is refused.
+  claim every rule in rules {
+    if rule.range is some(range) { result.has(range) }
+  }
+
+  claim @bad_rules
+    == old @bad_rules
+      + rules.filter(rule => rule.range is none).map(rule => BadRule { path, source: rule.source })
+
+  // A bad rule costs no field its pins.
+  claim @fields == old @fields and @bad_fields == old @bad_fields
+
+  var ranges = List<Range>()
+  for rule in rules {
+    match rule.range {
+      some(range) => ranges.push(range)
+      none => @bad_rules.push(BadRule { path, source: rule.source })
+    }
+  }
+
+  ranges
+}
+
+// Refuses a bus whose item is the record or array that's here. Returns whether the walk is now
+// inside a refused field.
+fn Findings.refuse_if_item(edit self, at: Position) -> Bool {
+  if at.is_refused { return true }
+  if at.bus_size is none { return false }
+  @add_bad_field(at, :compound_items)
+  true
+}
 
 // Says that the number meets every range that limits the value itself.
 spec fn allows(ranges: [Range], number: Int) -> Bool {
@@ -199,8 +251,6 @@ fn closed_end(end: End?, inward: i8) -> i128? {
     none => i128(Int.max_value()) + 1
   }
 }
-
-fn ranges_of(rules: [Rule]) -> List<Range> { rules.filter_map(rule => rule.range) }
 
 // Returns the ranges that a record puts on one field, as if they were the field's own.
 fn ranges_on(name: Str, ranges: [Range]) -> List<Range> {

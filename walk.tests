@@ -7,6 +7,8 @@ const no_mistakes = Refusal { bad_fields: [], shared: [], out_of_range: [], unas
 
 fn no_single_pin(path: Str) -> BadField { BadField { path, problem: :no_single_pin } }
 
+fn bad_rule(path: Str, source: Str) -> BadRule { BadRule { path, source } }
+
 type LanePin = Int where 3 <= it <= 6
 type FromNine = u8 where it == 9
 data Usb { minus: Int where it == 7, plus: Int where it == 8 }
@@ -121,14 +123,14 @@ data Spellings {
   narrowed: AtLeastFour where it <= 4,
   own_type: Five,
   by_record: i32,
-  odd: Odd where it == 7,
+  hex: Int where it == 0x7,
   pair: (Eight, Nine),
   size: Size where it == 10,
 } where by_record == 6
 
 test "a rule can be written in any way that makes a range" {
   expect derive<Spellings>(10).signals == [
-    "closed", "open", "named", "narrowed", "own_type", "by_record", "odd", "pair.0", "pair.1",
+    "closed", "open", "named", "narrowed", "own_type", "by_record", "hex", "pair.0", "pair.1",
     "size",
   ]
 }
@@ -148,6 +150,7 @@ test "a record's rules give pins if each is about one field" {
 test "a record's rule that joins two fields with `and` gives neither a pin" {
   expect refusal_of<Joined>(2) == Refusal {
     ..no_mistakes,
+    bad_rules: [bad_rule("Joined", "a == 1 and b == 2")],
     bad_fields: [no_single_pin("a"), no_single_pin("b")],
     unassigned: [1, 2],
   }
@@ -171,8 +174,63 @@ test "a record's rule applies together with its field's" {
 data Unread { a: One, even: Odd where it == 2, data: [LanePin; 4] }
   where a == 5 and even == 5, data.size == 4
 
-test "a condition that isn't a range of numbers rules no pin out" {
-  expect derive<Unread>(6).signals == ["a", "even", "data[0]", "data[1]", "data[2]", "data[3]"]
+test "each rule that isn't a range is refused, and rules no pin out" {
+  expect refusal_of<Unread>(6) == Refusal {
+    ..no_mistakes,
+    bad_rules: [bad_rule("Unread", "a == 5 and even == 5"), bad_rule("even", "it % 2 == 1")],
+  }
+}
+
+type Exactly<n> = Int where it == n
+type Worded = Int where it == 3, it != 4, "can't be the shield"
+
+data Unranged {
+  either: One where it == 1 or it == 2,
+  pattern: Two where it is 2..=3,
+  worded: Box<Worded>,
+  generic: Exactly<4>,
+  empty: [Odd; 0],
+}
+
+test "a bad rule is given as it was written, and its field keeps any other mistake" {
+  expect refusal_of<Unranged>(4) == Refusal {
+    ..no_mistakes,
+    bad_rules: [
+      bad_rule("either", "it == 1 or it == 2"),
+      bad_rule("pattern", "it is 2..=3"),
+      bad_rule("worded", "it != 4"),
+      bad_rule("generic", "it == n"),
+      bad_rule("empty", "it % 2 == 1"),
+    ],
+    bad_fields: [no_single_pin("generic"), BadField { path: "empty", problem: :no_run_of_pins(0) }],
+    unassigned: [4],
+  }
+}
+
+data Twisted { p: One, n: Two } where p < n
+type Straight = (One, Two) where it.0 < it.1
+
+test "a rule on the whole connector is given with the name of the type that has it" {
+  expect refusal_of<Straight>(2).bad_rules == [bad_rule("Straight", "it.0 < it.1")]
+  expect refusal_of<Box<Twisted>>(2).bad_rules == [bad_rule("Twisted", "p < n")]
+}
+
+data Port { pair: Twisted, odd: Odd, bare: Int, ports: [Usb; 2] }
+data Hub { ports: [Port; 2], grid: [[Odd; 2]; 2] }
+
+test "the rules inside a bus's records or arrays are listed, and nothing else in them is" {
+  expect refusal_of<Hub>(0) == Refusal {
+    ..no_mistakes,
+    bad_rules: [
+      bad_rule("ports.pair", "p < n"),
+      bad_rule("ports.odd", "it % 2 == 1"),
+      bad_rule("grid", "it % 2 == 1"),
+    ],
+    bad_fields: [
+      BadField { path: "ports", problem: :compound_items },
+      BadField { path: "grid", problem: :compound_items },
+    ],
+  }
 }
 
 data Vague {

@@ -43,3 +43,12 @@ Labeled is Signals { skip part }
 test "a skipped field's own rules don't count, and nor does its record's range on it" {
   expect outcome<Labeled>(2) == "1: a\n2: b"
 }
+
+data Stamped { a: Int where it == 1, part: Text } where part.starts_with("J")
+
+Stamped is Signals { skip part }
+
+test "a record's rule that isn't a range is refused, even if it's about a skipped field" {
+  expect outcome<Stamped>(1)
+    == "Stamped has the rule `part.starts_with(\"J\")`, which isn't a range"
+}
