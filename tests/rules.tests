@@ -52,3 +52,10 @@ test "a record's rule that isn't a range is refused, even if it's about a skippe
   expect outcome<Stamped>(1)
     == "Stamped has the rule `part.starts_with(\"J\")`, which isn't a range"
 }
+
+data Miscounted { data: [Lane; 4] } where data.size == 3
+
+test "a range on a bus's size is refused if the bus doesn't meet it" {
+  expect outcome<Miscounted>(4)
+    == "Miscounted has the rule `data.size == 3`, which doesn't allow a bus of 4 items"
+}
