@@ -1,6 +1,7 @@
 // A test can't generate types, so this script writes a program that declares many, and runs it.
 // Each connector starts from the map that it should have, and its rules are written to fit that.
-// Half of them also get stray rules, which aren't ranges. Their refusals have to list just those.
+// Half of them also get stray rules, which aren't ranges, and ranges on their buses' sizes. Their
+// refusals have to list just the strays, and the ranges that a bus doesn't meet.
 
 import exec
 import io
@@ -22,7 +23,7 @@ type Writer {
   // The map of the connector that's being written.
   paths: List<Text> = [],
   has_strays: Bool = false,
-  // What its refusal should say of each stray rule.
+  // What its refusal should say of each bad rule.
   complaints: List<Text> = [],
 }
 
@@ -119,7 +120,23 @@ fn Writer.bus(edit self, path: Str) -> Text {
   for item in 0..size { _ = @assign("{path}[{item}]") }
   last = if @rng.chance(0.5) { first } else { @paths.size }
   item = @ranged(first, last)
-  "[{@with_strays(item, path)}; {size}]"
+  array = "[{@with_strays(item, path)}; {size}]"
+  if not @wants_stray() { return array }
+  rule = @size_rule("it", path, size)
+  @declare("type", "= {array} where {rule}")
+}
+
+// Returns a range on the size of the bus `name`, which the bus may or may not meet.
+fn Writer.size_rule(edit self, name: Str, path: Str, size: Int) -> Text {
+  low = size - 1 + @rng.below(3)
+  high = low + @rng.below(2)
+  rule = @range_rule("{name}.size", low, high)
+  if not (low <= size <= high) {
+    items = size.with_noun("item", "items")
+    @complaints.push("{path} has the rule `{rule}`, which doesn't allow a bus of {items}")
+  }
+
+  rule
 }
 
 // The second item gets its pins first, so the pins' order isn't that of the declarations.
@@ -133,7 +150,15 @@ fn Writer.record(edit self, prefix: Str, depth: Int) -> Text {
   var fields = List<Text>(), rules = List<Text>()
   field_count = 1 + @rng.below(names.size)
   field_names = @rng.sample(names, field_count)
+  var bus_sizes = Map<Text, Int>()
   for name in field_names {
+    if @wants_stray() {
+      pins_before = @paths.size
+      fields.push("{name}: {@bus("{prefix}{name}")}")
+      bus_sizes[name] = @paths.size - pins_before
+      continue
+    }
+
     if @rng.chance(0.6) {
       var field = "{name}: {@field_type("{prefix}{name}", depth)}"
       if @wants_stray() { field.add(" where {@stray_rule("it", "{prefix}{name}")}") }
@@ -156,6 +181,7 @@ fn Writer.record(edit self, prefix: Str, depth: Int) -> Text {
   }
 
   own_path = if prefix.is_empty() { @next_name() } else { Text(prefix.trim_suffix(".")) }
+  for name, size in bus_sizes { rules.push(@size_rule(name, own_path, size)) }
   for name in field_names {
     if @wants_stray() {
       rules.insert(@rng.below(rules.size + 1), @stray_rule(name, own_path))
