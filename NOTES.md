@@ -1,6 +1,7 @@
 # Notes
 
 ## Open questions
+- **Should a bus be refused if it doesn't meet a range on its size?** The ticket says that a record with only range rules keeps its map, and also that no rule on a signal is passed over. Those clash for `where data.size == 3` on a bus of four. It's refused, since the map would contradict it. A range that the bus meets changes nothing.
 - **Is a type's `claim` a rule?** The package can't usually see one, since Stet only shows a type's claims if it has a line such as `Json`. So a claim that contradicts the map is normally passed over, and one that's shown is refused as not being a range.
 - **Should a pin pass if one row says that it's open and another has its signal?** It does, since a row with no signal changes nothing for a pin that has others. So if a table joins several runs of the tester, a loose contact passes. It could be reported as open, or the table could be rejected.
 - **Is a blank signal an open pin?** Only `none` is. If a caller passes a tester's empty cells as `""`, or passes "NC", two open pins are reported as miswired, and as shorted to each other. The harness still fails, but for the wrong faults.

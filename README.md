@@ -49,7 +49,7 @@ demo/main.stet is a longer example.
 
 A rule can be on the field, on a named type, or on the record that has the field. It has to use `==`, `<`, `<=`, `>` or `>=`, with numbers or with constants that call no function. So `it == 1 or it == 2`, `it != 2` and `it is 3..=6` aren't ranges, and nor is `it == n` for a type's parameter `n`. A field is refused if its ranges would leave its pins a guess, and so is a pin outside 1 to `pin_count`.
 
-**Every rule has to be a range, at any depth.** Any other is refused, even a harmless one such as `where a < b`, since the package can't tell whether the map would contradict it. The refusal has the rule, with the path of the field or inner record that it's on, or the name of the connector's type. Fields still take the pins that their ranges give.
+**Every rule has to be a range, at any depth.** Any other is refused, even a harmless one such as `where a < b`, since the package can't tell whether the map would contradict it. The refusal has the rule, with the path of the field or inner record that it's on, or the name of the connector's type. Fields still take the pins that their ranges give. A range on a bus's size, such as `data.size == 4`, is refused in the same way if the bus doesn't meet it.
 
 On a record, each rule has to be about just one of that record's own fields, so put commas between them:
 
@@ -88,7 +88,7 @@ Maps, refusals and reports can all be printed.
 
 ## What's proved
 
-Given the rules of one type, each range is handed on, and exactly the other rules are recorded as bad, as they were written. That changes no field.
+Given the rules of one type, each range is handed on, and exactly the other rules are recorded as bad, as they were written. Given the ranges that were collected for a bus, exactly those that its size doesn't meet are recorded as bad. Neither step changes a field.
 
 Given the ranges that were collected for an integer or an array of them:
 - It's recorded once, under the path that it was given, either with a first pin or as a bad field.

@@ -32,7 +32,14 @@ fn Refusal.messages(self) -> List<Text> {
   messages
 }
 
-fn BadRule.message(self) -> Text { "{@path} has the rule `{@source}`, which isn't a range" }
+fn BadRule.message(self) -> Text {
+  fault = match @problem {
+    :not_a_range => "isn't a range"
+    :wrong_size(size) => "doesn't allow a bus of {size.with_noun("item", "items")}"
+  }
+
+  "{@path} has the rule `{@source}`, which {fault}"
+}
 
 fn BadField.message(self) -> Text {
   match @problem {

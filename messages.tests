@@ -81,7 +81,11 @@ test "a refusal's text leaves out no rule, field or pin" (
   unassigned: List<u16>,
 ) {
   refusal = Refusal {
-    bad_rules: rules.map(((path, number)) => BadRule { path: "s{path}", source: "it != {number}" }),
+    bad_rules: rules.map(((path, number)) => BadRule {
+      path: "s{path}",
+      source: "it != {number}",
+      problem: :not_a_range,
+    }),
     bad_fields: paths_for(bad).map(path => BadField { path, problem: :compound_items }),
     shared: claimed_pins(shared),
     out_of_range: claimed_pins(out_of_range),

@@ -20,7 +20,6 @@ pub fn PinMap.signal(self, pin: Int) -> Str? {
 // Every mistake in a connector's description. Fields are in the order that they're declared, and
 // pins are in rising order.
 pub data Refusal {
-  // A type's rules come before those of the types inside it.
   bad_rules: List<BadRule> = [],
   bad_fields: List<BadField>,
   shared: List<ClaimedPin>,
@@ -29,10 +28,14 @@ pub data Refusal {
   unassigned: List<Int>,
 }
 
-// A rule that isn't a range, so that a map might contradict it. `source` is the rule as it was
-// written. `path` is the field or inner record that it's on, or for the whole connector, the name
-// of its type.
-pub data BadRule { path: Text, source: Text }
+// A rule that a map might contradict. `source` is the rule as it was written. `path` is the field
+// or inner record that it's on, or for the whole connector, the name of its type.
+pub data BadRule { path: Text, source: Text, problem: RuleProblem }
+
+pub type RuleProblem =
+  | not_a_range
+  // It's a range on a bus's size, which doesn't allow the `size` items that the bus has.
+  | wrong_size(size: Size)
 
 // A field whose pins can't be read from its type. It takes no pins.
 pub data BadField { path: Text, problem: FieldProblem }

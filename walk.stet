@@ -30,8 +30,8 @@ every wrapper of Signals is Signals {
 
   fn find_fields(at: Position, edit found: Findings) {
     end_check
-    ranges = found.read_rules(at.name_or(Self.facts.name), Self.facts.rules)
-    inner = Position { ..at, ranges: at.ranges + ranges }
+    rules = found.read_rules(at.name_or(Self.facts.name), Self.facts.rules)
+    inner = Position { ..at, rules: at.rules + rules }
     for part<F> in Self { F.find_fields(inner, edit found) }
   }
 }
@@ -42,11 +42,11 @@ every record of Signals is Signals {
   fn find_fields(at: Position, edit found: Findings) {
     end_check
     is_refused = found.refuse_if_item(at)
-    ranges = found.read_rules(at.name_or(Self.facts.name), Self.facts.rules)
+    rules = found.read_rules(at.name_or(Self.facts.name), Self.facts.rules)
     for part<F> in Self {
       name = if Self.facts.is_tuple { "{part.index}" } else { part.name }
       F.find_fields(
-        Position { path: child_path(at.path, name), ranges: ranges_on(name, ranges), is_refused },
+        Position { path: child_path(at.path, name), rules: rules_on(name, rules), is_refused },
         edit found,
       )
     }
@@ -63,6 +63,7 @@ every Integer is Signals {
 Array<Item: Signals, size> is Signals {
   fn find_fields(at: Position, edit found: Findings) {
     is_refused = found.refuse_if_item(at)
+    found.check_size(at.rules, size)
     Item.find_fields(Position { path: at.path, bus_size: size, is_refused }, edit found)
   }
 }
@@ -79,11 +80,14 @@ fn stop_build_if_endless(type_name: Str, contains_itself: Bool) fails Refused {
 // inside an array.
 internal data Position {
   path: Text = "",
-  ranges: List<Range> = [],
+  rules: List<RangeRule> = [],
   bus_size: Size? = none,
   // This is inside a field that's already refused, where the walk only looks for bad rules.
   is_refused: Bool = false,
 }
+
+// A rule that's a range, with what a `BadRule` would need to say of it.
+internal data RangeRule { path: Text, source: Str, range: Range }
 
 // The whole connector has no path, so it goes by its type's name.
 fn Position.name_or(self, type_name: Str) -> Str {
@@ -96,29 +100,48 @@ internal type Findings {
   bad_fields: List<BadField> = [],
 }
 
-// Returns the ranges among one type's rules, and records the rest as bad.
-fn Findings.read_rules(edit self, path: Str, rules: [Rule]) -> List<Range> {
+// Returns those of a type's rules that are ranges, and records the rest as bad.
+fn Findings.read_rules(edit self, path: Str, rules: [Rule]) -> List<RangeRule> {
   // No rule is passed over, and no range is refused.
   claim every rule in rules {
-    if rule.range is some(range) { result.has(range) }
+    if rule.range is some(range) { result.has(RangeRule { path, source: rule.source, range }) }
   }
 
   claim @bad_rules
-    == old @bad_rules
-      + rules.filter(rule => rule.range is none).map(rule => BadRule { path, source: rule.source })
+    == old @bad_rules + rules
+      .filter(rule => rule.range is none)
+      .map(rule => BadRule { path, source: rule.source, problem: :not_a_range })
 
   // A bad rule costs no field its pins.
   claim @fields == old @fields and @bad_fields == old @bad_fields
 
-  var ranges = List<Range>()
+  var ranges = List<RangeRule>()
   for rule in rules {
     match rule.range {
-      some(range) => ranges.push(range)
-      none => @bad_rules.push(BadRule { path, source: rule.source })
+      some(range) => ranges.push(RangeRule { path, source: rule.source, range })
+      none => @bad_rules.push(BadRule { path, source: rule.source, problem: :not_a_range })
     }
   }
 
   ranges
+}
+
+// Records each rule on a bus that its size doesn't meet. An array has nothing else that a range
+// could limit.
+fn Findings.check_size(edit self, rules: [RangeRule], size: Size) {
+  claim @bad_rules
+    == old @bad_rules + rules
+      .filter(rule => not meets(rule.range, size))
+      .map(rule => BadRule { path: rule.path, source: rule.source, problem: :wrong_size(size) })
+  claim @fields == old @fields and @bad_fields == old @bad_fields
+
+  for rule in rules {
+    is_too_few = closed_end(rule.range.low, 1) is some(low) and size < low
+    is_too_many = closed_end(rule.range.high, -1) is some(high) and size > high
+    if is_too_few or is_too_many {
+      @bad_rules.push(BadRule { path: rule.path, source: rule.source, problem: :wrong_size(size) })
+    }
+  }
 }
 
 // Refuses a bus whose item is the record or array that's here. Returns whether the walk is now
@@ -131,13 +154,15 @@ fn Findings.refuse_if_item(edit self, at: Position) -> Bool {
 }
 
 // Says that the number meets every range that limits the value itself.
-spec fn allows(ranges: [Range], number: Int) -> Bool {
-  every range in ranges {
-    if range.part == "" and range.unit == :number {
-      (if range.low is some(low) { meets_low(low, number) })
-        and (if range.high is some(high) { meets_high(high, number) })
-    }
+spec fn allows(rules: [RangeRule], number: Int) -> Bool {
+  every rule in rules {
+    if rule.range.part == "" and rule.range.unit == :number { meets(rule.range, number) }
   }
+}
+
+spec fn meets(range: Range, number: Int) -> Bool {
+  (if range.low is some(low) { meets_low(low, number) })
+    and (if range.high is some(high) { meets_high(high, number) })
 }
 
 // A bound with no `whole` is beyond every Int, on the side that its sign gives.
@@ -156,14 +181,14 @@ spec fn meets_high(high: End, number: Int) -> Bool {
 }
 
 // Says that the ranges allow the `count` numbers from `first` on, and no others.
-spec fn allows_just(ranges: [Range], first: Int, count: Int) -> Bool {
-  every number: Int { allows(ranges, number) == (first <= number < first + count) }
+spec fn allows_just(rules: [RangeRule], first: Int, count: Int) -> Bool {
+  every number: Int { allows(rules, number) == (first <= number < first + count) }
 }
 
 // Says that the rules allow just the number `first`, or just the pins of a bus that starts there.
 spec fn starts_at(at: Position, first: Int) -> Bool {
-  allows_just(at.ranges, first, 1)
-    or (at.bus_size is some(size) and allows_just(at.ranges, first, size))
+  allows_just(at.rules, first, 1)
+    or (at.bus_size is some(size) and allows_just(at.rules, first, size))
 }
 
 fn Findings.add_number(edit self, at: Position) {
@@ -178,12 +203,14 @@ fn Findings.add_number(edit self, at: Position) {
 
   // A field whose rules give its pins isn't refused.
   claim every first_pin: Size {
-    if starts_at(at, first_pin) and allows(at.ranges, first_pin) { @bad_fields == old @bad_fields }
+    if starts_at(at, first_pin) and allows(at.rules, first_pin) { @bad_fields == old @bad_fields }
   }
 
-  (low, high) = tightest_ends(at.ranges)
-  proof ends_of_run(at.ranges, low, high, 1)
-  proof ends_of_run(at.ranges, low, high, at.bus_size else 1)
+  claim @bad_rules == old @bad_rules
+
+  (low, high) = tightest_ends(at.rules)
+  proof ends_of_run(at.rules, low, high, 1)
+  proof ends_of_run(at.rules, low, high, at.bus_size else 1)
   match (first_pin_between(low, high, at.bus_size else 1), at.bus_size) {
     (some(first_pin), bus_size) => @fields.push(Field { path: at.path, first_pin, bus_size })
     (none, none) => @add_bad_field(at, :no_single_pin)
@@ -192,29 +219,27 @@ fn Findings.add_number(edit self, at: Position) {
 }
 
 // Says that these are the lowest and the highest number that the ranges allow. None is no limit.
-spec fn are_ends(ranges: [Range], low: i128?, high: i128?) -> Bool {
+spec fn are_ends(rules: [RangeRule], low: i128?, high: i128?) -> Bool {
   every number: Int {
-    allows(ranges, number)
+    allows(rules, number)
       == ((if low is some(first) { first <= number })
         and (if high is some(last) { number <= last }))
   }
 }
 
 // If the ranges allow just one run of numbers, their ends are that run's.
-proof fn ends_of_run(ranges: [Range], low: i128?, high: i128?, count: Size) {
-  require are_ends(ranges, low, high)
+proof fn ends_of_run(rules: [RangeRule], low: i128?, high: i128?, count: Size) {
+  require are_ends(rules, low, high)
 
   claim every first: Size {
-    if count > 0 and allows_just(ranges, first, count) {
-      low == first and high == first + count - 1
-    }
+    if count > 0 and allows_just(rules, first, count) { low == first and high == first + count - 1 }
   }
 }
 
-fn tightest_ends(ranges: [Range]) -> (i128?, i128?) {
-  claim are_ends(ranges, result.0, result.1)
+fn tightest_ends(rules: [RangeRule]) -> (i128?, i128?) {
+  claim are_ends(rules, result.0, result.1)
 
-  own = ranges.filter(range => range.part == "" and range.unit == :number)
+  own = rules.map(rule => rule.range).filter(range => range.part == "" and range.unit == :number)
   (
     own.filter_map(range => closed_end(range.low, 1)).max(),
     own.filter_map(range => closed_end(range.high, -1)).min(),
@@ -252,17 +277,24 @@ fn closed_end(end: End?, inward: i8) -> i128? {
   }
 }
 
-// Returns the ranges that a record puts on one field, as if they were the field's own.
-fn ranges_on(name: Str, ranges: [Range]) -> List<Range> {
-  claim every range in ranges {
-    if range.part == name { result.has(Range { ..range, part: "" }) }
+// Returns the rules that a record puts on one field, as if they were the field's own.
+fn rules_on(name: Str, rules: [RangeRule]) -> List<RangeRule> {
+  claim every rule in rules {
+    if rule.range.part == name {
+      result.has(RangeRule { ..rule, range: Range { ..rule.range, part: "" } })
+    }
   }
 
   claim every own in result {
-    any range in ranges { range.part == name and own == Range { ..range, part: "" } }
+    any rule in rules {
+      rule.range.part == name
+        and own == RangeRule { ..rule, range: Range { ..rule.range, part: "" } }
+    }
   }
 
-  ranges.filter(range => range.part == name).map(range => Range { ..range, part: "" })
+  rules
+    .filter(rule => rule.range.part == name)
+    .map(rule => RangeRule { ..rule, range: Range { ..rule.range, part: "" } })
 }
 
 fn child_path(parent: Str, name: Str) -> Text {

@@ -7,7 +7,7 @@ const no_mistakes = Refusal { bad_fields: [], shared: [], out_of_range: [], unas
 
 fn no_single_pin(path: Str) -> BadField { BadField { path, problem: :no_single_pin } }
 
-fn bad_rule(path: Str, source: Str) -> BadRule { BadRule { path, source } }
+fn bad_rule(path: Str, source: Str) -> BadRule { BadRule { path, source, problem: :not_a_range } }
 
 type LanePin = Int where 3 <= it <= 6
 type FromNine = u8 where it == 9
@@ -178,6 +178,20 @@ test "each rule that isn't a range is refused, and rules no pin out" {
   expect refusal_of<Unread>(6) == Refusal {
     ..no_mistakes,
     bad_rules: [bad_rule("Unread", "a == 5 and even == 5"), bad_rule("even", "it % 2 == 1")],
+  }
+}
+
+data Counted { bytes: [FromNine; 2] where it.size > 2, lanes: [LanePin; 4], empty: [One; 0] }
+  where bytes.size == 2, not empty.is_empty()
+
+test "a bus that doesn't meet a range on its size still takes its pins" {
+  expect refusal_of<Counted>(10) == Refusal {
+    ..no_mistakes,
+    bad_rules: [
+      BadRule { path: "bytes", source: "it.size > 2", problem: :wrong_size(2) },
+      BadRule { path: "Counted", source: "not empty.is_empty()", problem: :wrong_size(0) },
+    ],
+    unassigned: [1, 2, 7, 8],
   }
 }
 
