@@ -76,9 +76,24 @@ test "a signal that's spelled any other way is a wrong one" {
     == Report { ..no_faults, miswired: [Miswire { pin: 1, expected: "power", found: [spelling] }] }
 }
 
-test "a row with no signal changes nothing for a pin that has others" {
-  table = [Reading { pin: 1, signal: none }, Reading { pin: 1, signal: "power" }]
-  expect pinouts.pin_map<Link>().check(table) == Report { ..no_faults, open: [2, 3, 4] }
+data Pair { p: Int where it == 1, n: Int where it == 2 }
+
+Pair is pinouts.Connector { pin_count = 2 }
+
+fn pair_report(rows: [(Int, Text?)]) -> Text {
+  "{pinouts.pin_map<Pair>().check(rows.map(((pin, signal)) => Reading { pin, signal }))}"
+}
+
+test "a pin that was open in one run is open, in any order of rows" {
+  var rows: List<(Int, Text?)> = [(1, "p"), (2, "n")]
+  rows.insert(each(0..=2), (1, none))
+  expect pair_report(rows) == "pin 1 is open"
+  expect pair_report(rows.reversed()) == "pin 1 is open"
+}
+
+test "an open pin's other rows still count toward shorts and miswires" {
+  expect pair_report([(1, "n"), (1, none), (2, "n")]).lines()
+    == ["pin 1 is open", "pins 1 and 2 are shorted", `pin 1 should carry p, but is wired to "n"`]
 }
 
 test "a table with a pin that the connector lacks is rejected" {
