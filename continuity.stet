@@ -35,11 +35,14 @@ spec fn is_wired(table: [Reading], pin: Int) -> Bool {
   any row in table { row.pin == pin and row.signal is not none }
 }
 
-// Every pin reaches its own signal, and nothing else.
+spec fn was_found_open(table: [Reading], pin: Int) -> Bool {
+  any row in table { row.pin == pin and row.signal is none }
+}
+
+// Every pin reaches its own signal, and no row says anything else.
 spec fn matches(map: PinMap, table: [Reading]) -> Bool {
-  (every at, signal in map.signals { reaches(table, at + 1, signal) }) and every row in table {
-    if row.signal is some(signal) { map.signal(row.pin) == signal }
-  }
+  (every at, signal in map.signals { reaches(table, at + 1, signal) })
+    and every row in table { row.signal is some(signal) and map.signal(row.pin) == signal }
 }
 
 spec fn reaches_another(table: [Reading], pin: Int, signal: Str) -> Bool {
@@ -78,11 +81,11 @@ spec fn is_accurate(map: PinMap, table: [Reading], miswire: Miswire) -> Bool {
   }
 }
 
-// The pin and its own signal reach each other, and neither reaches anything else.
+// The pin and its own signal always reach each other, and neither reaches anything else.
 spec fn is_sound(map: PinMap, table: [Reading], pin: Int) -> Bool {
-  map.signal(pin) is some(own) and reaches(table, pin, own) and every row in table {
-    if row.signal is some(signal) { (row.pin == pin) == (signal == own) }
-  }
+  map.signal(pin) is some(own)
+    and reaches(table, pin, own)
+    and every row in table { (row.pin == pin) == (row.signal == own) }
 }
 
 spec fn Report.blames(self, pin: Int) -> Bool {
@@ -100,7 +103,9 @@ pub fn PinMap.check(self, table: [Reading]) -> Report fails UnknownPin {
   claim if succeeds { result.is_empty() == matches(self, table) }
   claim if succeeds {
     every pin: Int {
-      result.open.has(pin) == (1 <= pin <= @pin_count() and not is_wired(table, pin))
+      result.open.has(pin)
+        == (1 <= pin <= @pin_count()
+          and (was_found_open(table, pin) or not table.any(row => row.pin == pin)))
     }
   }
 
@@ -151,6 +156,13 @@ pub fn PinMap.check(self, table: [Reading]) -> Report fails UnknownPin {
   claim if succeeds {
     every row in table {
       if row.signal is some(signal) and @signal(row.pin) != signal { result.blames(row.pin) }
+    }
+  }
+
+  // No other row can hide that the tester once found a pin open.
+  claim if succeeds {
+    every row in table {
+      if row.signal is none { result.open.has(row.pin) }
     }
   }
 

@@ -131,9 +131,9 @@ fn plain_report(table: [Reading]) -> Report {
     found: List<Text> =
       sorted_names.filter(name => table.has(Reading { pin, signal: name })).map(name => Text(name))
     only_here = found.filter(name => table.all(row => row.signal != name or row.pin == pin))
-    if found.is_empty() {
-      report.open.push(pin)
-    } else if not found.has(expected) or only_here.any(name => name != expected) {
+    if found.is_empty() or table.has(Reading { pin, signal: none }) { report.open.push(pin) }
+    if found.is_empty() { continue }
+    if not found.has(expected) or only_here.any(name => name != expected) {
       report.miswired.push(Miswire { pin, expected, found })
     }
   }
@@ -159,6 +159,18 @@ test "every table of three pins and four signals gets the plain report, in any o
   }
 
   expect empty_reports == 1
+}
+
+type JackPin = Int where 1 <= it <= 3
+type Cell = tip | ring | sleeve | shield | no_signal
+
+fn Cell.signal(self) -> Text? {
+  if self == :no_signal { none } else { Text(@name) }
+}
+
+test "a table that has open rows gets the plain report" (rows: List<(JackPin, Cell)>) {
+  table = rows.map(((pin, cell)) => Reading { pin, signal: cell.signal() })
+  expect pinouts.pin_map<Jack>().check(table) == plain_report(table)
 }
 
 type FromOne = Int where it == 1
