@@ -3,7 +3,6 @@
 ## Open questions
 - **Should a bus be refused if it doesn't meet a range on its size?** The ticket says that a record with only range rules keeps its map, and also that no rule on a signal is passed over. Those clash for `where data.size == 3` on a bus of four. It's refused, since the map would contradict it. A range that the bus meets changes nothing.
 - **Is a type's `claim` a rule?** The package can't usually see one, since Stet only shows a type's claims if it has a line such as `Json`. So a claim that contradicts the map is normally passed over, and one that's shown is refused as not being a range.
-- **Should a pin pass if one row says that it's open and another has its signal?** It does, since a row with no signal changes nothing for a pin that has others. So if a table joins several runs of the tester, a loose contact passes. It could be reported as open, or the table could be rejected.
 - **Is a blank signal an open pin?** Only `none` is. If a caller passes a tester's empty cells as `""`, or passes "NC", two open pins are reported as miswired, and as shorted to each other. The harness still fails, but for the wrong faults.
 - **What is a neighbor?** A type doesn't say where its pins sit, and in a two-row connector pin 1 touches pin 6. So a short is reported between any pins, whatever their numbers.
 - **What does a tester's table look like?** The spec gives no format. Here it's a list of rows, each with a pin and the path of a signal that the pin has continuity with. Reading a tester's own file is left to the caller.
@@ -18,6 +17,7 @@
 5. A tester's table that matches the map gives an empty report.
 6. A bad harness never passes: any other table gives a fault, or is rejected.
 7. An accepted description has no rule on a signal that the package passed over.
+8. A pin that the tester ever found open is reported as open.
 
 ## Other rules
 - A field's range rules all apply together.
@@ -30,4 +30,4 @@
 - An array of no items takes no pins, though its items still need a rule. A connector may have no pins.
 - A table's signal has to be spelled exactly as its path is. Any other name, even a blank one, is a wrong signal.
 - A row that repeats changes nothing.
-- A pin can be both shorted and miswired.
+- A pin can be open, shorted and miswired at once.

@@ -8,7 +8,7 @@ pub data Reading { pin: Int, signal: Text? }
 
 // The faults in a harness, in pin order.
 pub data Report {
-  // The pins that reach no signal.
+  // The pins that have no row, or have one with no signal.
   open: List<Int>,
   // Each is a group of pins that reach the same signal.
   shorts: List<List<Int>>,
@@ -232,7 +232,7 @@ pub fn PinMap.check(self, table: [Reading]) -> Report fails UnknownPin {
     }
   }
 
-  Report { open: missing_pins(signals_on, @pin_count()), shorts, miswired }
+  Report { open: find_opens(table, signals_on, @pin_count()), shorts, miswired }
 }
 
 // The table, looked up from each end. Neither has an entry for what reaches nothing.
@@ -281,6 +281,24 @@ fn pins_reached(table: [Reading]) -> PinsOnSignal {
   }
 
   pins_on
+}
+
+// One row with no signal is enough, since a loose contact is only open in some runs.
+fn find_opens(table: [Reading], signals_on: SignalsOnPin, pin_count: Size) -> List<Int> {
+  claim every pin: Int {
+    result.has(pin)
+      == (1 <= pin <= pin_count and (was_found_open(table, pin) or not signals_on.has(pin)))
+  }
+
+  claim rises(result)
+
+  found_open = Set.of(table.filter(row => row.signal is none).map(row => row.pin))
+  var pins = List<Int>()
+  for pin in 1..pin_count + 1 {
+    if found_open.has(pin) or not signals_on.has(pin) { pins.push(pin) }
+  }
+
+  pins
 }
 
 // A signal shows a short if it reaches several pins, and they aren't all its own.

@@ -223,16 +223,16 @@ fn in_pin_order(claimed: SignalsByPin) -> List<ClaimedPin> {
 }
 
 // Returns the connector's pins that have no entry.
-fn missing_pins<V>(by_pin: Map<Int, V>, pin_count: Size) -> List<Int> {
+fn missing_pins(claimed: SignalsByPin, pin_count: Size) -> List<Int> {
   claim every pin: Int {
-    result.has(pin) == (1 <= pin <= pin_count and not by_pin.has(pin))
+    result.has(pin) == (1 <= pin <= pin_count and not claimed.has(pin))
   }
 
   claim rises(result)
 
   var pins = List<Int>()
   for pin in 1..pin_count + 1 {
-    if not by_pin.has(pin) { pins.push(pin) }
+    if not claimed.has(pin) { pins.push(pin) }
   }
 
   pins
