@@ -1,12 +1,7 @@
 // What a user is told about a rule that the map can't follow.
 
 import pinouts { Signals }
-
-// Returns the text of T's map, or of its refusal.
-fn outcome<T: Signals>(pin_count: Size) -> Text {
-  map = pinouts.derive<T>(pin_count) catch refusal { return "{refusal}" }
-  "{map}"
-}
+import ./helpers { outcome }
 
 type NotTwo = Int where 1 <= it <= 3, it != 2
 data Gapped { d: [NotTwo; 3] }
