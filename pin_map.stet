@@ -4,6 +4,13 @@ part of pinouts
 
 // The signal that each pin of a connector should carry.
 pub type PinMap { signals: List<Text> }
+  // A table couldn't tell a signal with a blank path from an open pin.
+  claim every signal in @signals { not is_blank(signal) }
+
+// Says that the name is empty, or has only spaces, tabs and line breaks.
+spec fn is_blank(name: Str) -> Bool {
+  every byte in name.bytes { byte == ' ' or byte == '\t' or byte == '\n' or byte == '\r' }
+}
 
 pub fn PinMap.pin_count(self) -> Size { @signals.size }
 
