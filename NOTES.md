@@ -18,6 +18,7 @@
 6. A bad harness never passes: any other table gives a fault, or is rejected.
 7. An accepted description has no rule on a signal that the package passed over.
 8. A pin that the tester ever found open is reported as open.
+9. No map has a blank path.
 
 ## Other rules
 - A field's range rules all apply together.
@@ -26,6 +27,7 @@
 - A rule for pin 0 is refused as out of range. One for a negative number, or one above 2^56, is refused as giving no pin number.
 - A field that isn't an integer, an array, a record or a tuple is a compile error, and not a `Refusal`, even if its type has a line for `Signals`. So is a type that contains itself. A Box or a Frozen stands for what it holds.
 - A generic type's `Connector` line is only checked for the arguments that the program calls `pin_map` with.
+- A bare integer type gets a `Refusal`, and not a compile error, from `derive`. A bare array or tuple gets a map, with paths such as `[0]` or `0`.
 - An integer type's own limits aren't rules, so `u8 where it >= 255` gives no pin.
 - An array of no items takes no pins, though its items still need a rule. A connector may have no pins.
 - A table's signal has to be spelled exactly as its path is. Any other name, even a blank one, is a wrong signal.

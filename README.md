@@ -47,7 +47,7 @@ demo/main.stet is a longer example.
 | `data: [DataPin; 2]` | One for each item, in order. The items' rule gives either exactly those pins, or just the first, as in `it == 3` | `data[0]`, `data[1]` |
 | `serial: Serial`, a record or a tuple | Its own fields' pins, numbered on the whole connector | `serial.transmit`, or `serial.0` |
 
-A rule can be on the field, on a named type, or on the record that has the field. It has to use `==`, `<`, `<=`, `>` or `>=`, with numbers or with constants that call no function. So `it == 1 or it == 2`, `it != 2` and `it is 3..=6` aren't ranges, and nor is `it == n` for a type's parameter `n`. A field is refused if its ranges would leave its pins a guess, and so is a pin outside 1 to `pin_count`.
+A rule can be on the field, on a named type, or on the record that has the field. It has to use `==`, `<`, `<=`, `>` or `>=`, with numbers or with constants that call no function. So `it == 1 or it == 2`, `it != 2` and `it is 3..=6` aren't ranges, and nor is `it == n` for a type's parameter `n`. A field is refused if its ranges would leave its pins a guess, and so is a pin outside 1 to `pin_count`. A bare integer type isn't a connector, and is refused too.
 
 **Every rule has to be a range, at any depth.** Any other is refused, even a harmless one such as `where a < b`, since the package can't tell whether the map would contradict it. The refusal has the rule, with the path of the field or inner record that it's on, or the name of the connector's type. Fields still take the pins that their ranges give. A range on a bus's size, such as `data.size == 4`, is refused in the same way if the bus doesn't meet it.
 
@@ -92,7 +92,7 @@ Given the rules of one type, each range is handed on, and exactly the other rule
 
 Given the ranges that were collected for an integer or an array of them:
 - It's recorded once, under the path that it was given, either with a first pin or as a bad field.
-- It gets a first pin only if its ranges allow just that number, or just its bus's pins. If they do, and the lowest number that they allow is from 0 to 2^56, it isn't a bad field.
+- It gets a first pin only if its ranges allow just that number, or just its bus's pins. If they do, and the lowest number that they allow is from 0 to 2^56, it isn't a bad field, unless it's a lone integer with a blank path.
 
 Given the first pin and the size that were recorded for each field:
 - A description is accepted exactly when no rule or field is bad, each pin from 1 to the count is claimed once, and no other pin is claimed.
@@ -101,6 +101,7 @@ Given the first pin and the size that were recorded for each field:
 - A refusal lists exactly the shared, out-of-range and unassigned pins, each list in rising order with no repeats. For a shared or out-of-range pin, it names exactly the signals that claim it, in the order that their fields were recorded.
 
 For any map and table:
+- No path in the map is blank.
 - The table is rejected exactly when it has a pin that the connector doesn't, and `UnknownPin` names the first such pin.
 - The report is empty exactly when every pin has a row with its own signal, and no row with another or with none.
 - A pin is reported as open exactly when it has no row, or any row with no signal.

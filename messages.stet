@@ -47,6 +47,7 @@ fn BadField.message(self) -> Text {
       "{@path} needs a range rule that allows one pin number, such as `where it == 1`"
     :no_run_of_pins(size) => "the items of {@path} need a range rule that gives its first pin, or exactly its {size.with_noun("pin", "pins")}"
     :compound_items => "the items of {@path} have to be integers, since each takes one pin"
+    :not_a_record => "a connector is a record, and not a bare integer"
   }
 }
 

@@ -12,6 +12,12 @@ spec fn is_blank(name: Str) -> Bool {
   every byte in name.bytes { byte == ' ' or byte == '\t' or byte == '\n' or byte == '\r' }
 }
 
+fn names_nothing(name: Str) -> Bool {
+  claim result == is_blank(name)
+
+  name.bytes.all(byte => byte is ' ' | '\t' | '\n' | '\r')
+}
+
 pub fn PinMap.pin_count(self) -> Size { @signals.size }
 
 // Returns the path of the signal on a pin, or none if the connector has no such pin.
@@ -54,6 +60,8 @@ pub type FieldProblem =
   | no_run_of_pins(size: Size)
   // A bus's items are records or arrays.
   | compound_items
+  // The whole connector is one integer, so its signal would have no path.
+  | not_a_record
 
 // A pin, and the paths of the signals that claim it, in the order that they're declared.
 pub data ClaimedPin { pin: Int, signals: List<Text> }
@@ -70,13 +78,16 @@ fn Refusal.is_empty(self) -> Bool {
 type SignalsByPin = Map<Int, List<Text>>
 
 // One signal, or a bus of them.
-data Field { path: Text, first_pin: Size, bus_size: Size? = none }
+type Field { path: Text, first_pin: Size, bus_size: Size? = none }
+  claim @bus_size is not none or not is_blank(@path)
 
 fn Field.signal_path(self, item: Int) -> Text {
   claim if @bus_size is none { result == @path }
   claim if @bus_size is not none {
     result.bytes == @path.bytes + ['['] + signed_decimal(item) + [']']
   }
+
+  claim not is_blank(result)
 
   if @bus_size is none { @path } else { "{@path}[{item}]" }
 }
@@ -245,16 +256,24 @@ fn missing_pins(claimed: SignalsByPin, pin_count: Size) -> List<Int> {
   pins
 }
 
+spec fn has_no_blank(claimed: SignalsByPin) -> Bool {
+  every _, signals in claimed {
+    every signal in signals { not is_blank(signal) }
+  }
+}
+
 fn signals_by_pin(fields: [Field]) -> SignalsByPin {
   claim every pin: Int { result.has(pin) == (takers(fields, pin) > 0) }
   claim every pin, signals in result { names_all(fields, pin, signals) }
   claim every pin, signals in result { signals == claimants(fields, pin) }
+  claim has_no_blank(result)
 
   var claimed = SignalsByPin()
   for at, field in fields {
     invariant every pin: Int { claimed.has(pin) == (takers(fields[..at], pin) > 0) }
     invariant every pin, signals in claimed { names_all(fields[..at], pin, signals) }
     invariant every pin, signals in claimed { signals == claimants(fields[..at], pin) }
+    invariant has_no_blank(claimed)
 
     add_signals(edit claimed, field)
   }
@@ -272,7 +291,10 @@ fn add_signals(edit claimed: SignalsByPin, field: Field) {
     }
   }
 
+  claim if has_no_blank(old claimed) { has_no_blank(claimed) }
+
   for item in 0..(field.bus_size else 1) {
+    invariant if has_no_blank(old claimed) { has_no_blank(claimed) }
     invariant every pin: Int {
       if field.first_pin <= pin < field.first_pin + item {
         claimed.get(pin) is some(signals)

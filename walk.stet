@@ -201,13 +201,18 @@ fn Findings.add_number(edit self, at: Position) {
       @bad_fields == old @bad_fields + [BadField { path: at.path, problem }]
     })
 
-  // A field whose rules give its pins isn't refused.
+  // A field whose rules give its pins isn't refused, so long as its signals have paths.
   claim every first_pin: Size {
-    if starts_at(at, first_pin) and allows(at.rules, first_pin) { @bad_fields == old @bad_fields }
+    if starts_at(at, first_pin)
+        and allows(at.rules, first_pin)
+        and (at.bus_size is not none or not is_blank(at.path)) {
+      @bad_fields == old @bad_fields
+    }
   }
 
   claim @bad_rules == old @bad_rules
 
+  if at.bus_size is none and names_nothing(at.path) { return @add_bad_field(at, :not_a_record) }
   (low, high) = tightest_ends(at.rules)
   proof ends_of_run(at.rules, low, high, 1)
   proof ends_of_run(at.rules, low, high, at.bus_size else 1)
