@@ -71,7 +71,7 @@ test "a pin can be both shorted and miswired" {
 }
 
 test "a signal that's spelled any other way is a wrong one" {
-  spelling = each("", "Power", "power ", " power", "power\r", "pow")
+  spelling = each("Power", "power ", " power", "power\r", "pow", "NC", "\u{a0}", "\u{200b}")
   expect report_for([[spelling], ["data[0]"], ["data[1]"], ["ground"]])
     == Report { ..no_faults, miswired: [Miswire { pin: 1, expected: "power", found: [spelling] }] }
 }
@@ -86,7 +86,7 @@ fn pair_report(rows: [(Int, Text?)]) -> Text {
 
 test "a pin that was open in one run is open, in any order of rows" {
   var rows: List<(Int, Text?)> = [(1, "p"), (2, "n")]
-  rows.insert(each(0..=2), (1, none))
+  rows.insert(each(0..=2), (1, if each(false, true) { "" } else { none }))
   expect pair_report(rows) == "pin 1 is open"
   expect pair_report(rows.reversed()) == "pin 1 is open"
 }
@@ -94,6 +94,20 @@ test "a pin that was open in one run is open, in any order of rows" {
 test "an open pin's other rows still count toward shorts and miswires" {
   expect pair_report([(1, "n"), (1, none), (2, "n")]).lines()
     == ["pin 1 is open", "pins 1 and 2 are shorted", `pin 1 should carry p, but is wired to "n"`]
+}
+
+test "empty cells are open pins, and not a short" {
+  blank = each("", "  ", "\t", "\r\n", " \t\n")
+  expect pair_report([(1, ""), (2, blank)]) == "pin 1 is open\npin 2 is open"
+}
+
+test "any other name is compared exactly" {
+  expect pair_report([(1, "p "), (2, "NC")]).lines()
+    == [`pin 1 should carry p, but is wired to "p "`, `pin 2 should carry n, but is wired to "NC"`]
+}
+
+test "an empty cell is still rejected on a pin that the connector lacks" {
+  expect pair_report([(3, "")]) fails UnknownPin { pin: 3 }
 }
 
 test "a table with a pin that the connector lacks is rejected" {
