@@ -27,16 +27,21 @@ pub fn Report.is_empty(self) -> Bool {
   @open.is_empty() and @shorts.is_empty() and @miswired.is_empty()
 }
 
+// A blank signal means the same as none.
+spec fn signal_of(row: Reading) -> Text? {
+  if row.signal is some(signal) and not is_blank(signal) { signal } else { none }
+}
+
 spec fn reaches(table: [Reading], pin: Int, signal: Str) -> Bool {
-  any row in table { row.pin == pin and row.signal == signal }
+  any row in table { row.pin == pin and signal_of(row) == signal }
 }
 
 spec fn is_wired(table: [Reading], pin: Int) -> Bool {
-  any row in table { row.pin == pin and row.signal is not none }
+  any row in table { row.pin == pin and signal_of(row) is not none }
 }
 
 spec fn was_found_open(table: [Reading], pin: Int) -> Bool {
-  any row in table { row.pin == pin and row.signal is none }
+  any row in table { row.pin == pin and signal_of(row) is none }
 }
 
 // Every pin reaches its own signal, and no row says anything else.
@@ -46,13 +51,13 @@ spec fn matches(map: PinMap, table: [Reading]) -> Bool {
 }
 
 spec fn reaches_another(table: [Reading], pin: Int, signal: Str) -> Bool {
-  any row in table { row.pin != pin and row.signal == signal }
+  any row in table { row.pin != pin and signal_of(row) == signal }
 }
 
 // The signal reaches a pin that isn't its own, and another pin too.
 spec fn shows_short(map: PinMap, table: [Reading], signal: Str) -> Bool {
   any row in table {
-    row.signal == signal
+    signal_of(row) == signal
       and map.signal(row.pin) != signal
       and reaches_another(table, row.pin, signal)
   }
@@ -68,7 +73,7 @@ spec fn are_pins_on(table: [Reading], signal: Str, pins: [Int]) -> Bool {
 spec fn shows_miswire(map: PinMap, table: [Reading], pin: Int) -> Bool {
   map.signal(pin) is some(own) and any row in table {
     row.pin == pin
-      and row.signal is some(signal)
+      and signal_of(row) is some(signal)
       and signal != own
       and not (reaches(table, pin, own) and reaches_another(table, pin, signal))
   }
@@ -85,7 +90,7 @@ spec fn is_accurate(map: PinMap, table: [Reading], miswire: Miswire) -> Bool {
 spec fn is_sound(map: PinMap, table: [Reading], pin: Int) -> Bool {
   map.signal(pin) is some(own)
     and reaches(table, pin, own)
-    and every row in table { (row.pin == pin) == (row.signal == own) }
+    and every row in table { (row.pin == pin) == (signal_of(row) == own) }
 }
 
 spec fn Report.blames(self, pin: Int) -> Bool {
@@ -155,14 +160,24 @@ pub fn PinMap.check(self, table: [Reading]) -> Report fails UnknownPin {
 
   claim if succeeds {
     every row in table {
-      if row.signal is some(signal) and @signal(row.pin) != signal { result.blames(row.pin) }
+      if signal_of(row) is some(signal) and @signal(row.pin) != signal { result.blames(row.pin) }
     }
   }
 
   // No other row can hide that the tester once found a pin open.
   claim if succeeds {
     every row in table {
-      if row.signal is none { result.open.has(row.pin) }
+      if signal_of(row) is none { result.open.has(row.pin) }
+    }
+  }
+
+  // Nobody is sent looking for a bridge or a wire at a pin that only had empty cells.
+  claim if succeeds {
+    every pin: Int {
+      if table.all(row => row.pin != pin or is_blank(row.signal else "")) {
+        not result.shorts.any(pins => pins.has(pin))
+          and not result.miswired.any(each => each.pin == pin)
+      }
     }
   }
 

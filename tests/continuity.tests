@@ -176,15 +176,25 @@ test "every table of three pins and four signals gets the plain report, in any o
 }
 
 type JackPin = Int where 1 <= it <= 3
-type Cell = tip | ring | sleeve | shield | no_signal
+type Cell = tip | ring | sleeve | shield | no_signal | empty | spaces
 
 fn Cell.signal(self) -> Text? {
-  if self == :no_signal { none } else { Text(@name) }
+  match self {
+    :no_signal => none
+    :empty => ""
+    :spaces => " \t\r\n"
+    else => Text(@name)
+  }
 }
 
 test "a table that has open rows gets the plain report" (rows: List<(JackPin, Cell)>) {
   table = rows.map(((pin, cell)) => Reading { pin, signal: cell.signal() })
-  expect pinouts.pin_map<Jack>().check(table) == plain_report(table)
+  with_no_blanks = rows.map(((pin, cell)) => Reading {
+    pin,
+    signal: if cell is :empty | :spaces { none } else { cell.signal() },
+  })
+
+  expect pinouts.pin_map<Jack>().check(table) == plain_report(with_no_blanks)
 }
 
 type FromOne = Int where it == 1
