@@ -3,7 +3,6 @@
 ## Open questions
 - **Should a bus be refused if it doesn't meet a range on its size?** The ticket says that a record with only range rules keeps its map, and also that no rule on a signal is passed over. Those clash for `where data.size == 3` on a bus of four. It's refused, since the map would contradict it. A range that the bus meets changes nothing.
 - **Is a type's `claim` a rule?** The package can't usually see one, since Stet only shows a type's claims if it has a line such as `Json`. So a claim that contradicts the map is normally passed over, and one that's shown is refused as not being a range.
-- **Is a blank signal an open pin?** Only `none` is. If a caller passes a tester's empty cells as `""`, or passes "NC", two open pins are reported as miswired, and as shorted to each other. The harness still fails, but for the wrong faults.
 - **What is a neighbor?** A type doesn't say where its pins sit, and in a two-row connector pin 1 touches pin 6. So a short is reported between any pins, whatever their numbers.
 - **What does a tester's table look like?** The spec gives no format. Here it's a list of rows, each with a pin and the path of a signal that the pin has continuity with. Reading a tester's own file is left to the caller.
 - **What about pins that are spare, or joined on purpose?** The spec gives every pin exactly one signal. So a spare pin needs a field, and is reported as open if it has no wire. Grounds that are joined on purpose are reported as a short.
@@ -30,6 +29,7 @@
 - A bare integer type gets a `Refusal`, and not a compile error, from `derive`. A bare array or tuple gets a map, with paths such as `[0]` or `0`.
 - An integer type's own limits aren't rules, so `u8 where it >= 255` gives no pin.
 - An array of no items takes no pins, though its items still need a rule. A connector may have no pins.
-- A table's signal has to be spelled exactly as its path is. Any other name, even a blank one, is a wrong signal.
+- A table's signal has to be spelled exactly as its path is. Any other name that isn't blank is a wrong signal.
+- Only the space, tab, line feed and carriage return make a signal blank. One that has a no-break space or another invisible character is a name.
 - A row that repeats changes nothing.
 - A pin can be open, shorted and miswired at once.

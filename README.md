@@ -79,7 +79,7 @@ A skipped field's own rules don't count, and nor does a range that its record pu
 | `map.signal(pin)`, `map.pin_count()` | Return the path on a pin, if there's such a pin, and the number of pins. |
 | `map.check(table)` | Returns a `Report`, which `is_empty()` for a good harness. It fails with `UnknownPin` if a row's pin isn't on the connector, and names the first such pin. |
 
-A table has a `Reading` for each pin and signal that have continuity, in any order. A report has:
+A table has a `Reading` for each pin and signal that have continuity, in any order. A signal that's empty, or has only spaces, tabs and line breaks, means the same as `none`. Any other name, even "NC", is compared exactly, with no trimming. A report has:
 - `open`: the pins that have no row, or any row whose signal is `none`. So a loose contact shows in a table that joins several runs. The pin's other rows still count toward shorts and miswires.
 - `shorts`: each group of pins that reach the same signal.
 - `miswired`: the pins that reach other signals and not their own, or reach an extra one that no other pin does.
@@ -100,13 +100,14 @@ Given the first pin and the size that were recorded for each field:
 - A refusal has every bad rule and bad field that was recorded.
 - A refusal lists exactly the shared, out-of-range and unassigned pins, each list in rising order with no repeats. For a shared or out-of-range pin, it names exactly the signals that claim it, in the order that their fields were recorded.
 
-For any map and table:
+For any map and table, where a blank signal counts as none:
 - No path in the map is blank.
 - The table is rejected exactly when it has a pin that the connector doesn't, and `UnknownPin` names the first such pin.
 - The report is empty exactly when every pin has a row with its own signal, and no row with another or with none.
 - A pin is reported as open exactly when it has no row, or any row with no signal.
 - A group is reported as a short exactly when it's all the pins that reach some signal, there are at least two, and at least one of them shouldn't carry it.
 - A pin is reported as miswired exactly when it reaches a signal that isn't its own, and either lacks its own or is the only pin to reach that one. The entry has the pin's own signal, and exactly the ones that it reaches.
+- A pin that has only blank rows is never shorted or miswired.
 - Every list in a report is in rising order, with no repeats.
 - A pin that reaches a wrong signal is always somewhere in the report. One that reaches just its own signal, which no other pin reaches, never is, unless it was also found open.
 

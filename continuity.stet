@@ -4,7 +4,14 @@ part of pinouts
 
 // One row of a tester's table: this pin has continuity with the wire of this signal. A pin has a
 // row for each signal that it reaches. One that reaches nothing has no row, or one with no signal.
+// A signal that's empty, or has only spaces, tabs and line breaks, means the same as none.
 pub data Reading { pin: Int, signal: Text? }
+
+fn Reading.reached(self) -> Str? {
+  claim result == signal_of(self)
+
+  if @signal is some(signal) and not names_nothing(signal) { signal } else { none }
+}
 
 // The faults in a harness, in pin order.
 pub data Report {
@@ -218,7 +225,7 @@ pub fn PinMap.check(self, table: [Reading]) -> Report fails UnknownPin {
 
   // A signal on the wrong pin always shows up as a short or as a miswire.
   prove every row in table {
-    if row.signal is some(signal) and @signal(row.pin) != signal {
+    if signal_of(row) is some(signal) and @signal(row.pin) != signal {
       pins_on.get(signal) is some(pins)
         and pins.has(row.pin)
         and signals_on.get(row.pin) is some(found)
@@ -267,7 +274,7 @@ fn signals_reached(table: [Reading]) -> SignalsOnPin {
       every signal: Text { signals.has(signal) == reaches(table[..at], pin, signal) }
     }
 
-    if row.signal is some(signal) { signals_on.get_or_insert(row.pin, Set()).add(signal) }
+    if row.reached() is some(signal) { signals_on.get_or_insert(row.pin, Set()).add(signal) }
   }
 
   signals_on
@@ -275,7 +282,7 @@ fn signals_reached(table: [Reading]) -> SignalsOnPin {
 
 fn pins_reached(table: [Reading]) -> PinsOnSignal {
   claim every row in table {
-    if row.signal is some(signal) { result.has(signal) }
+    if signal_of(row) is some(signal) { result.has(signal) }
   }
 
   claim every signal, pins in result {
@@ -285,14 +292,14 @@ fn pins_reached(table: [Reading]) -> PinsOnSignal {
   var pins_on = PinsOnSignal()
   for at, row in table {
     invariant every done in table[..at] {
-      if done.signal is some(signal) { pins_on.has(signal) }
+      if signal_of(done) is some(signal) { pins_on.has(signal) }
     }
 
     invariant every signal, pins in pins_on {
       every pin: Int { pins.has(pin) == reaches(table[..at], pin, signal) }
     }
 
-    if row.signal is some(signal) { pins_on.get_or_insert(signal, Set()).add(row.pin) }
+    if row.reached() is some(signal) { pins_on.get_or_insert(signal, Set()).add(row.pin) }
   }
 
   pins_on
@@ -307,7 +314,7 @@ fn find_opens(table: [Reading], signals_on: SignalsOnPin, pin_count: Size) -> Li
 
   claim rises(result)
 
-  found_open = Set.of(table.filter(row => row.signal is none).map(row => row.pin))
+  found_open = Set.of(table.filter(row => row.reached() is none).map(row => row.pin))
   var pins = List<Int>()
   for pin in 1..pin_count + 1 {
     if found_open.has(pin) or not signals_on.has(pin) { pins.push(pin) }

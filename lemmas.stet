@@ -9,7 +9,7 @@ proof fn short_in_table(map: PinMap, table: [Reading], signal: Str, pins: Set<In
   claim is_short(map, signal, pins) == shows_short(map, table, signal)
 
   prove every row in table {
-    if row.signal == signal { pins.has(row.pin) }
+    if signal_of(row) == signal { pins.has(row.pin) }
   }
 }
 
@@ -22,7 +22,7 @@ proof fn shared_in_table(table: [Reading], pin: Int, signal: Str, pins: Set<Int>
   spec keys = pins.keys()
   if pins.size <= 1 {
     prove every row in table {
-      if row.signal == signal {
+      if signal_of(row) == signal {
         pins.has(row.pin) and keys.has(row.pin) and row.pin == keys[0]
       }
     }
@@ -42,7 +42,7 @@ proof fn miswire_in_table(
   }
 
   require every row in table {
-    if row.signal is some(signal) { pins_on.has(signal) }
+    if signal_of(row) is some(signal) { pins_on.has(signal) }
   }
 
   require every signal, pins in pins_on {

@@ -62,7 +62,7 @@ pub Report is Shown {
 }
 
 fn Miswire.message(self) -> Text {
-  // These names come from the tester, so they may be blank, or have stray spaces or line breaks.
+  // These names come from the tester, so they may have stray spaces or line breaks.
   found = listed(@found.map(signal => json.quote(signal)))
   "pin {@pin} should carry {@expected}, but is wired to {found}"
 }
