@@ -3,10 +3,7 @@
 ## Open questions
 - **Should a bus be refused if it doesn't meet a range on its size?** The ticket says that a record with only range rules keeps its map, and also that no rule on a signal is passed over. Those clash for `where data.size == 3` on a bus of four. It's refused, since the map would contradict it. A range that the bus meets changes nothing.
 - **Is a type's `claim` a rule?** The package can't usually see one, since Stet only shows a type's claims if it has a line such as `Json`. So a claim that contradicts the map is normally passed over, and one that's shown is refused as not being a range.
-- **What is a neighbor?** A type doesn't say where its pins sit, and in a two-row connector pin 1 touches pin 6. So a short is reported between any pins, whatever their numbers.
-- **What does a tester's table look like?** The spec gives no format. Here it's a list of rows, each with a pin and the path of a signal that the pin has continuity with. Reading a tester's own file is left to the caller.
 - **What about pins that are spare, or joined on purpose?** The spec gives every pin exactly one signal. So a spare pin needs a field, and is reported as open if it has no wire. Grounds that are joined on purpose are reported as a short.
-- **May a bus's items be records or arrays?** They're refused, since n such items wouldn't take n pins.
 
 ## Rules that must always hold
 1. An accepted map gives every pin from 1 to the connector's count exactly one signal, and leaves no signal out.
@@ -20,6 +17,9 @@
 9. No map has a blank path.
 
 ## Other rules
+- A short is reported between any pins, whatever their numbers, since a type doesn't say where its pins sit.
+- A table is a list of rows, each with a pin and the path of a signal that it has continuity with. Reading a tester's own file is left to the caller.
+- A bus's items can't be records or arrays, since n such items wouldn't take n pins.
 - A field's range rules all apply together.
 - A field whose ranges don't give its pins takes none, so the ones that it was meant to have are listed as unassigned too.
 - A rule on the whole connector is listed under the name of the type that it's written on. One inside a bus's records is listed with no index, as in `ports.pair`.
