@@ -49,7 +49,7 @@ demo/main.stet is a longer example.
 
 A rule can be on the field, on a named type, or on the record that has the field. It has to use `==`, `<`, `<=`, `>` or `>=`, with numbers or with constants that call no function. So `it == 1 or it == 2`, `it != 2` and `it is 3..=6` aren't ranges, and nor is `it == n` for a type's parameter `n`. A field is refused if its ranges would leave its pins a guess, and so is a pin outside 1 to `pin_count`. A bare integer type isn't a connector, and is refused too.
 
-**Every rule has to be a range, at any depth.** Any other is refused, even a harmless one such as `where a < b`, since the package can't tell whether the map would contradict it. The refusal has the rule, with the path of the field or inner record that it's on, or the name of the connector's type. Fields still take the pins that their ranges give. A range on a bus's size, such as `data.size == 4`, is refused in the same way if the bus doesn't meet it.
+**Every rule has to be a range, at any depth.** Any other is refused, even a harmless one such as `where a < b`, since the package can't tell whether the map would contradict it. The refusal has the rule, with the path of the field or inner record that it's on, or the name of the connector's type. Fields still take the pins that their ranges give. A range on a bus's size, such as `data.size == 4`, is refused in the same way if the bus doesn't meet it. Write rules with `where`, since the package can't usually see a type's `claim`.
 
 On a record, each rule has to be about just one of that record's own fields, so put commas between them:
 
