@@ -1,26 +1,27 @@
 # Notes
 
 ## Open questions
-- **Should a bus be refused if it doesn't meet a range on its size?** The ticket says that a record with only range rules keeps its map, and also that no rule on a signal is passed over. Those clash for `where data.size == 3` on a bus of four. It's refused, since the map would contradict it. A range that the bus meets changes nothing.
-- **Is a type's `claim` a rule?** The package can't usually see one, since Stet only shows a type's claims if it has a line such as `Json`. So a claim that contradicts the map is normally passed over, and one that's shown is refused as not being a range.
-- **What about pins that are spare, or joined on purpose?** The spec gives every pin exactly one signal. So a spare pin needs a field, and is reported as open if it has no wire. Grounds that are joined on purpose are reported as a short.
+None.
 
 ## Rules that must always hold
-1. An accepted map gives every pin from 1 to the connector's count exactly one signal, and leaves no signal out.
+1. An accepted map gives every pin from 1 to the connector's count exactly one signal, and leaves no signal out. Marks never excuse a shared or unassigned pin.
 2. A description with no mistake in it is accepted.
 3. A refusal names every field on each shared pin, and lists every unassigned pin.
 4. A bus of n items takes n consecutive pins, in item order.
-5. A tester's table that matches the map gives an empty report.
+5. A report is empty exactly when each spare pin reaches nothing, and each other pin reaches all its own signals and no others, and was never found open. Every signal of a pin's net is its own.
 6. A bad harness never passes: any other table gives a fault, or is rejected.
 7. An accepted description has no rule on a signal that the package passed over.
-8. A pin that the tester ever found open is reported as open.
+8. A pin that the tester ever found open is reported as open, unless it's spare.
 9. No map has a blank path.
+10. A missing join never passes, and pins of one net alone are never called a short.
 
 ## Other rules
 - A short is reported between any pins, whatever their numbers, since a type doesn't say where its pins sit.
 - A table is a list of rows, each with a pin and the path of a signal that it has continuity with. Reading a tester's own file is left to the caller.
 - A bus's items can't be records or arrays, since n such items wouldn't take n pins.
 - A field's range rules all apply together.
+- A bus that doesn't meet a range on its size is refused. A range that it meets changes nothing.
+- A type's `claim` isn't read as a rule, so one that contradicts the map is passed over. Stet does show the package the claims of a type that has a line such as `Json`, and those are refused as not being ranges.
 - A field whose ranges don't give its pins takes none, so the ones that it was meant to have are listed as unassigned too.
 - A rule on the whole connector is listed under the name of the type that it's written on. One inside a bus's records is listed with no index, as in `ports.pair`.
 - A rule for pin 0 is refused as out of range. One for a negative number, or one above 2^56, is refused as giving no pin number.
@@ -29,7 +30,16 @@
 - A bare integer type gets a `Refusal`, and not a compile error, from `derive`. A bare array or tuple gets a map, with paths such as `[0]` or `0`.
 - An integer type's own limits aren't rules, so `u8 where it >= 255` gives no pin.
 - An array of no items takes no pins, though its items still need a rule. A connector may have no pins.
-- A table's signal has to be spelled exactly as its path is. Any other name that isn't blank is a wrong signal.
+- A field can be marked as spare, or as on a named net. A mark on a bus or an inner record covers every signal in it.
+- A description is refused for a net with just one signal, a net whose name is blank or is a signal's path, or a signal that's covered by two different marks.
+- A mark that covers no signal, as on an array of no items, changes nothing and makes no net.
+- A net may have the name of a bus or an inner record, since those aren't signals' paths.
+- A signal counts toward its net even if it has another mistake, such as a second mark or no pin. A field inside a bus's records counts as a bus, as in `ports.shield[0]`.
+- A spare pin is never open, and is miswired if it reaches any signal.
+- A row with a net's name counts, on any pin, as one row for each of the net's signals.
+- A net's pin is miswired if it reaches a signal that isn't its own, and either it reaches none of its own, or no pin off its net reaches that signal.
+- A net is broken at each pin that reaches some of its signals but not all.
+- A table's signal has to be spelled exactly as its path or its net's name is. Any other name that isn't blank is a wrong signal.
 - Only the space, tab, line feed and carriage return make a signal blank. One that has a no-break space or another invisible character is a name.
 - A row that repeats changes nothing.
-- A pin can be open, shorted and miswired at once.
+- A pin can be open, shorted, miswired and on a broken net at once.
