@@ -2,10 +2,18 @@
 
 part of pinouts
 
-// A line for each pin, such as "3: data[0]".
+// A line for each pin, such as "3: data[0]" or "5: nc (spare)".
 pub PinMap is Shown {
   fn text(self) -> Text {
-    List.filled_by(@signals.size, at => "{at + 1}: {@signals[at]}").join("\n")
+    List.filled_by(@signals.size, at => "{at + 1}: {@label(@signals[at])}").join("\n")
+  }
+}
+
+fn PinMap.label(self, signal: Str) -> Text {
+  match @marks.get(signal) {
+    none => signal
+    some(:spare) => "{signal} (spare)"
+    some(:net(name)) => "{signal} (net {name})"
   }
 }
 
@@ -13,10 +21,10 @@ pub Refusal is Shown {
   fn text(self) -> Text { @messages().join("; ") }
 }
 
-// Returns a sentence for each bad rule, bad field, shared pin and pin that's out of range, and one
-// that lists the unassigned pins.
+// Returns a sentence for each mistake. The unassigned pins share one.
 fn Refusal.messages(self) -> List<Text> {
   var messages = @bad_rules.map(rule => rule.message()) + @bad_fields.map(field => field.message())
+  messages += @conflicts.map(conflict => conflict.message())
   for each in @shared {
     messages.push("pin {each.pin} is claimed by {listed(each.signals)}")
   }
@@ -50,6 +58,18 @@ fn BadField.message(self) -> Text {
     :not_a_record => "a connector is a record, and not a bare integer"
   }
 }
+
+fn MarkConflict.message(self) -> Text {
+  marks = @marks.map(mark => match mark {
+    :spare => "as spare"
+    :net(name) => "as on {quoted_net(name)}"
+  })
+
+  "{@signal} is marked {listed(marks)}"
+}
+
+// A refusal quotes a net's name, since the mistake may be a stray space in it.
+fn quoted_net(name: Str) -> Text { "net {json.quote(name)}" }
 
 // A line for each fault, or "no faults".
 pub Report is Shown {

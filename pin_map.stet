@@ -2,8 +2,8 @@
 
 part of pinouts
 
-// The signal that each pin of a connector should carry.
-pub type PinMap { signals: List<Text> }
+// The signal that each pin of a connector should carry, and the mark of each signal that has one.
+pub type PinMap { signals: List<Text>, marks: Map<Text, Mark> = Map() }
   // A table couldn't tell a signal with a blank path from an open pin.
   claim every signal in @signals { not is_blank(signal) }
 
@@ -30,11 +30,23 @@ pub fn PinMap.signal(self, pin: Int) -> Str? {
   if 1 <= pin <= @signals.size { @signals[pin - 1] } else { none }
 }
 
+pub fn PinMap.is_spare(self, pin: Int) -> Bool {
+  @signal(pin) is some(signal) and @marks.get(signal) is some(:spare)
+}
+
+// Returns the name of a pin's net, or none if it's on no net, or the connector has no such pin.
+pub fn PinMap.net(self, pin: Int) -> Str? { @net_of(try @signal(pin)) }
+
+fn PinMap.net_of(self, signal: Str) -> Str? {
+  if @marks.get(signal) is some(:net(name)) { name } else { none }
+}
+
 // Every mistake in a connector's description. Fields are in the order that they're declared, and
 // pins are in rising order.
 pub data Refusal {
   bad_rules: List<BadRule> = [],
   bad_fields: List<BadField>,
+  conflicts: List<MarkConflict> = [],
   shared: List<ClaimedPin>,
   // Pin 0, and pins above the connector's count.
   out_of_range: List<ClaimedPin>,
@@ -69,6 +81,7 @@ pub data ClaimedPin { pin: Int, signals: List<Text> }
 fn Refusal.is_empty(self) -> Bool {
   @bad_rules.is_empty()
     and @bad_fields.is_empty()
+    and @conflicts.is_empty()
     and @shared.is_empty()
     and @out_of_range.is_empty()
     and @unassigned.is_empty()
@@ -89,7 +102,11 @@ fn Field.signal_path(self, item: Int) -> Text {
 
   claim not is_blank(result)
 
-  if @bus_size is none { @path } else { "{@path}[{item}]" }
+  item_path(@path, @bus_size, item)
+}
+
+fn item_path(path: Str, bus_size: Size?, item: Int) -> Text {
+  if bus_size is none { path } else { "{path}[{item}]" }
 }
 
 // A signal takes one pin, and a bus takes one for each item.
@@ -125,8 +142,13 @@ spec fn names_all(fields: [Field], pin: Int, signals: [Text]) -> Bool {
   }
 }
 
-fn lay_out(fields: [Field], bad_rules: [BadRule], bad_fields: [BadField], pin_count: Size) -> PinMap
-    fails Refusal {
+fn lay_out(
+  fields: [Field],
+  bad_rules: [BadRule],
+  bad_fields: [BadField],
+  pin_count: Size,
+  markings: [Marking] = [],
+) -> PinMap fails Refusal {
   claim succeeds
     == (bad_rules.is_empty() and bad_fields.is_empty() and every pin: Int {
       takers(fields, pin) == if 1 <= pin <= pin_count { 1 } else { 0 }
@@ -183,9 +205,11 @@ fn lay_out(fields: [Field], bad_rules: [BadRule], bad_fields: [BadField], pin_co
   }
 
   claimed = signals_by_pin(fields)
+  marks_on = marks_by_signal(markings)
   refusal = Refusal {
     bad_rules,
     bad_fields,
+    conflicts: find_conflicts(marks_on),
     shared: shared_pins(claimed),
     out_of_range: out_of_range_pins(claimed, pin_count),
     unassigned: missing_pins(claimed, pin_count),
@@ -204,7 +228,10 @@ fn lay_out(fields: [Field], bad_rules: [BadRule], bad_fields: [BadField], pin_co
     }
   }
 
-  PinMap { signals: List.filled_by(pin_count, at => claimed[at + 1][0]) }
+  PinMap {
+    signals: List.filled_by(pin_count, at => claimed[at + 1][0]),
+    marks: Map.of(markings, each => (each.signal, each.mark)),
+  }
 }
 
 fn shared_pins(claimed: SignalsByPin) -> List<ClaimedPin> {

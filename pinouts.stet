@@ -2,7 +2,7 @@
 
 pub module
 
-part pin_map, walk, continuity, lemmas, messages
+part pin_map, marks, walk, continuity, lemmas, messages
 
 import json
 import type_parts { Array, End, Range, Refused, Rule }
@@ -26,7 +26,7 @@ pub fn pin_map<C: Connector>() -> PinMap { C.map }
 pub fn derive<T: Signals>(pin_count: Size) -> PinMap fails Refusal {
   var found = Findings {}
   T.find_fields(Position {}, edit found)
-  lay_out(found.fields, found.bad_rules, found.bad_fields, pin_count)
+  lay_out(found.fields, found.bad_rules, found.bad_fields, pin_count, found.markings)
 }
 
 fn derive_or_stop_build<T: Signals>(pin_count: Size) -> PinMap fails Refused {

@@ -5,6 +5,8 @@ part of pinouts
 // A type that describes signals: an integer with a range rule, an array of those, or a record of
 // any of them. A `data` record meets it without a line.
 pub trait Signals reads {
+  note Mark
+
   // This has no default, which any type could get by writing a line.
   internal find_fields(at: Position, edit found: Findings) uses nothing
 
@@ -45,10 +47,15 @@ every record of Signals is Signals {
     rules = found.read_rules(at.name_or(Self.facts.name), Self.facts.rules)
     for part<F> in Self {
       name = if Self.facts.is_tuple { "{part.index}" } else { part.name }
-      F.find_fields(
-        Position { path: child_path(at.path, name), rules: rules_on(name, rules), is_refused },
-        edit found,
-      )
+      inner = Position {
+        path: child_path(at.path, name),
+        rules: rules_on(name, rules),
+        marks: if part.note is some(mark) { at.marks + [mark] } else { at.marks },
+        bus_size: at.bus_size,
+        is_refused,
+      }
+
+      F.find_fields(inner, edit found)
     }
   }
 }
@@ -56,6 +63,7 @@ every record of Signals is Signals {
 // Blocks are tried in order, so the wrappers' has already collected this integer's rules.
 every Integer is Signals {
   fn find_fields(at: Position, edit found: Findings) {
+    found.add_marks(at)
     if not at.is_refused { found.add_number(at) }
   }
 }
@@ -64,7 +72,7 @@ Array<Item: Signals, size> is Signals {
   fn find_fields(at: Position, edit found: Findings) {
     is_refused = found.refuse_if_item(at)
     found.check_size(at.rules, size)
-    Item.find_fields(Position { path: at.path, bus_size: size, is_refused }, edit found)
+    Item.find_fields(Position { ..at, rules: [], bus_size: size, is_refused }, edit found)
   }
 }
 
@@ -76,13 +84,14 @@ fn stop_build_if_endless(type_name: Str, contains_itself: Bool) fails Refused {
   }
 }
 
-// Where the walk is, and the range rules that it has met for the value there. `bus_size` is set
-// inside an array.
+// Where the walk is, and the range rules and marks that it has met for the value there. `bus_size`
+// is set inside an array.
 internal data Position {
   path: Text = "",
   rules: List<RangeRule> = [],
+  marks: List<Mark> = [],
   bus_size: Size? = none,
-  // This is inside a field that's already refused, where the walk only looks for bad rules.
+  // This is inside a field that's already refused, where the walk only looks for rules and marks.
   is_refused: Bool = false,
 }
 
@@ -98,6 +107,16 @@ internal type Findings {
   fields: List<Field> = [],
   bad_rules: List<BadRule> = [],
   bad_fields: List<BadField> = [],
+  markings: List<Marking> = [],
+}
+
+// Records the marks on each signal here, even if it turns out to have no pin.
+fn Findings.add_marks(edit self, at: Position) {
+  for mark in at.marks {
+    for item in 0..(at.bus_size else 1) {
+      @markings.push(Marking { signal: item_path(at.path, at.bus_size, item), mark })
+    }
+  }
 }
 
 // Returns those of a type's rules that are ranges, and records the rest as bad.

@@ -1,0 +1,96 @@
+// How spare pins and nets are described, and what a user is told about a mistake in that.
+
+import pinouts { Connector, MarkConflict, Refusal, Signals }
+import ./helpers { outcome, refusal_of }
+
+type One = Int where it == 1
+type Two = Int where it == 2
+type Three = Int where it == 3
+type Four = Int where it == 4
+type Five = Int where it == 5
+
+data Aux<Pin> { shield: Pin }
+
+Aux<Pin: Signals> is Signals { shield as :net("GND") }
+
+data Power<Shield> { ground: [One; 2], sda: Three, aux: Shield, nc: Five }
+
+Power<Shield: Signals> is Signals { ground as :net("GND"), nc as :spare }
+
+const power_map = """
+  1: ground[0] (net GND)
+  2: ground[1] (net GND)
+  3: sda
+  4: aux.shield (net GND)
+  5: nc (spare)
+  """
+
+test "a map prints each pin's mark" { expect outcome<Power<Aux<Four>>>(5) == power_map }
+
+test "a caller can ask whether a pin is spare, and for its net" {
+  map = pinouts.derive<Power<Aux<Four>>>(5)
+  pin = each(Int.min_value(), 0, 1, 2, 3, 4, 5, 6, Int.max_value())
+  expect map.is_spare(pin) == (pin == 5)
+  expect map.net(pin) == if pin is 1 | 2 | 4 { "GND" } else { none }
+}
+
+data Inner { boxed: Box<Two>, bus: [Three; 2] }
+data Outer { pair: (One, Frozen<Inner>), after: Five }
+
+Outer is Signals, Connector {
+  pin_count = 5
+  pair as :spare
+}
+
+test "a mark covers every signal in its field, at any depth, and no other" {
+  expect "{pinouts.pin_map<Outer>()}".lines() == [
+    "1: pair.0 (spare)",
+    "2: pair.1.boxed (spare)",
+    "3: pair.1.bus[0] (spare)",
+    "4: pair.1.bus[1] (spare)",
+    "5: after",
+  ]
+}
+
+data Twice { ground: [One; 2], sda: Three, aux: Aux<Four>, nc: Five }
+
+Twice is Signals { ground as :net("GND"), aux as :net("GND"), nc as :spare }
+
+test "the same mark twice is fine" { expect outcome<Twice>(5) == power_map }
+
+data SpareAux { ground: [One; 2], sda: Three, aux: Aux<Four>, nc: Five }
+
+SpareAux is Signals { ground as :net("GND"), aux as :spare, nc as :spare }
+
+const no_mistakes = Refusal { bad_fields: [], shared: [], out_of_range: [], unassigned: [] }
+
+test "a signal with two different marks is refused" {
+  expect refusal_of<SpareAux>(5) == Refusal {
+    ..no_mistakes,
+    conflicts: [MarkConflict { signal: "aux.shield", marks: [:spare, :net("GND")] }],
+  }
+
+  expect outcome<SpareAux>(5) == `aux.shield is marked as spare and as on net "GND"`
+}
+
+data OnNetSpare<Held> { a: Held }
+
+OnNetSpare<Held: Signals> is Signals { a as :net("spare") }
+
+data Unused<Held> { b: Held }
+
+Unused<Held: Signals> is Signals { b as :spare }
+
+test "each signal of a bus is named with all its different marks" {
+  expect outcome<Unused<OnNetSpare<Unused<Aux<[One; 2]>>>>>(2).split_text("; ").list() == [
+    `b.a.b.shield[0] is marked as spare, as on net "spare" and as on net "GND"`,
+    `b.a.b.shield[1] is marked as spare, as on net "spare" and as on net "GND"`,
+  ]
+}
+
+test "marks don't excuse a shared or unassigned pin" {
+  expect outcome<Power<Aux<One>>>(5)
+    == "pin 1 is claimed by ground[0] and aux.shield; no signal is assigned to pin 4"
+  expect outcome<Unused<(One, One)>>(2)
+    == "pin 1 is claimed by b.0 and b.1; no signal is assigned to pin 2"
+}
