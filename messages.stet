@@ -24,7 +24,7 @@ pub Refusal is Shown {
 // Returns a sentence for each mistake. The unassigned pins share one.
 fn Refusal.messages(self) -> List<Text> {
   var messages = @bad_rules.map(rule => rule.message()) + @bad_fields.map(field => field.message())
-  messages += @conflicts.map(conflict => conflict.message())
+  messages += @conflicts.map(conflict => conflict.message()) + @bad_nets.map(net => net.message())
   for each in @shared {
     messages.push("pin {each.pin} is claimed by {listed(each.signals)}")
   }
@@ -66,6 +66,16 @@ fn MarkConflict.message(self) -> Text {
   })
 
   "{@signal} is marked {listed(marks)}"
+}
+
+fn BadNet.message(self) -> Text {
+  fault = match @problem {
+    :one_signal(path) => "has just one signal, {path}"
+    :blank_name => "has a blank name"
+    :name_is_a_path => "has the same name as a signal"
+  }
+
+  "{quoted_net(@name)} {fault}"
 }
 
 // A refusal quotes a net's name, since the mistake may be a stray space in it.

@@ -47,6 +47,7 @@ pub data Refusal {
   bad_rules: List<BadRule> = [],
   bad_fields: List<BadField>,
   conflicts: List<MarkConflict> = [],
+  bad_nets: List<BadNet> = [],
   shared: List<ClaimedPin>,
   // Pin 0, and pins above the connector's count.
   out_of_range: List<ClaimedPin>,
@@ -82,6 +83,7 @@ fn Refusal.is_empty(self) -> Bool {
   @bad_rules.is_empty()
     and @bad_fields.is_empty()
     and @conflicts.is_empty()
+    and @bad_nets.is_empty()
     and @shared.is_empty()
     and @out_of_range.is_empty()
     and @unassigned.is_empty()
@@ -205,11 +207,11 @@ fn lay_out(
   }
 
   claimed = signals_by_pin(fields)
-  marks_on = marks_by_signal(markings)
   refusal = Refusal {
     bad_rules,
     bad_fields,
-    conflicts: find_conflicts(marks_on),
+    conflicts: find_conflicts(marks_by_signal(markings)),
+    bad_nets: find_bad_nets(markings, claimed, bad_fields),
     shared: shared_pins(claimed),
     out_of_range: out_of_range_pins(claimed, pin_count),
     unassigned: missing_pins(claimed, pin_count),

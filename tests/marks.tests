@@ -1,6 +1,6 @@
 // How spare pins and nets are described, and what a user is told about a mistake in that.
 
-import pinouts { Connector, MarkConflict, Refusal, Signals }
+import pinouts { BadNet, Connector, MarkConflict, Refusal, Signals }
 import ./helpers { outcome, refusal_of }
 
 type One = Int where it == 1
@@ -93,4 +93,72 @@ test "marks don't excuse a shared or unassigned pin" {
     == "pin 1 is claimed by ground[0] and aux.shield; no signal is assigned to pin 4"
   expect outcome<Unused<(One, One)>>(2)
     == "pin 1 is claimed by b.0 and b.1; no signal is assigned to pin 2"
+}
+
+data Misspelled { shield: Four }
+
+Misspelled is Signals { shield as :net("Gnd") }
+
+test "a net with just one signal is refused, beside the other mistakes" {
+  expect refusal_of<Power<Misspelled>>(6) == Refusal {
+    ..no_mistakes,
+    bad_nets: [BadNet { name: "Gnd", problem: :one_signal("aux.shield") }],
+    unassigned: [6],
+  }
+
+  expect outcome<Power<Misspelled>>(6)
+    == `net "Gnd" has just one signal, aux.shield; no signal is assigned to pin 6`
+}
+
+test "one signal isn't enough for a net, even if it's a bus or is marked twice" {
+  expect outcome<Aux<[One; 1]>>(1) == `net "GND" has just one signal, shield[0]`
+  expect outcome<Aux<Aux<One>>>(1) == `net "GND" has just one signal, shield.shield`
+}
+
+data NamedSda<Sda> { ground: [One; 2], sda: Sda, shield: Four }
+
+NamedSda<Sda: Signals> is Signals { ground as :net("sda"), shield as :net("sda") }
+
+data NamedItem<Pin> { ground: [Pin; 2] }
+
+NamedItem<Pin: Signals> is Signals { ground as :net("ground[1]") }
+
+test "a net can't have a signal's path for its name, even if that signal has no pin" {
+  sda = [BadNet { name: "sda", problem: :name_is_a_path }]
+  expect outcome<NamedSda<Three>>(4) == `net "sda" has the same name as a signal`
+  expect refusal_of<NamedSda<One>>(4).bad_nets == sda
+  expect refusal_of<NamedSda<Five>>(4).bad_nets == sda
+  expect refusal_of<NamedSda<Int>>(4).bad_nets == sda
+
+  item = [BadNet { name: "ground[1]", problem: :name_is_a_path }]
+  expect refusal_of<NamedItem<One>>(2).bad_nets == item
+  expect refusal_of<NamedItem<Int>>(2).bad_nets == item
+}
+
+test "a net can have the name of a bus or an inner record" {
+  expect pinouts.derive<NamedSda<[Three; 1]>>(4).net(1) == "sda"
+  expect pinouts.derive<NamedSda<Unused<Three>>>(4).net(1) == "sda"
+}
+
+data Unnamed { ground: [One; 2], shield: Three }
+
+Unnamed is Signals { ground as :net(" "), shield as :net("") }
+
+test "a net's name can't be blank, and each of a net's problems is listed" {
+  expect outcome<Unnamed>(3).split_text("; ").list()
+    == [`net " " has a blank name`, `net "" has just one signal, shield`, `net "" has a blank name`]
+}
+
+data Grounded<Other> { ground: One, other: Other }
+
+Grounded<Other: Signals> is Signals { ground as :net("GND") }
+
+test "a signal counts toward its net, even if it has another mistake" {
+  expect refusal_of<Grounded<Aux<Int>>>(2).bad_nets == []
+  expect refusal_of<Grounded<Unused<Aux<Two>>>>(2).bad_nets == []
+  expect refusal_of<[Aux<One>; 2]>(2).bad_nets == []
+}
+
+test "a mark that covers no signal makes no net" {
+  expect outcome<(One, Aux<[Two; 0]>, Aux<()>)>(1) == "1: 0"
 }
