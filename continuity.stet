@@ -15,7 +15,7 @@ fn Reading.reached(self) -> Str? {
 
 // The faults in a harness, in pin order.
 pub data Report {
-  // The pins that have no row, or have one with no signal.
+  // The pins that have no row, or have one with no signal, and aren't spare.
   open: List<Int>,
   // Each is a group of pins that reach the same signal.
   shorts: List<List<Int>>,
@@ -23,8 +23,9 @@ pub data Report {
 }
 
 // A pin that's wired, but not to its own signal, or also to one that no short accounts for. `found`
-// is every signal that it reaches, sorted.
-pub data Miswire { pin: Int, expected: Text, found: List<Text> }
+// is every signal that it reaches, sorted. A spare pin is miswired if it reaches anything, even
+// `expected`.
+pub data Miswire { pin: Int, expected: Text, found: List<Text>, is_spare: Bool = false }
 
 // The table has a pin that the connector doesn't, so it's probably of another connector. `pin` is
 // from the first such row.
@@ -254,7 +255,7 @@ pub fn PinMap.check(self, table: [Reading]) -> Report fails UnknownPin {
     }
   }
 
-  Report { open: find_opens(table, signals_on, @pin_count()), shorts, miswired }
+  Report { open: find_opens(self, table, signals_on), shorts, miswired }
 }
 
 // The table, looked up from each end. Neither has an entry for what reaches nothing.
@@ -306,17 +307,20 @@ fn pins_reached(table: [Reading]) -> PinsOnSignal {
 }
 
 // One row with no signal is enough, since a loose contact is only open in some runs.
-fn find_opens(table: [Reading], signals_on: SignalsOnPin, pin_count: Size) -> List<Int> {
+fn find_opens(map: PinMap, table: [Reading], signals_on: SignalsOnPin) -> List<Int> {
   claim every pin: Int {
     result.has(pin)
-      == (1 <= pin <= pin_count and (was_found_open(table, pin) or not signals_on.has(pin)))
+      == (1 <= pin <= map.pin_count()
+        and not map.is_spare(pin)
+        and (was_found_open(table, pin) or not signals_on.has(pin)))
   }
 
   claim rises(result)
 
   found_open = Set.of(table.filter(row => row.reached() is none).map(row => row.pin))
   var pins = List<Int>()
-  for pin in 1..pin_count + 1 {
+  for pin in 1..map.pin_count() + 1 {
+    if map.is_spare(pin) { continue }
     if found_open.has(pin) or not signals_on.has(pin) { pins.push(pin) }
   }
 
@@ -418,8 +422,9 @@ fn find_miswires(map: PinMap, signals_on: SignalsOnPin, pins_on: PinsOnSignal) -
     invariant every each in miswired { each.pin <= at }
 
     pin = at + 1
-    if signals_on.get(pin) is some(found) and is_miswired(expected, found, pins_on) {
-      miswired.push(Miswire { pin, expected, found: in_order(found) })
+    is_spare = map.is_spare(pin)
+    if signals_on.get(pin) is some(found) and (is_spare or is_miswired(expected, found, pins_on)) {
+      miswired.push(Miswire { pin, expected, found: in_order(found), is_spare })
     }
   }
 

@@ -94,7 +94,8 @@ pub Report is Shown {
 fn Miswire.message(self) -> Text {
   // These names come from the tester, so they may have stray spaces or line breaks.
   found = listed(@found.map(signal => json.quote(signal)))
-  "pin {@pin} should carry {@expected}, but is wired to {found}"
+  purpose = if @is_spare { "is spare" } else { "should carry {@expected}" }
+  "pin {@pin} {purpose}, but is wired to {found}"
 }
 
 pub UnknownPin is Shown {
