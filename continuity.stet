@@ -4,6 +4,7 @@ part of pinouts
 
 // One row of a tester's table: this pin has continuity with the wire of this signal. A pin has a
 // row for each signal that it reaches. One that reaches nothing has no row, or one with no signal.
+// A row with a net's name counts as one for each of that net's signals.
 // A signal that's empty, or has only spaces, tabs and line breaks, means the same as none.
 pub data Reading { pin: Int, signal: Text? }
 
@@ -17,14 +18,14 @@ fn Reading.reached(self) -> Str? {
 pub data Report {
   // The pins that have no row, or have one with no signal, and aren't spare.
   open: List<Int>,
-  // Each is a group of pins that reach the same signal.
+  // Each is a group of pins that reach the same signal, and aren't all on one net.
   shorts: List<List<Int>>,
   miswired: List<Miswire>,
 }
 
-// A pin that's wired, but not to its own signal, or also to one that no short accounts for. `found`
-// is every signal that it reaches, sorted. A spare pin is miswired if it reaches anything, even
-// `expected`.
+// A pin that's wired, but not to its own signal, or also to one that no short accounts for.
+// `expected` is the name of its net, or else its path. `found` is every signal that it reaches,
+// sorted. A spare pin is miswired if it reaches anything, even its own path.
 pub data Miswire { pin: Int, expected: Text, found: List<Text>, is_spare: Bool = false }
 
 // The table has a pin that the connector doesn't, so it's probably of another connector. `pin` is
@@ -40,8 +41,20 @@ spec fn signal_of(row: Reading) -> Text? {
   if row.signal is some(signal) and not is_blank(signal) { signal } else { none }
 }
 
-spec fn reaches(table: [Reading], pin: Int, signal: Str) -> Bool {
-  any row in table { row.pin == pin and signal_of(row) == signal }
+// A row's name is a signal's path, a net's name, or one that the map doesn't know.
+spec fn has_row(table: [Reading], pin: Int, name: Str) -> Bool {
+  any row in table { row.pin == pin and signal_of(row) == name }
+}
+
+// A net's name counts as each of the net's signals, and any other name as itself.
+spec fn counts_as(map: PinMap, name: Str, signal: Str) -> Bool {
+  if map.nets.has(name) { map.net_of(signal) == name } else { signal == name }
+}
+
+spec fn reaches(map: PinMap, table: [Reading], pin: Int, signal: Str) -> Bool {
+  any row in table {
+    row.pin == pin and signal_of(row) is some(name) and counts_as(map, name, signal)
+  }
 }
 
 spec fn is_wired(table: [Reading], pin: Int) -> Bool {
@@ -52,53 +65,80 @@ spec fn was_found_open(table: [Reading], pin: Int) -> Bool {
   any row in table { row.pin == pin and signal_of(row) is none }
 }
 
-// Every pin reaches its own signal, and no row says anything else.
+// A spare pin has no signal of its own, and a net's pin has all of that net's.
+spec fn is_own(map: PinMap, pin: Int, signal: Str) -> Bool {
+  match map.net(pin) {
+    some(net) => map.net_of(signal) == net
+    none => map.signal(pin) == signal and not map.is_spare(pin)
+  }
+}
+
+// They're the same pin, or are on one net.
+spec fn are_joined(map: PinMap, pin: Int, other: Int) -> Bool {
+  pin == other or (map.net(pin) is some(net) and map.net(other) == net)
+}
+
+// Every pin reaches its own signals and no others, and only a spare one was ever found open.
 spec fn matches(map: PinMap, table: [Reading]) -> Bool {
-  (every at, signal in map.signals { reaches(table, at + 1, signal) })
-    and every row in table { row.signal is some(signal) and map.signal(row.pin) == signal }
+  (every pin: Int {
+    every signal: Text { reaches(map, table, pin, signal) == is_own(map, pin, signal) }
+  }) and every row in table { signal_of(row) is not none or map.is_spare(row.pin) }
 }
 
-spec fn reaches_another(table: [Reading], pin: Int, signal: Str) -> Bool {
-  any row in table { row.pin != pin and signal_of(row) == signal }
+// The signal reaches another pin, which isn't on this one's net.
+spec fn reaches_outsider(map: PinMap, table: [Reading], pin: Int, signal: Str) -> Bool {
+  any other: Int {
+    reaches(map, table, other, signal) and not are_joined(map, pin, other)
+  }
 }
 
-// The signal reaches a pin that isn't its own, and another pin too.
+// The signal reaches a pin that shouldn't carry it, and another that isn't on that pin's net.
 spec fn shows_short(map: PinMap, table: [Reading], signal: Str) -> Bool {
-  any row in table {
-    signal_of(row) == signal
-      and map.signal(row.pin) != signal
-      and reaches_another(table, row.pin, signal)
+  any pin: Int {
+    reaches(map, table, pin, signal)
+      and not is_own(map, pin, signal)
+      and reaches_outsider(map, table, pin, signal)
   }
 }
 
 // Says that `pins` has every pin that reaches the signal, and no other.
-spec fn are_pins_on(table: [Reading], signal: Str, pins: [Int]) -> Bool {
-  every pin: Int { pins.has(pin) == reaches(table, pin, signal) }
+spec fn are_pins_on(map: PinMap, table: [Reading], signal: Str, pins: [Int]) -> Bool {
+  every pin: Int { pins.has(pin) == reaches(map, table, pin, signal) }
 }
 
-// The pin reaches a signal that isn't its own. Either it lacks its own, or no other pin has that
-// one.
+spec fn reaches_own(map: PinMap, table: [Reading], pin: Int) -> Bool {
+  any signal: Text {
+    reaches(map, table, pin, signal) and is_own(map, pin, signal)
+  }
+}
+
+// The pin reaches a signal that isn't its own. Either it has none of its own, or no other pin off
+// its net has that one.
 spec fn shows_miswire(map: PinMap, table: [Reading], pin: Int) -> Bool {
-  map.signal(pin) is some(own) and any row in table {
-    row.pin == pin
-      and signal_of(row) is some(signal)
-      and signal != own
-      and not (reaches(table, pin, own) and reaches_another(table, pin, signal))
+  any signal: Text {
+    reaches(map, table, pin, signal)
+      and not is_own(map, pin, signal)
+      and not (reaches_own(map, table, pin) and reaches_outsider(map, table, pin, signal))
   }
 }
 
-// Says that the miswire has its pin's own signal, and each one that the pin reaches, in order.
+// Says that the miswire has its pin's net or path, and each signal that the pin reaches, in order.
 spec fn is_accurate(map: PinMap, table: [Reading], miswire: Miswire) -> Bool {
-  map.signal(miswire.pin) == miswire.expected and rises(miswire.found) and every signal: Text {
-    miswire.found.has(signal) == reaches(table, miswire.pin, signal)
-  }
+  (map.net(miswire.pin) else map.signal(miswire.pin)) == miswire.expected
+    and miswire.is_spare == map.is_spare(miswire.pin)
+    and rises(miswire.found)
+    and every signal: Text {
+      miswire.found.has(signal) == reaches(map, table, miswire.pin, signal)
+    }
 }
 
-// The pin and its own signal always reach each other, and neither reaches anything else.
+// The pin reaches just its own signals, and no other pin off its net reaches those. It was never
+// found open, unless it's spare.
 spec fn is_sound(map: PinMap, table: [Reading], pin: Int) -> Bool {
-  map.signal(pin) is some(own)
-    and reaches(table, pin, own)
-    and every row in table { (row.pin == pin) == (signal_of(row) == own) }
+  (map.is_spare(pin) or not was_found_open(table, pin)) and every signal: Text {
+    reaches(map, table, pin, signal) == is_own(map, pin, signal)
+      and not (is_own(map, pin, signal) and reaches_outsider(map, table, pin, signal))
+  }
 }
 
 spec fn Report.blames(self, pin: Int) -> Bool {
@@ -118,6 +158,7 @@ pub fn PinMap.check(self, table: [Reading]) -> Report fails UnknownPin {
     every pin: Int {
       result.open.has(pin)
         == (1 <= pin <= @pin_count()
+          and not @is_spare(pin)
           and (was_found_open(table, pin) or not table.any(row => row.pin == pin)))
     }
   }
@@ -126,7 +167,7 @@ pub fn PinMap.check(self, table: [Reading]) -> Report fails UnknownPin {
   claim if succeeds {
     every signal: Text {
       if shows_short(self, table, signal) {
-        any pins in result.shorts { are_pins_on(table, signal, pins) }
+        any pins in result.shorts { are_pins_on(self, table, signal, pins) }
       }
     }
   }
@@ -134,7 +175,7 @@ pub fn PinMap.check(self, table: [Reading]) -> Report fails UnknownPin {
   claim if succeeds {
     every pins in result.shorts {
       any signal: Text {
-        shows_short(self, table, signal) and are_pins_on(table, signal, pins)
+        shows_short(self, table, signal) and are_pins_on(self, table, signal, pins)
       }
     }
   }
@@ -167,15 +208,26 @@ pub fn PinMap.check(self, table: [Reading]) -> Report fails UnknownPin {
   }
 
   claim if succeeds {
-    every row in table {
-      if signal_of(row) is some(signal) and @signal(row.pin) != signal { result.blames(row.pin) }
+    every pin: Int {
+      every signal: Text {
+        if reaches(self, table, pin, signal) and not is_own(self, pin, signal) {
+          result.blames(pin)
+        }
+      }
+    }
+  }
+
+  // Nobody is sent to cut a join that was made on purpose.
+  claim if succeeds {
+    every pins in result.shorts {
+      every net: Text { not pins.all(pin => @net(pin) == net) }
     }
   }
 
   // No other row can hide that the tester once found a pin open.
   claim if succeeds {
     every row in table {
-      if signal_of(row) is none { result.open.has(row.pin) }
+      if signal_of(row) is none and not @is_spare(row.pin) { result.open.has(row.pin) }
     }
   }
 
@@ -193,240 +245,11 @@ pub fn PinMap.check(self, table: [Reading]) -> Report fails UnknownPin {
     fail UnknownPin { pin: row.pin }
   }
 
-  signals_on = signals_reached(table)
-  pins_on = pins_reached(table)
-
-  // The index shows the same shorts as the rows do.
-  prove every signal, pins in pins_on {
-    is_short(self, signal, pins) == shows_short(self, table, signal)
-  } by {
-    short_in_table(self, table, signal, pins)
+  index = Index { table, names_on: names_on_pins(table), pins_on: pins_on_names(table) }
+  shorts = find_shorts(self, index)
+  Report {
+    open: find_opens(self, index),
+    shorts: shorts.groups,
+    miswired: find_miswires(self, index, shorts.names),
   }
-
-  prove every signal: Text {
-    if shows_short(self, table, signal) { pins_on.has(signal) }
-  }
-
-  shorts = find_shorts(self, pins_on)
-  prove every signal, pins in pins_on {
-    every short in shorts {
-      if lists(pins, short) { are_pins_on(table, signal, short) }
-    }
-  }
-
-  // The indexes show the same miswires too.
-  prove every at, expected in @signals {
-    (signals_on.get(at + 1) is some(found) and is_miswired(expected, found, pins_on))
-      == shows_miswire(self, table, at + 1)
-  } by {
-    miswire_in_table(self, table, at + 1, signals_on, pins_on)
-  }
-
-  miswired = find_miswires(self, signals_on, pins_on)
-
-  // A signal on the wrong pin always shows up as a short or as a miswire.
-  prove every row in table {
-    if signal_of(row) is some(signal) and @signal(row.pin) != signal {
-      pins_on.get(signal) is some(pins)
-        and pins.has(row.pin)
-        and signals_on.get(row.pin) is some(found)
-        and found.has(signal)
-        and (is_short(self, signal, pins) or is_miswired(@signals[row.pin - 1], found, pins_on))
-    }
-  }
-
-  // A matching table has neither.
-  prove if matches(self, table) {
-    every signal, pins in pins_on { not is_short(self, signal, pins) }
-  }
-
-  prove if matches(self, table) {
-    every at, expected in @signals {
-      signals_on.get(at + 1) is some(found)
-        and found.has(expected)
-        and found.all(signal => signal == expected)
-    }
-  }
-
-  // A pin that's neither open nor miswired has its own signal.
-  prove every at, expected in @signals {
-    if signals_on.get(at + 1) is some(found) and not is_miswired(expected, found, pins_on) {
-      reaches(table, at + 1, expected)
-    }
-  }
-
-  Report { open: find_opens(self, table, signals_on), shorts, miswired }
-}
-
-// The table, looked up from each end. Neither has an entry for what reaches nothing.
-type SignalsOnPin = Map<Int, Set<Text>>
-type PinsOnSignal = Map<Text, Set<Int>>
-
-fn signals_reached(table: [Reading]) -> SignalsOnPin {
-  claim every pin: Int { result.has(pin) == is_wired(table, pin) }
-  claim every pin, signals in result {
-    every signal: Text { signals.has(signal) == reaches(table, pin, signal) }
-  }
-
-  var signals_on = SignalsOnPin()
-  for at, row in table {
-    invariant every pin: Int { signals_on.has(pin) == is_wired(table[..at], pin) }
-    invariant every pin, signals in signals_on {
-      every signal: Text { signals.has(signal) == reaches(table[..at], pin, signal) }
-    }
-
-    if row.reached() is some(signal) { signals_on.get_or_insert(row.pin, Set()).add(signal) }
-  }
-
-  signals_on
-}
-
-fn pins_reached(table: [Reading]) -> PinsOnSignal {
-  claim every row in table {
-    if signal_of(row) is some(signal) { result.has(signal) }
-  }
-
-  claim every signal, pins in result {
-    every pin: Int { pins.has(pin) == reaches(table, pin, signal) }
-  }
-
-  var pins_on = PinsOnSignal()
-  for at, row in table {
-    invariant every done in table[..at] {
-      if signal_of(done) is some(signal) { pins_on.has(signal) }
-    }
-
-    invariant every signal, pins in pins_on {
-      every pin: Int { pins.has(pin) == reaches(table[..at], pin, signal) }
-    }
-
-    if row.reached() is some(signal) { pins_on.get_or_insert(signal, Set()).add(row.pin) }
-  }
-
-  pins_on
-}
-
-// One row with no signal is enough, since a loose contact is only open in some runs.
-fn find_opens(map: PinMap, table: [Reading], signals_on: SignalsOnPin) -> List<Int> {
-  claim every pin: Int {
-    result.has(pin)
-      == (1 <= pin <= map.pin_count()
-        and not map.is_spare(pin)
-        and (was_found_open(table, pin) or not signals_on.has(pin)))
-  }
-
-  claim rises(result)
-
-  found_open = Set.of(table.filter(row => row.reached() is none).map(row => row.pin))
-  var pins = List<Int>()
-  for pin in 1..map.pin_count() + 1 {
-    if map.is_spare(pin) { continue }
-    if found_open.has(pin) or not signals_on.has(pin) { pins.push(pin) }
-  }
-
-  pins
-}
-
-// A signal shows a short if it reaches several pins, and they aren't all its own.
-fn is_short(map: PinMap, signal: Str, pins: Set<Int>) -> Bool {
-  pins.size > 1 and pins.any(pin => map.signal(pin) != signal)
-}
-
-// Says that the list has the set's items, in rising order.
-spec fn lists<T: Copy + Key + Ordered>(set: Set<T>, items: [T]) -> Bool {
-  rises(items) and every item: T { items.has(item) == set.has(item) }
-}
-
-fn in_order<T: Copy + Key + Ordered>(set: Set<T>) -> List<T> {
-  claim lists(set, result)
-
-  set.keys().sorted()
-}
-
-spec fn is_listed_short(map: PinMap, pins_on: PinsOnSignal, short: [Int]) -> Bool {
-  any signal, pins in pins_on { is_short(map, signal, pins) and lists(pins, short) }
-}
-
-fn find_shorts(map: PinMap, pins_on: PinsOnSignal) -> List<List<Int>> {
-  claim result.is_empty() == every signal, pins in pins_on { not is_short(map, signal, pins) }
-  claim every signal, pins in pins_on {
-    if is_short(map, signal, pins) {
-      any short in result { lists(pins, short) }
-    }
-  }
-
-  claim every short in result { is_listed_short(map, pins_on, short) }
-  claim rises(result)
-
-  var shorts = List<List<Int>>()
-  for signal, pins in pins_on {
-    invariant every short in shorts { is_listed_short(map, pins_on, short) }
-    invariant every done, its_pins in pins_on {
-      if not _rest.has(done) and is_short(map, done, its_pins) {
-        any short in shorts { lists(its_pins, short) }
-      }
-    }
-
-    if is_short(map, signal, pins) { shorts.push(in_order(pins)) }
-  }
-
-  // A short shows up once for each signal that passes through it.
-  sort_without_repeats(edit shorts)
-  shorts
-}
-
-fn sort_without_repeats(edit groups: List<List<Int>>) {
-  claim every group in old groups { groups.has(group) }
-  claim every group in groups { (old groups).has(group) }
-  claim rises(groups)
-
-  // The prover doesn't assume that `<` on lists is an order that can be sorted by.
-  prove is_strict_weak_order(groups, (a, b) => a < b)
-  groups.sort()
-  groups.dedup()
-}
-
-// If a pin has its own signal, and shares each of its others with another pin, the short explains
-// them, and its wire is in the right place.
-fn is_miswired(expected: Str, found: Set<Text>, pins_on: PinsOnSignal) -> Bool {
-  not found.has(expected)
-    or found.any(signal => signal != expected and not is_shared(signal, pins_on))
-}
-
-fn is_shared(signal: Str, pins_on: PinsOnSignal) -> Bool {
-  pins_on.get(signal) is some(pins) and pins.size > 1
-}
-
-fn find_miswires(map: PinMap, signals_on: SignalsOnPin, pins_on: PinsOnSignal) -> List<Miswire> {
-  claim result.is_empty() == every at, expected in map.signals {
-    if signals_on.get(at + 1) is some(found) { not is_miswired(expected, found, pins_on) }
-  }
-
-  claim every at, expected in map.signals {
-    if signals_on.get(at + 1) is some(found) and is_miswired(expected, found, pins_on) {
-      result.any(each => each.pin == at + 1)
-    }
-  }
-
-  claim every each in result {
-    map.signal(each.pin) == each.expected
-      and signals_on.get(each.pin) is some(found)
-      and is_miswired(each.expected, found, pins_on)
-      and lists(found, each.found)
-  }
-
-  claim rises(result.map(each => each.pin))
-
-  var miswired = List<Miswire>()
-  for at, expected in map.signals {
-    invariant every each in miswired { each.pin <= at }
-
-    pin = at + 1
-    is_spare = map.is_spare(pin)
-    if signals_on.get(pin) is some(found) and (is_spare or is_miswired(expected, found, pins_on)) {
-      miswired.push(Miswire { pin, expected, found: in_order(found), is_spare })
-    }
-  }
-
-  miswired
 }

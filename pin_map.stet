@@ -3,9 +3,25 @@
 part of pinouts
 
 // The signal that each pin of a connector should carry, and the mark of each signal that has one.
-pub type PinMap { signals: List<Text>, marks: Map<Text, Mark> = Map() }
+pub type PinMap {
+  signals: List<Text>,
+  marks: Map<Text, Mark> = Map(),
+  // The paths of each net's signals, in pin order.
+  nets: Map<Text, List<Text>> = Map(),
+}
   // A table couldn't tell a signal with a blank path from an open pin.
   claim every signal in @signals { not is_blank(signal) }
+
+fn PinMap.with_marks(take signals: List<Text>, marks_on: MarksBySignal) -> PinMap {
+  var marks = Map<Text, Mark>(), nets = Map<Text, List<Text>>()
+  for signal in signals {
+    some([mark]) = marks_on.get(signal) else continue
+    marks[signal] = mark
+    if mark is :net(name) { nets.get_or_insert(name, []).push(signal) }
+  }
+
+  PinMap { signals, marks, nets }
+}
 
 // Says that the name is empty, or has only spaces, tabs and line breaks.
 spec fn is_blank(name: Str) -> Bool {
@@ -207,10 +223,11 @@ fn lay_out(
   }
 
   claimed = signals_by_pin(fields)
+  marks_on = marks_by_signal(markings)
   refusal = Refusal {
     bad_rules,
     bad_fields,
-    conflicts: find_conflicts(marks_by_signal(markings)),
+    conflicts: find_conflicts(marks_on),
     bad_nets: find_bad_nets(markings, claimed, bad_fields),
     shared: shared_pins(claimed),
     out_of_range: out_of_range_pins(claimed, pin_count),
@@ -230,10 +247,7 @@ fn lay_out(
     }
   }
 
-  PinMap {
-    signals: List.filled_by(pin_count, at => claimed[at + 1][0]),
-    marks: Map.of(markings, each => (each.signal, each.mark)),
-  }
+  PinMap.with_marks(List.filled_by(pin_count, at => claimed[at + 1][0]), marks_on)
 }
 
 fn shared_pins(claimed: SignalsByPin) -> List<ClaimedPin> {

@@ -2,7 +2,7 @@
 
 pub module
 
-part pin_map, marks, walk, continuity, lemmas, messages
+part pin_map, marks, walk, continuity, faults, messages
 
 import json
 import type_parts { Array, End, Range, Refused, Rule }

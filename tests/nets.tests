@@ -1,0 +1,76 @@
+// What a report says of pins that are joined on purpose.
+
+import pinouts { Connector, Reading, Signals }
+
+type GroundPin = Int where 1 <= it <= 2
+
+data Aux { shield: Int where it == 4 }
+data Power { ground: [GroundPin; 2], sda: Int where it == 3, aux: Aux, nc: Int where it == 5 }
+
+Aux is Signals { shield as :net("GND") }
+Power is Signals { ground as :net("GND"), nc as :spare }
+Power is Connector { pin_count = 5 }
+
+type Row = (Int, Text?)
+
+const good: List<Row> = [(1, "GND"), (2, "GND"), (3, "sda"), (4, "GND")]
+
+fn readings(rows: [Row]) -> List<Reading> { rows.map(((pin, signal)) => Reading { pin, signal }) }
+
+fn report_for(rows: [Row]) -> List<Text> {
+  "{pinouts.pin_map<Power>().check(readings(rows))}".lines().map(line => Text(line))
+}
+
+fn good_with(rows: [Row]) -> List<Text> { report_for(good + rows) }
+
+test "a good table can have the net's name, or each of its signals" {
+  expect good_with([]) == ["no faults"]
+  expect good_with([(5, none)]) == ["no faults"]
+  expect good_with([(5, "")]) == ["no faults"]
+
+  var rows: List<Row> = [(3, "sda")]
+  for pin in [1, 2, 4] {
+    for signal in ["ground[0]", "ground[1]", "aux.shield"] { rows.push((pin, signal)) }
+  }
+
+  expect report_for(rows) == ["no faults"]
+  expect good_with(rows) == ["no faults"]
+}
+
+test "a spare pin can be wired beside a net" {
+  expect good_with([(5, "sda")])
+    == ["pins 3 and 5 are shorted", `pin 5 is spare, but is wired to "sda"`]
+  expect good_with([(5, "nc")]) == [`pin 5 is spare, but is wired to "nc"`]
+}
+
+test "a net's pin that was ever found open is open" {
+  expect good_with([(2, none)]) == ["pin 2 is open"]
+  expect report_for([(1, "GND"), (2, "GND"), (3, "sda")]) == ["pin 4 is open"]
+}
+
+test "a short to a net lists the net's pins too" {
+  expect good_with([(3, "GND"), (1, "sda"), (2, "sda"), (4, "sda")])
+    == ["pins 1, 2, 3 and 4 are shorted"]
+  expect good_with([(3, "ground[1]")]) == ["pins 1, 2, 3 and 4 are shorted"]
+}
+
+test "a stray signal on only a net's pins is a miswire, and not a short" {
+  found = `"aux.shield", "chassis", "ground[0]" and "ground[1]"`
+  expect good_with([(1, "chassis"), (2, "chassis")]) == [
+    "pin 1 should carry GND, but is wired to {found}",
+    "pin 2 should carry GND, but is wired to {found}",
+  ]
+}
+
+test "a net's name counts as its signals on any pin" {
+  expect good_with([(5, "GND")]) == [
+    "pins 1, 2, 4 and 5 are shorted",
+    `pin 5 is spare, but is wired to "aux.shield", "ground[0]" and "ground[1]"`,
+  ]
+}
+
+test "a net's name is compared exactly" {
+  name = each("Gnd", "GND ", "ground")
+  expect report_for([(1, "GND"), (2, "GND"), (3, "sda"), (4, name)])
+    == ["pin 4 should carry GND, but is wired to \"{name}\""]
+}
