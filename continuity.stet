@@ -21,6 +21,7 @@ pub data Report {
   // Each is a group of pins that reach the same signal, and aren't all on one net.
   shorts: List<List<Int>>,
   miswired: List<Miswire>,
+  broken_nets: List<BrokenNet> = [],
 }
 
 // A pin that's wired, but not to its own signal, or also to one that no short accounts for.
@@ -28,12 +29,16 @@ pub data Report {
 // sorted. A spare pin is miswired if it reaches anything, even its own path.
 pub data Miswire { pin: Int, expected: Text, found: List<Text>, is_spare: Bool = false }
 
+// The pins of a net that reach some of its signals, and lack exactly those in `missing`. Both lists
+// are in pin order.
+pub data BrokenNet { net: Text, pins: List<Int>, missing: List<Text> }
+
 // The table has a pin that the connector doesn't, so it's probably of another connector. `pin` is
 // from the first such row.
 pub data UnknownPin { pin: Int }
 
 pub fn Report.is_empty(self) -> Bool {
-  @open.is_empty() and @shorts.is_empty() and @miswired.is_empty()
+  @open.is_empty() and @shorts.is_empty() and @miswired.is_empty() and @broken_nets.is_empty()
 }
 
 // A blank signal means the same as none.
@@ -132,6 +137,32 @@ spec fn is_accurate(map: PinMap, table: [Reading], miswire: Miswire) -> Bool {
     }
 }
 
+// The signals of the net that the pin doesn't reach, in pin order.
+spec fn lacked_by(map: PinMap, table: [Reading], pin: Int, net: Str) -> [Text] {
+  map.signals.filter(signal => map.net_of(signal) == net and not reaches(map, table, pin, signal))
+}
+
+// The pin reaches some of its net's signals, but not all.
+spec fn shows_break(map: PinMap, table: [Reading], pin: Int) -> Bool {
+  map.net(pin) is some(net)
+    and reaches_own(map, table, pin)
+    and not lacked_by(map, table, pin, net).is_empty()
+}
+
+// Says that the pin belongs in an entry for this net and these missing signals.
+spec fn is_broken_at(map: PinMap, table: [Reading], pin: Int, net: Str, missing: [Text]) -> Bool {
+  shows_break(map, table, pin)
+    and map.net(pin) == net
+    and lacked_by(map, table, pin, net) == missing
+}
+
+// Says that the entry has pins, which are in order, and are just those that lack what it says.
+spec fn is_real_break(map: PinMap, table: [Reading], entry: BrokenNet) -> Bool {
+  not entry.pins.is_empty() and rises(entry.pins) and every pin: Int {
+    entry.pins.has(pin) == is_broken_at(map, table, pin, entry.net, entry.missing)
+  }
+}
+
 // The pin reaches just its own signals, and no other pin off its net reaches those. It was never
 // found open, unless it's spare.
 spec fn is_sound(map: PinMap, table: [Reading], pin: Int) -> Bool {
@@ -142,7 +173,10 @@ spec fn is_sound(map: PinMap, table: [Reading], pin: Int) -> Bool {
 }
 
 spec fn Report.blames(self, pin: Int) -> Bool {
-  @open.has(pin) or @shorts.any(pins => pins.has(pin)) or @miswired.any(each => each.pin == pin)
+  @open.has(pin)
+    or @shorts.any(pins => pins.has(pin))
+    or @miswired.any(each => each.pin == pin)
+    or @broken_nets.any(each => each.pins.has(pin))
 }
 
 // The rows may come in any order, and may repeat.
@@ -191,6 +225,18 @@ pub fn PinMap.check(self, table: [Reading]) -> Report fails UnknownPin {
     every miswire in result.miswired { is_accurate(self, table, miswire) }
   }
 
+  // Every pin where a net is broken is listed, along with those that lack the same signals.
+  claim if succeeds {
+    every pin: Int {
+      if shows_break(self, table, pin) { result.broken_nets.any(each => each.pins.has(pin)) }
+    }
+  }
+
+  claim if succeeds {
+    every each in result.broken_nets { is_real_break(self, table, each) }
+  }
+
+  claim if succeeds { rises(result.broken_nets.map(each => each.pins)) }
   claim if succeeds {
     rises(result.open) and rises(result.shorts) and rises(result.miswired.map(each => each.pin))
   }
@@ -211,6 +257,19 @@ pub fn PinMap.check(self, table: [Reading]) -> Report fails UnknownPin {
     every pin: Int {
       every signal: Text {
         if reaches(self, table, pin, signal) and not is_own(self, pin, signal) {
+          result.blames(pin)
+        }
+      }
+    }
+  }
+
+  // A missing join never passes.
+  claim if succeeds {
+    every pin: Int {
+      every at, signal in @signals {
+        if @net(pin) is some(net)
+            and @net(at + 1) == net
+            and not reaches(self, table, pin, signal) {
           result.blames(pin)
         }
       }
@@ -251,5 +310,6 @@ pub fn PinMap.check(self, table: [Reading]) -> Report fails UnknownPin {
     open: find_opens(self, index),
     shorts: shorts.groups,
     miswired: find_miswires(self, index, shorts.names),
+    broken_nets: find_broken_nets(self, index),
   }
 }

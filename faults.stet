@@ -244,3 +244,30 @@ fn PinMap.signals_for(self, names: Set<Text>) -> Set<Text> {
 
   signals
 }
+
+fn find_broken_nets(map: PinMap, index: Index) -> List<BrokenNet> {
+  claim every pin: Int {
+    if shows_break(map, index.table, pin) { result.any(each => each.pins.has(pin)) }
+  }
+
+  claim every each in result { is_real_break(map, index.table, each) }
+  claim rises(result.map(each => each.pins))
+
+  // Pins that reach the same signals lack the same ones, so each list is worked out just once.
+  var broken = Map<List<Text>, BrokenNet>()
+  for pin in 1..map.pin_count() + 1 {
+    net = map.net(pin) else continue
+    names = index.names_on.get(pin) else continue
+    signals = map.nets[net]
+    if names.has(net) or signals.all(signal => names.has(signal)) { continue }
+    reached = in_order(names.filter(name => map.net_of(name) == net))
+    if reached.is_empty() { continue }
+    edit entry = broken.get_or_insert_by(reached, () => {
+      BrokenNet { net, pins: [], missing: signals.filter(signal => not names.has(signal)) }
+    })
+
+    entry.pins.push(pin)
+  }
+
+  broken.values()
+}

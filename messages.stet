@@ -87,7 +87,8 @@ pub Report is Shown {
     if @is_empty() { return "no faults" }
     opens = @open.map(pin => "pin {pin} is open")
     shorts = @shorts.map(pins => "{listed_pins(pins)} are shorted")
-    (opens + shorts + @miswired.map(miswire => miswire.message())).join("\n")
+    miswires = @miswired.map(miswire => miswire.message())
+    (opens + shorts + miswires + @broken_nets.map(net => net.message())).join("\n")
   }
 }
 
@@ -96,6 +97,11 @@ fn Miswire.message(self) -> Text {
   found = listed(@found.map(signal => json.quote(signal)))
   purpose = if @is_spare { "is spare" } else { "should carry {@expected}" }
   "pin {@pin} {purpose}, but is wired to {found}"
+}
+
+fn BrokenNet.message(self) -> Text {
+  verb = if @pins.size == 1 { "doesn't" } else { "don't" }
+  "net {@net} is broken: {listed_pins(@pins)} {verb} reach {listed(@missing)}"
 }
 
 pub UnknownPin is Shown {

@@ -76,6 +76,8 @@ fn as_ints(numbers: [u16]) -> List<Int> { numbers.map(number => Int(number)) }
 test "a refusal's text leaves out no rule, field or pin" (
   rules: List<(u16, u16)>,
   bad: List<u16>,
+  conflicts: List<(u16, List<u16>)>,
+  lone_nets: List<(u16, u16)>,
   shared: List<(u16, List<u16>)>,
   out_of_range: List<(u16, List<u16>)>,
   unassigned: List<u16>,
@@ -87,12 +89,20 @@ test "a refusal's text leaves out no rule, field or pin" (
       problem: :not_a_range,
     }),
     bad_fields: paths_for(bad).map(path => BadField { path, problem: :compound_items }),
+    conflicts: conflicts.map(((signal, nets)) => {
+      MarkConflict { signal: "s{signal}", marks: nets.map(net => Mark.net("n{net}")) }
+    }),
+    bad_nets: lone_nets.map(((net, signal)) => {
+      BadNet { name: "n{net}", problem: :one_signal("s{signal}") }
+    }),
     shared: claimed_pins(shared),
     out_of_range: claimed_pins(out_of_range),
     unassigned: as_ints(unassigned),
   }
 
   var named = rules.flat_map(((path, number)) => as_ints([path, number])) + as_ints(bad)
+  for (signal, nets) in conflicts { named += as_ints([signal]) + as_ints(nets) }
+  for (net, signal) in lone_nets { named += as_ints([net, signal]) }
   for (pin, signals) in shared + out_of_range {
     named.push(pin)
     named += as_ints(signals)
@@ -105,6 +115,7 @@ test "a report's text leaves out no pin or signal" (
   open: List<u16>,
   shorts: List<List<u16>>,
   miswired: List<(u16, u16, List<u16>)>,
+  broken_nets: List<(u16, List<u16>, List<u16>)>,
 ) {
   report = Report {
     open: as_ints(open),
@@ -112,11 +123,18 @@ test "a report's text leaves out no pin or signal" (
     miswired: miswired.map(((pin, expected, found)) => {
       Miswire { pin, expected: "s{expected}", found: paths_for(found) }
     }),
+    broken_nets: broken_nets.map(((net, pins, missing)) => {
+      BrokenNet { net: "n{net}", pins: as_ints(pins), missing: paths_for(missing) }
+    }),
   }
 
   var named = as_ints(open)
   for pins in shorts { named += as_ints(pins) }
   for (pin, expected, found) in miswired { named += as_ints([pin, expected]) + as_ints(found) }
+  for (net, pins, missing) in broken_nets {
+    named += as_ints([net]) + as_ints(pins) + as_ints(missing)
+  }
+
   expect numbers_in("{report}") == named
 }
 

@@ -1,6 +1,6 @@
 // What a report says of pins that are joined on purpose.
 
-import pinouts { Connector, Reading, Signals }
+import pinouts { BrokenNet, Connector, Reading, Signals }
 
 type GroundPin = Int where 1 <= it <= 2
 
@@ -73,4 +73,28 @@ test "a net's name is compared exactly" {
   name = each("Gnd", "GND ", "ground")
   expect report_for([(1, "GND"), (2, "GND"), (3, "sda"), (4, name)])
     == ["pin 4 should carry GND, but is wired to \"{name}\""]
+}
+
+test "a missing jumper breaks the net" {
+  var rows: List<Row> = [(3, "sda"), (4, "aux.shield")]
+  for pin in [1, 2] { rows += [(pin, "ground[0]"), (pin, "ground[1]")] }
+  expect report_for(rows) == [
+    "net GND is broken: pins 1 and 2 don't reach aux.shield",
+    "net GND is broken: pin 4 doesn't reach ground[0] and ground[1]",
+  ]
+  expect pinouts.pin_map<Power>().check(readings(rows)).broken_nets == [
+    BrokenNet { net: "GND", pins: [1, 2], missing: ["aux.shield"] },
+    BrokenNet { net: "GND", pins: [4], missing: ["ground[0]", "ground[1]"] },
+  ]
+}
+
+test "a pin can have a broken net along with other faults, and its line comes last" {
+  expect report_for([(1, "GND"), (2, "ground[1]"), (2, none), (3, "GND"), (4, "sda")]) == [
+    "pin 2 is open",
+    "pins 1, 2 and 3 are shorted",
+    "pins 1 and 3 are shorted",
+    `pin 3 should carry sda, but is wired to "aux.shield", "ground[0]" and "ground[1]"`,
+    `pin 4 should carry GND, but is wired to "sda"`,
+    "net GND is broken: pin 2 doesn't reach ground[0] and aux.shield",
+  ]
 }
