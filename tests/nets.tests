@@ -1,6 +1,6 @@
 // What a report says of pins that are joined on purpose.
 
-import pinouts { BrokenNet, Connector, Reading, Signals }
+import pinouts { BrokenNet, Connector, Reading, Report, Signals }
 
 type GroundPin = Int where 1 <= it <= 2
 
@@ -97,4 +97,27 @@ test "a pin can have a broken net along with other faults, and its line comes la
     `pin 4 should carry GND, but is wired to "sda"`,
     "net GND is broken: pin 2 doesn't reach ground[0] and aux.shield",
   ]
+}
+
+type FromOne = Int where it == 1
+type FromHalfway = Int where it == 20_001
+data Planes { ground: [FromOne; 20_000], power: [FromHalfway; 20_000] }
+
+Planes is Signals { ground as :net("GND"), power as :net("VCC") }
+
+// With a row for each pair of a net's pins, these tables wouldn't fit in memory.
+test "large nets are checked by their names" {
+  map = pinouts.derive<Planes>(40_000)
+  pins = List.filled_by(40_000, at => at + 1)
+  named = pins.map(pin => Reading { pin, signal: map.net(pin) })
+  with_paths = named + pins.map(pin => Reading { pin, signal: map.signal(pin) })
+  expect map.check(named).is_empty() and map.check(with_paths).is_empty()
+
+  bridged = pins.map(pin => Reading { pin, signal: if pin <= 20_000 { "VCC" } else { "GND" } })
+  expect map.check(with_paths + bridged) == Report { open: [], shorts: [pins], miswired: [] }
+
+  first_only = pins[..20_000].map(pin => Reading { pin, signal: "ground[0]" })
+  missing = List.filled_by(19_999, at => "ground[{at + 1}]")
+  expect map.check(first_only + named[20_000..]).broken_nets
+    == [BrokenNet { net: "GND", pins: pins[..20_000], missing }]
 }
