@@ -1,13 +1,14 @@
 // A test can't generate types, so this script writes a program that declares many, and runs it.
 // Each connector starts from the map that it should have, and its rules are written to fit that.
-// Half of them also get stray rules, which aren't ranges, and ranges on their buses' sizes. Their
-// refusals have to list just the strays, and the ranges that a bus doesn't meet.
+// A third of them also get stray rules, which aren't ranges, and ranges on their buses' sizes.
+// Their refusals have to list just the strays, and the ranges that a bus doesn't meet. Another
+// third get marks, which have to show on just the signals that they cover.
 
 import exec
 import io
 import random
 
-const connector_count = 120
+const connector_count = 180
 const max_depth = 5
 const integers: List<Text> = ["Int", "Size", "i8", "i16", "i32", "i128", "u8", "u16", "u32", "u64"]
 
@@ -17,13 +18,21 @@ const names: List<Text> = ["a", "ab", "data", "data2"]
 // A connector stops growing at this many pins, so that all its bounds fit in an i8.
 const enough_pins = 60
 
+// These are marks: "spare", and the names of nets.
+const all_marks: List<Text> = ["spare", "GND", "Gnd"]
+
 type Writer {
   rng: random.Rng,
   declarations: List<Text> = [],
   // The map of the connector that's being written.
   paths: List<Text> = [],
   has_strays: Bool = false,
-  // What its refusal should say of each bad rule.
+  has_marks: Bool = false,
+  // The marks on the field that's being written and on those around it, outermost first.
+  covering: List<Text> = [],
+  // The different marks that cover each of `paths`.
+  marks: List<List<Text>> = [],
+  // What its refusal should say of each mistake.
   complaints: List<Text> = [],
 }
 
@@ -93,7 +102,34 @@ fn Writer.with_strays(edit self, inner: Str, path: Str) -> Text {
 // Gives a signal the next pin, and returns that.
 fn Writer.assign(edit self, path: Str) -> Int {
   @paths.push(path)
+  @marks.push(Set.of(@covering).keys())
   @paths.size
+}
+
+// Perhaps returns a mark for a field. It's usually the same as one that covers the field already.
+fn Writer.pick_mark(edit self) -> Text? {
+  if not @has_marks or @rng.chance(0.7) { return none }
+  if not @covering.is_empty() and @rng.chance(0.9) { return @covering[0] }
+  all_marks[@rng.below(all_marks.size)]
+}
+
+fn Writer.complain_of_marks(edit self) {
+  var nets = Map<Text, List<Text>>()
+  for at, marks in @marks {
+    words = marks.map(mark => if mark == "spare" { "as spare" } else { "as on net \"{mark}\"" })
+    if words.size > 1 {
+      all_but_last = words[..words.size - 1].join(", ")
+      @complaints.push("{@paths[at]} is marked {all_but_last} and {words[words.size - 1]}")
+    }
+
+    for mark in marks { nets.get_or_insert(mark, []).push(@paths[at]) }
+  }
+
+  for name, paths in nets {
+    if name != "spare" and paths is [path] {
+      @complaints.push("net \"{name}\" has just one signal, {path}")
+    }
+  }
 }
 
 // Returns a type for the field at `path`, with records at most `depth` levels deep.
@@ -150,8 +186,15 @@ fn Writer.record(edit self, prefix: Str, depth: Int) -> Text {
   var fields = List<Text>(), rules = List<Text>()
   field_count = 1 + @rng.below(names.size)
   field_names = @rng.sample(names, field_count)
-  var bus_sizes = Map<Text, Int>()
+  var bus_sizes = Map<Text, Int>(), notes = List<Text>()
+  outer_marks = @covering.size
   for name in field_names {
+    @covering.truncate(outer_marks)
+    if @pick_mark() is some(mark) {
+      @covering.push(mark)
+      notes.push(if mark == "spare" { "{name} as :spare" } else { "{name} as :net(\"{mark}\")" })
+    }
+
     if @wants_stray() {
       pins_before = @paths.size
       fields.push("{name}: {@bus("{prefix}{name}")}")
@@ -180,6 +223,7 @@ fn Writer.record(edit self, prefix: Str, depth: Int) -> Text {
     }
   }
 
+  @covering.truncate(outer_marks)
   own_path = if prefix.is_empty() { @next_name() } else { Text(prefix.trim_suffix(".")) }
   for name, size in bus_sizes { rules.push(@size_rule(name, own_path, size)) }
   for name in field_names {
@@ -190,7 +234,12 @@ fn Writer.record(edit self, prefix: Str, depth: Int) -> Text {
 
   @rng.shuffle(edit fields)
   where_clause = if rules.is_empty() { "" } else { " where {rules.join(", ")}" }
-  @declare("data", "\{ {fields.join(", ")} }{where_clause}")
+  record = @declare("data", "\{ {fields.join(", ")} }{where_clause}")
+  if not notes.is_empty() {
+    @declarations.push("{record} is pinouts.Signals \{ {notes.join(", ")} }")
+  }
+
+  record
 }
 
 // The program's first lines. It prints a refusal's complaints sorted, one on each line.
@@ -213,8 +262,12 @@ fn main() -> u8 {
   for count in 0..connector_count {
     writer.paths.clear()
     writer.complaints.clear()
-    writer.has_strays = count >= connector_count / 2
+    writer.marks.clear()
+    third = count * 3 / connector_count
+    writer.has_strays = third == 1
+    writer.has_marks = third == 2
     connector = writer.record("", max_depth)
+    writer.complain_of_marks()
     prints.add("  Console.print(\"{connector}\")\n")
     expected.push(connector)
     if not writer.complaints.is_empty() {
@@ -227,7 +280,15 @@ fn main() -> u8 {
       "{connector} is pinouts.Connector \{ pin_count = {writer.paths.size} }"
     )
     prints.add("  Console.print(\"\{pinouts.pin_map<{connector}>()}\")\n")
-    for at, path in writer.paths { expected.push("{at + 1}: {path}") }
+    for at, path in writer.paths {
+      label = match writer.marks[at].first() {
+        none => ""
+        some("spare") => " (spare)"
+        some(net) => " (net {net})"
+      }
+
+      expected.push("{at + 1}: {path}{label}")
+    }
   }
 
   io.make_folders("tmp/generated_types")
