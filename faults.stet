@@ -222,7 +222,7 @@ fn find_miswires(map: PinMap, index: Index, shorted: Set<Text>) -> List<Miswire>
       miswired.push(Miswire {
         pin,
         expected: map.net(pin) else path,
-        found: in_order(map.signals_for(names)),
+        found: map.signals_for(names),
         is_spare: map.is_spare(pin),
       })
     }
@@ -231,17 +231,22 @@ fn find_miswires(map: PinMap, index: Index, shorted: Set<Text>) -> List<Miswire>
   miswired
 }
 
-// Returns the signals that rows with these names count as.
-fn PinMap.signals_for(self, names: Set<Text>) -> Set<Text> {
+// Returns the signals that rows with these names count as, sorted.
+fn PinMap.signals_for(self, names: Set<Text>) -> List<Text> {
   claim every signal: Text {
     result.has(signal) == any name in names { counts_as(self, name, signal) }
   }
 
-  var signals = Set<Text>()
+  claim rises(result)
+
+  var signals = List<Text>()
+  signals.reserve(names.size)
   for name in names {
-    if @nets.get(name) is some(on_net) { signals.extend(on_net) } else { signals.add(name) }
+    if @nets.get(name) is some(on_net) { signals.extend(on_net) } else { signals.push(name) }
   }
 
+  signals.sort()
+  signals.dedup()
   signals
 }
 

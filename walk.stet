@@ -50,7 +50,7 @@ every record of Signals is Signals {
       inner = Position {
         path: child_path(at.path, name),
         rules: rules_on(name, rules),
-        marks: if part.note is some(mark) { at.marks + [mark] } else { at.marks },
+        marks: at.marks_with(part.note),
         bus_size: at.bus_size,
         is_refused,
       }
@@ -101,6 +101,10 @@ internal data RangeRule { path: Text, source: Str, range: Range }
 // The whole connector has no path, so it goes by its type's name.
 fn Position.name_or(self, type_name: Str) -> Str {
   if @path.is_empty() { type_name } else { @path }
+}
+
+fn Position.marks_with(self, note: Mark?) -> List<Mark> {
+  if note is some(mark) { @marks + [mark] } else { @marks }
 }
 
 internal type Findings {
