@@ -156,10 +156,24 @@ spec fn is_broken_at(map: PinMap, table: [Reading], pin: Int, net: Str, missing:
     and lacked_by(map, table, pin, net) == missing
 }
 
-// Says that the entry has pins, which are in order, and are just those that lack what it says.
-spec fn is_real_break(map: PinMap, table: [Reading], entry: BrokenNet) -> Bool {
-  not entry.pins.is_empty() and rises(entry.pins) and every pin: Int {
-    entry.pins.has(pin) == is_broken_at(map, table, pin, entry.net, entry.missing)
+// Says that there are pins, which are in order, and are just those that lack these signals.
+spec fn are_broken_pins(
+  map: PinMap,
+  table: [Reading],
+  net: Str,
+  missing: [Text],
+  pins: [Int],
+) -> Bool {
+  not pins.is_empty()
+    and rises(pins)
+    and every pin: Int { pins.has(pin) == is_broken_at(map, table, pin, net, missing) }
+}
+
+spec fn first_pins_rise(groups: [List<Int>]) -> Bool {
+  every at in 1..groups.size {
+    groups[at - 1].first() is some(earlier)
+      and groups[at].first() is some(later)
+      and earlier < later
   }
 }
 
@@ -233,10 +247,12 @@ pub fn PinMap.check(self, table: [Reading]) -> Report fails UnknownPin {
   }
 
   claim if succeeds {
-    every each in result.broken_nets { is_real_break(self, table, each) }
+    every each in result.broken_nets {
+      are_broken_pins(self, table, each.net, each.missing, each.pins)
+    }
   }
 
-  claim if succeeds { rises(result.broken_nets.map(each => each.pins)) }
+  claim if succeeds { first_pins_rise(result.broken_nets.map(each => each.pins)) }
   claim if succeeds {
     rises(result.open) and rises(result.shorts) and rises(result.miswired.map(each => each.pin))
   }
@@ -306,10 +322,31 @@ pub fn PinMap.check(self, table: [Reading]) -> Report fails UnknownPin {
 
   index = Index { table, names_on: names_on_pins(table), pins_on: pins_on_names(table) }
   shorts = find_shorts(self, index)
-  Report {
+  report = Report {
     open: find_opens(self, index),
     shorts: shorts.groups,
     miswired: find_miswires(self, index, shorts.names),
     broken_nets: find_broken_nets(self, index),
   }
+
+  prove every row in table { 1 <= row.pin <= @pin_count() }
+  proof blames_faults(self, table, report)
+  proof matches_if_faultless(self, table)
+  prove every pin: Int {
+    if is_sound(self, table, pin) { not is_at_fault(self, table, pin) }
+  } by {
+    sound_pin_has_no_fault(self, table, pin)
+  }
+
+  prove every pin: Int {
+    every signal: Text {
+      if reaches(self, table, pin, signal) != is_own(self, pin, signal) {
+        is_at_fault(self, table, pin)
+      }
+    }
+  } by {
+    mismatches_are_faults(self, table, pin)
+  }
+
+  report
 }

@@ -99,12 +99,15 @@ fn PinMap.expects(self, pin: Int, name: Str) -> Bool {
   }
 }
 
-// The pins that reach a signal are a short if there are several, it isn't the own signal of them
-// all, and they aren't all on one net. `name` is one that counts as the signal.
-fn is_short(map: PinMap, name: Str, pins: Set<Int>) -> Bool {
+// Returns whether there are several pins, which aren't all on one net.
+fn is_spread(map: PinMap, pins: Set<Int>) -> Bool {
   pins.size > 1
-    and pins.any(pin => not map.expects(pin, name))
     and not (map.net(pins.key_at(0)) is some(net) and pins.all(pin => map.net(pin) == net))
+}
+
+// `pins` are those that reach a signal, and `name` counts as that signal.
+fn is_short(map: PinMap, name: Str, pins: Set<Int>) -> Bool {
+  is_spread(map, pins) and pins.any(pin => not map.expects(pin, name))
 }
 
 // Says that the list has the set's items, in rising order.
@@ -119,14 +122,9 @@ fn in_order<T: Copy + Key + Ordered>(set: Set<T>) -> List<T> {
 }
 
 type Shorts {
-  groups: List<List<Int>> = [],
+  groups: List<List<Int>>,
   // The signals that show those shorts, and the nets whose signals all do.
-  names: Set<Text> = Set(),
-}
-
-fn Shorts.add(edit self, signals: [Text], pins: Set<Int>) {
-  @groups.push(in_order(pins))
-  @names.extend(signals)
+  names: Set<Text>,
 }
 
 spec fn is_real_short(map: PinMap, table: [Reading], pins: [Int]) -> Bool {
@@ -143,38 +141,132 @@ spec fn is_shorted(map: PinMap, table: [Reading], name: Str) -> Bool {
 }
 
 fn find_shorts(map: PinMap, index: Index) -> Shorts {
+  spec table = index.table
+
   claim every signal: Text {
-    if shows_short(map, index.table, signal) {
-      any pins in result.groups { are_pins_on(map, index.table, signal, pins) }
+    if shows_short(map, table, signal) {
+      any pins in result.groups { are_pins_on(map, table, signal, pins) }
     }
   }
 
-  claim every pins in result.groups { is_real_short(map, index.table, pins) }
-  claim every name: Text { result.names.has(name) == is_shorted(map, index.table, name) }
+  claim every pins in result.groups { is_real_short(map, table, pins) }
+  claim every name: Text { result.names.has(name) == is_shorted(map, table, name) }
   claim rises(result.groups)
 
-  var shorts = Shorts {}
-  for name, pins in index.pins_on {
-    if map.nets.get(name) is some(signals) {
-      // The net's signals that reach just these pins are dealt with together.
-      alike = signals.filter(signal => index.is_only_on(signal, pins))
-      if not alike.is_empty() and is_short(map, name, pins) { shorts.add(alike, pins) }
-    } else if map.net_of(name) is some(net) and index.pins_on.get(net) is some(net_pins) {
-      if index.is_only_on(name, net_pins) { continue }
-      all_pins = pins.union(net_pins)
-      if is_short(map, name, all_pins) { shorts.add([name], all_pins) }
-    } else if is_short(map, name, pins) {
-      shorts.add([name], pins)
+  prove every signal: Text {
+    if shows_short(map, table, signal) {
+      index.pins_on.has(filed_under(map, index, signal)) and not map.nets.has(signal)
     }
+  } by {
+    pins_of_signal(map, index, signal)
   }
 
-  for net, signals in map.nets {
-    if signals.all(signal => shorts.names.has(signal)) { shorts.names.add(net) }
+  var groups = List<List<Int>>(), shorted = Set<Text>()
+  for name, pins in index.pins_on {
+    invariant every group in groups { is_real_short(map, table, group) }
+    invariant every signal in shorted {
+      shows_short(map, table, signal)
+        and any group in groups { are_pins_on(map, table, signal, group) }
+    }
+
+    invariant every signal: Text {
+      if shows_short(map, table, signal) {
+        shorted.has(signal) or _rest.has(filed_under(map, index, signal))
+      }
+    }
+
+    short = short_under(map, index, name, pins) else continue
+    shorted.extend(short.signals)
+    groups.push(take short.pins)
   }
 
   // A short shows up once for each signal that passes through it.
-  sort_without_repeats(edit shorts.groups)
-  shorts
+  sort_without_repeats(edit groups)
+  prove every net, on_net in map.nets {
+    is_shorted(map, table, net) == on_net.all(signal => shorted.has(signal))
+  } by {
+    signals_of_net(map, net)
+  }
+
+  Shorts { groups, names: with_whole_nets(map, shorted) }
+}
+
+// Adds the name of each net that has all its signals in the set.
+fn with_whole_nets(map: PinMap, take signals: Set<Text>) -> Set<Text> {
+  proved require every signal in signals { not map.nets.has(signal) }
+
+  claim every name: Text {
+    result.has(name)
+      == if map.nets.get(name) is some(on_net) {
+        on_net.all(signal => (old signals).has(signal))
+      } else {
+        (old signals).has(name)
+      }
+  }
+
+  whole = map.nets.keys().filter(net => map.nets[net].all(signal => signals.has(signal)))
+  signals.union(Set.of(whole))
+}
+
+// The name that a signal's short is looked for under. A net's signals that reach only the pins with
+// the net's name are dealt with together, under that name.
+spec fn filed_under(map: PinMap, index: Index, signal: Str) -> Text {
+  if map.net_of(signal) is some(net)
+      and index.pins_on.get(net) is some(net_pins)
+      and index.is_only_on(signal, net_pins) {
+    net
+  } else {
+    signal
+  }
+}
+
+// Some signals, and the pins that they all reach.
+data Short { signals: List<Text>, pins: List<Int> }
+
+fn short_under(map: PinMap, index: Index, name: Str, pins: Set<Int>) -> Short? {
+  proved require index.pins_on.get(name) is some(its_pins) and identical(its_pins, pins)
+
+  claim if result is some(short) {
+    not short.signals.is_empty() and rises(short.pins) and every signal in short.signals {
+      shows_short(map, index.table, signal) and are_pins_on(map, index.table, signal, short.pins)
+    }
+  }
+
+  claim every signal: Text {
+    if filed_under(map, index, signal) == name and shows_short(map, index.table, signal) {
+      result is some(short) and short.signals.has(signal)
+    }
+  }
+
+  if map.nets.get(name) is some(on_net) {
+    signals = on_net.filter(signal => index.is_only_on(signal, pins))
+    proof signals_of_net(map, name)
+    prove every signal in signals {
+      are_pins_of(map, index.table, signal, pins)
+        and is_short(map, name, pins) == shows_short(map, index.table, signal)
+    } by {
+      pins_of_signal(map, index, signal)
+      short_in_table(map, index.table, name, signal, pins)
+    }
+
+    if signals.is_empty() or not is_short(map, name, pins) { return none }
+    return Short { signals, pins: in_order(pins) }
+  }
+
+  proof pins_of_signal(map, index, name)
+  if map.net_of(name) is some(net) and index.pins_on.get(net) is some(net_pins) {
+    if index.is_only_on(name, net_pins) { return none }
+    all_pins = pins.union(net_pins)
+    proof short_in_table(map, index.table, name, name, all_pins)
+    return short_of(map, name, all_pins)
+  }
+
+  proof short_in_table(map, index.table, name, name, pins)
+  short_of(map, name, pins)
+}
+
+fn short_of(map: PinMap, signal: Str, pins: Set<Int>) -> Short? {
+  if is_short(map, signal, pins) { Short { signals: [signal], pins: in_order(pins) } } else { none }
 }
 
 // Returns whether every row with this name is for one of these pins.
@@ -216,9 +308,19 @@ fn find_miswires(map: PinMap, index: Index, shorted: Set<Text>) -> List<Miswire>
   var miswired = List<Miswire>()
   for at, path in map.signals {
     invariant every each in miswired { each.pin <= at }
+    invariant every each in miswired {
+      shows_miswire(map, index.table, each.pin) and is_accurate(map, index.table, each)
+    }
+
+    invariant every done in 1..at + 1 {
+      if shows_miswire(map, index.table, done) { miswired.any(each => each.pin == done) }
+    }
 
     pin = at + 1
-    if index.names_on.get(pin) is some(names) and is_miswired(map, pin, names, shorted) {
+    names = index.names_on.get(pin) else continue
+    proof miswire_in_table(map, index.table, pin, names, shorted)
+    proof reach_by_names(map, index.table, pin, names)
+    if is_miswired(map, pin, names, shorted) {
       miswired.push(Miswire {
         pin,
         expected: map.net(pin) else path,
@@ -242,7 +344,17 @@ fn PinMap.signals_for(self, names: Set<Text>) -> List<Text> {
   var signals = List<Text>()
   signals.reserve(names.size)
   for name in names {
-    if @nets.get(name) is some(on_net) { signals.extend(on_net) } else { signals.push(name) }
+    invariant every signal: Text {
+      signals.has(signal)
+        == any done in names { not _rest.has(done) and counts_as(self, done, signal) }
+    }
+
+    if @nets.get(name) is some(on_net) {
+      proof signals_of_net(self, name)
+      signals.extend(on_net)
+    } else {
+      signals.push(name)
+    }
   }
 
   signals.sort()
@@ -250,29 +362,149 @@ fn PinMap.signals_for(self, names: Set<Text>) -> List<Text> {
   signals
 }
 
+// Some of a net's signals, sorted.
+data NetPart { net: Text, signals: List<Text> }
+
+spec fn is_net_part(map: PinMap, part: NetPart) -> Bool {
+  map.nets.has(part.net)
+    and rises(part.signals)
+    and every signal in part.signals { map.nets[part.net].has(signal) }
+}
+
+// The net's other signals, in pin order.
+spec fn rest_of_net(map: PinMap, part: NetPart) -> [Text] {
+  (map.nets.get(part.net) else []).filter(signal => not part.signals.has(signal))
+}
+
+spec fn reaches_part(map: PinMap, table: [Reading], pin: Int, part: NetPart) -> Bool {
+  opaque
+  is_net_part(map, part) and is_broken_at(map, table, pin, part.net, rest_of_net(map, part))
+}
+
+// Returns what a pin reaches of its net, if that's some of it but not all.
+fn part_reached(map: PinMap, index: Index, pin: Int) -> NetPart? {
+  claim (result is not none) == shows_break(map, index.table, pin)
+  claim if result is some(part) { reaches_part(map, index.table, pin, part) }
+
+  net = try map.net(pin)
+  names = try index.names_on.get(pin)
+  proof signals_of_net(map, net)
+  proof break_in_table(map, index.table, pin, net, names)
+  if names.has(net) or map.nets[net].all(signal => names.has(signal)) { return none }
+  signals = in_order(names.filter(name => map.net_of(name) == net))
+  if signals.is_empty() { return none }
+  part = NetPart { net, signals }
+  prove is_net_part(map, part)
+  proof filter_same(
+    map.nets[net],
+    signal => not names.has(signal),
+    signal => not part.signals.has(signal),
+  )
+  prove lacked_by(map, index.table, pin, net) == rest_of_net(map, part)
+  prove part.signals.has(part.signals[0]) and names.has(part.signals[0])
+  prove reaches_own(map, index.table, pin)
+  prove not lacked_by(map, index.table, pin, net).is_empty()
+  proof unfold reaches_part(map, index.table, pin, part)
+  part
+}
+
+// Says that the list has just the pins below `end` that reach this part of their net, in order.
+spec fn are_pins_with(map: PinMap, table: [Reading], part: NetPart, end: Int, pins: [Int]) -> Bool {
+  not pins.is_empty() and rises(pins) and every pin: Int {
+    pins.has(pin) == (1 <= pin < end and reaches_part(map, table, pin, part))
+  }
+}
+
+fn pins_by_part(map: PinMap, index: Index) -> Map<NetPart, List<Int>> {
+  spec table = index.table
+
+  claim every pin in 1..map.pin_count() + 1 {
+    if shows_break(map, table, pin) {
+      any _, pins in result { pins.has(pin) }
+    }
+  }
+
+  claim every part, pins in result { are_pins_with(map, table, part, map.pin_count() + 1, pins) }
+  claim first_pins_rise(result.values())
+
+  var pins_with = Map<NetPart, List<Int>>()
+  for pin in 1..map.pin_count() + 1 {
+    invariant every done in 1..pin {
+      every part: NetPart {
+        if reaches_part(map, table, done, part) { pins_with.has(part) }
+      }
+    }
+
+    invariant every done in 1..pin {
+      if shows_break(map, table, done) {
+        any part: NetPart { reaches_part(map, table, done, part) }
+      }
+    }
+
+    invariant every part, pins in pins_with { are_pins_with(map, table, part, pin, pins) }
+    invariant first_pins_rise(pins_with.values())
+
+    reached = part_reached(map, index, pin)
+    prove every part: NetPart {
+      if reaches_part(map, table, pin, part) { reached == part }
+    } by {
+      unfold reaches_part(map, table, pin, part)
+      if reached is some(its_part) { only_one_part(map, table, pin, its_part, part) }
+    }
+
+    if reached is some(part) { add_last_pin(edit pins_with, part, pin) }
+  }
+
+  pins_with
+}
+
+fn add_last_pin(edit pins_with: Map<NetPart, List<Int>>, part: NetPart, pin: Int) {
+  proved require every _, pins in pins_with {
+    not pins.is_empty() and rises(pins) and every earlier in pins { earlier < pin }
+  }
+
+  proved require first_pins_rise(pins_with.values())
+
+  claim pins_with.get(part) is some(pins)
+    and pins == ((old pins_with).get(part) else []) + [pin]
+    and rises(pins)
+  claim every other: NetPart {
+    other == part or pins_with.get(other) == (old pins_with).get(other)
+  }
+
+  claim first_pins_rise(pins_with.values())
+
+  pins_with.get_or_insert(part, []).push(pin)
+}
+
+// Pins that reach the same signals lack the same ones, so each list is worked out just once.
 fn find_broken_nets(map: PinMap, index: Index) -> List<BrokenNet> {
   claim every pin: Int {
     if shows_break(map, index.table, pin) { result.any(each => each.pins.has(pin)) }
   }
 
-  claim every each in result { is_real_break(map, index.table, each) }
-  claim rises(result.map(each => each.pins))
-
-  // Pins that reach the same signals lack the same ones, so each list is worked out just once.
-  var broken = Map<List<Text>, BrokenNet>()
-  for pin in 1..map.pin_count() + 1 {
-    net = map.net(pin) else continue
-    names = index.names_on.get(pin) else continue
-    signals = map.nets[net]
-    if names.has(net) or signals.all(signal => names.has(signal)) { continue }
-    reached = in_order(names.filter(name => map.net_of(name) == net))
-    if reached.is_empty() { continue }
-    edit entry = broken.get_or_insert_by(reached, () => {
-      BrokenNet { net, pins: [], missing: signals.filter(signal => not names.has(signal)) }
-    })
-
-    entry.pins.push(pin)
+  claim every each in result {
+    are_broken_pins(map, index.table, each.net, each.missing, each.pins)
   }
 
-  broken.values()
+  claim first_pins_rise(result.map(each => each.pins))
+
+  pins_with = pins_by_part(map, index)
+  prove every part, pins in pins_with {
+    map.nets.has(part.net)
+      and are_broken_pins(map, index.table, part.net, rest_of_net(map, part), pins)
+  } by {
+    pins_of_break(map, index.table, part, pins)
+  }
+
+  pins_with.map((part, pins) => BrokenNet { net: part.net, pins, missing: map.left_out_of(part) })
+}
+
+fn PinMap.left_out_of(self, part: NetPart) -> List<Text> {
+  require @nets.has(part.net)
+
+  claim result == rest_of_net(self, part)
+
+  reached = Set.of(part.signals)
+  @nets[part.net].filter(signal => not reached.has(signal))
 }

@@ -28,62 +28,195 @@ pub type NetProblem =
 // One mark that covers one signal.
 data Marking { signal: Text, mark: Mark }
 
-// The different marks on each signal that has any.
-type MarksBySignal = Map<Text, List<Mark>>
+spec fn covers(markings: [Marking], mark: Mark, signal: Str) -> Bool {
+  any each in markings { each.signal == signal and each.mark == mark }
+}
 
-fn marks_by_signal(markings: [Marking]) -> MarksBySignal {
-  var marks_on = MarksBySignal()
-  for each in markings {
+spec fn has_conflict(markings: [Marking], signal: Str) -> Bool {
+  any first in markings {
+    first.signal == signal
+      and any second in markings { second.signal == signal and second.mark != first.mark }
+  }
+}
+
+// Says that `marks` has each mark that covers the signal just once, and no other.
+spec fn are_marks_on(markings: [Marking], signal: Str, marks: [Mark]) -> Bool {
+  (every mark: Mark { marks.has(mark) == covers(markings, mark, signal) })
+    and every later in 0..marks.size {
+      every earlier in 0..later { marks[earlier] != marks[later] }
+    }
+}
+
+// Says that just the signals with different marks are listed, each with all its marks.
+spec fn lists_conflicts(markings: [Marking], conflicts: [MarkConflict]) -> Bool {
+  (every signal: Text {
+    conflicts.any(each => each.signal == signal) == has_conflict(markings, signal)
+  }) and every each in conflicts { are_marks_on(markings, each.signal, each.marks) }
+}
+
+spec fn is_path(fields: [Field], bad_fields: [BadField], name: Str) -> Bool {
+  (any field in fields { has_path(field, name) })
+    or any field in bad_fields { field.signal_paths().has(name) }
+}
+
+spec fn has_path(field: Field, name: Str) -> Bool {
+  any item in 0..(field.bus_size else 1) { field.signal_path(item) == name }
+}
+
+spec fn is_bad_net(
+  fields: [Field],
+  bad_fields: [BadField],
+  markings: [Marking],
+  bad: BadNet,
+) -> Bool {
+  (any each in markings { each.mark == :net(bad.name) }) and match bad.problem {
+    :one_signal(path) => every each in markings {
+      if each.mark == :net(bad.name) { each.signal == path }
+    }
+    :blank_name => is_blank(bad.name)
+    :name_is_a_path => is_path(fields, bad_fields, bad.name)
+  }
+}
+
+spec fn marks_fit(fields: [Field], bad_fields: [BadField], markings: [Marking]) -> Bool {
+  opaque
+  (every signal: Text { not has_conflict(markings, signal) })
+    and every bad: BadNet { not is_bad_net(fields, bad_fields, markings, bad) }
+}
+
+fn find_conflicts(markings: [Marking]) -> List<MarkConflict> {
+  claim lists_conflicts(markings, result)
+
+  marks_on = marks_by_signal(markings)
+  prove every signal, marks in marks_on { (marks.size > 1) == has_conflict(markings, signal) } by {
+    conflict_in_marks(markings, signal, marks)
+  }
+
+  marks_on
+    .map((signal, marks) => MarkConflict { signal, marks })
+    .filter(each => each.marks.size > 1)
+}
+
+fn marks_by_signal(markings: [Marking]) -> Map<Text, List<Mark>> {
+  claim every each in markings { result.has(each.signal) }
+  claim every signal, marks in result { are_marks_on(markings, signal, marks) }
+
+  var marks_on = Map<Text, List<Mark>>()
+  for at, each in markings {
+    invariant every done in markings[..at] { marks_on.has(done.signal) }
+    invariant every signal, marks in marks_on { are_marks_on(markings[..at], signal, marks) }
+
     marks_on.get_or_insert(each.signal, []).push_unique(each.mark)
   }
 
   marks_on
 }
 
-fn find_conflicts(marks_on: MarksBySignal) -> List<MarkConflict> {
-  marks_on.filter_map((signal, marks) => {
-    if marks.size > 1 { MarkConflict { signal, marks } } else { none }
-  })
+fn find_bad_nets(fields: [Field], bad_fields: [BadField], markings: [Marking]) -> List<BadNet> {
+  claim every bad: BadNet {
+    result.has(bad) == is_bad_net(fields, bad_fields, markings, bad)
+  }
+
+  nets = signals_by_net(markings)
+  prove every bad: BadNet {
+    if is_bad_net(fields, bad_fields, markings, bad) { nets.has(bad.name) }
+  }
+
+  if nets.is_empty() { return [] }
+
+  paths = all_paths(fields, bad_fields)
+  var bad_nets = List<BadNet>()
+  for name, signals in nets {
+    invariant every bad: BadNet {
+      bad_nets.has(bad)
+        == (not _rest.has(bad.name) and is_bad_net(fields, bad_fields, markings, bad))
+    }
+
+    problems = net_problems(name, signals, paths)
+    prove every bad: BadNet {
+      if bad.name == name {
+        problems.has(bad) == is_bad_net(fields, bad_fields, markings, bad)
+      }
+    } by {
+      bad_net_in_set(fields, bad_fields, markings, bad, signals)
+    }
+
+    bad_nets += problems
+  }
+
+  bad_nets
 }
 
-// The paths of each net's signals.
-type SignalsByNet = Map<Text, Set<Text>>
+spec fn has_problem(signals: Set<Text>, bad: BadNet, is_a_path: Bool) -> Bool {
+  match bad.problem {
+    :one_signal(path) => every signal in signals { signal == path }
+    :blank_name => is_blank(bad.name)
+    :name_is_a_path => is_a_path
+  }
+}
 
-fn signals_by_net(markings: [Marking]) -> SignalsByNet {
-  var nets = SignalsByNet()
-  for each in markings {
+fn net_problems(name: Str, signals: Set<Text>, paths: Set<Text>) -> List<BadNet> {
+  proved require not signals.is_empty()
+
+  claim every bad: BadNet {
+    result.has(bad) == (bad.name == name and has_problem(signals, bad, paths.has(name)))
+  }
+
+  prove signals.has(signals.key_at(0))
+  prove if signals.size > 1 {
+    signals.has(signals.key_at(1)) and signals.key_at(0) != signals.key_at(1)
+  }
+
+  var problems = List<BadNet>()
+  if signals.size == 1 {
+    problems.push(BadNet { name, problem: :one_signal(signals.key_at(0)) })
+  }
+
+  if names_nothing(name) { problems.push(BadNet { name, problem: :blank_name }) }
+  if paths.has(name) { problems.push(BadNet { name, problem: :name_is_a_path }) }
+  problems
+}
+
+fn signals_by_net(markings: [Marking]) -> Map<Text, Set<Text>> {
+  claim every name: Text {
+    result.has(name) == any each in markings { each.mark == :net(name) }
+  }
+
+  claim every _, signals in result { not signals.is_empty() }
+  claim every name, signals in result {
+    every signal: Text { signals.has(signal) == covers(markings, :net(name), signal) }
+  }
+
+  var nets = Map<Text, Set<Text>>()
+  for at, each in markings {
+    invariant every name: Text {
+      nets.has(name) == any done in markings[..at] { done.mark == :net(name) }
+    }
+
+    invariant every _, signals in nets { not signals.is_empty() }
+    invariant every name, signals in nets {
+      every signal: Text {
+        signals.has(signal) == covers(markings[..at], :net(name), signal)
+      }
+    }
+
     if each.mark is :net(name) { nets.get_or_insert(name, Set()).add(each.signal) }
   }
 
   nets
 }
 
-fn find_bad_nets(
-  markings: [Marking],
-  claimed: SignalsByPin,
-  bad_fields: [BadField],
-) -> List<BadNet> {
-  nets = signals_by_net(markings)
-  if nets.is_empty() { return [] }
+// Returns the path of every signal, whether or not it has a pin.
+fn all_paths(fields: [Field], bad_fields: [BadField]) -> Set<Text> {
+  claim every name: Text { result.has(name) == is_path(fields, bad_fields, name) }
 
-  paths = all_paths(claimed, bad_fields)
-  var bad_nets = List<BadNet>()
-  for name, signals in nets {
-    if signals.size == 1 {
-      bad_nets.push(BadNet { name, problem: :one_signal(signals.key_at(0)) })
-    }
+  var paths = Set.of(bad_fields.flat_map(field => field.signal_paths()))
+  for at, field in fields {
+    invariant every name: Text { paths.has(name) == is_path(fields[..at], bad_fields, name) }
 
-    if names_nothing(name) { bad_nets.push(BadNet { name, problem: :blank_name }) }
-    if paths.has(name) { bad_nets.push(BadNet { name, problem: :name_is_a_path }) }
+    paths.extend(List.filled_by(field.bus_size else 1, item => field.signal_path(item)))
   }
 
-  bad_nets
-}
-
-// Returns the path of every signal, whether or not it has a pin.
-fn all_paths(claimed: SignalsByPin, bad_fields: [BadField]) -> Set<Text> {
-  var paths = Set.of(bad_fields.flat_map(field => field.signal_paths()))
-  for _, signals in claimed { paths.extend(signals) }
   paths
 }
 
@@ -93,4 +226,15 @@ fn BadField.signal_paths(self) -> List<Text> {
     :no_run_of_pins(size) => List.filled_by(size, item => item_path(@path, size, item))
     :compound_items | :not_a_record => []
   }
+}
+
+// Returns a mark for each of these signals that has one.
+fn marks_of(signals: [Text], markings: [Marking]) -> Map<Text, Mark> {
+  claim every signal, mark in result { signals.has(signal) and covers(markings, mark, signal) }
+  claim every each in markings {
+    if signals.has(each.signal) { result.has(each.signal) }
+  }
+
+  marks = Map.of(markings, each => (each.signal, each.mark))
+  Map.of_pairs(signals.filter_map(signal => (signal, try marks.get(signal))))
 }

@@ -12,12 +12,46 @@ pub type PinMap {
   // A table couldn't tell a signal with a blank path from an open pin.
   claim every signal in @signals { not is_blank(signal) }
 
-fn PinMap.with_marks(take signals: List<Text>, marks_on: MarksBySignal) -> PinMap {
-  var marks = Map<Text, Mark>(), nets = Map<Text, List<Text>>()
-  for signal in signals {
-    some([mark]) = marks_on.get(signal) else continue
-    marks[signal] = mark
-    if mark is :net(name) { nets.get_or_insert(name, []).push(signal) }
+  // Nor could it tell a net from an open pin or a signal, if it had such a name.
+  claim every net, _ in @nets { not is_blank(net) and not @signals.has(net) }
+  claim lists_nets(@signals, @marks, @nets)
+
+// Says that only these signals have marks, and that `nets` has just their nets, each with its
+// signals in order.
+spec fn lists_nets(signals: [Text], marks: Map<Text, Mark>, nets: Map<Text, List<Text>>) -> Bool {
+  (every signal, mark in marks {
+    signals.has(signal) and if mark is :net(net) { nets.has(net) }
+  })
+    and every net, on_net in nets {
+      not on_net.is_empty() and on_net == signals.filter(signal => is_on(marks, signal, net))
+    }
+}
+
+spec fn is_on(marks: Map<Text, Mark>, signal: Str, net: Str) -> Bool {
+  marks.get(signal) is some(:net(name)) and name == net
+}
+
+fn PinMap.with_marks(take signals: List<Text>, take marks: Map<Text, Mark>) -> PinMap {
+  proved require every signal in signals { not is_blank(signal) }
+  proved require every _, mark in marks {
+    if mark is :net(net) { not is_blank(net) and not signals.has(net) }
+  }
+
+  proved require every signal, _ in marks { signals.has(signal) }
+
+  claim result.signals == old signals and identical(result.marks, old marks)
+
+  var nets = Map<Text, List<Text>>()
+  for at, signal in signals {
+    invariant every done in signals[..at] {
+      if marks.get(done) is some(:net(net)) { nets.has(net) }
+    }
+
+    invariant every net, on_net in nets {
+      not on_net.is_empty() and on_net == signals[..at].filter(done => is_on(marks, done, net))
+    }
+
+    if marks.get(signal) is some(:net(name)) { nets.get_or_insert(name, []).push(signal) }
   }
 
   PinMap { signals, marks, nets }
@@ -47,11 +81,17 @@ pub fn PinMap.signal(self, pin: Int) -> Str? {
 }
 
 pub fn PinMap.is_spare(self, pin: Int) -> Bool {
+  claim if result { 1 <= pin <= @pin_count() and @net(pin) is none }
+
   @signal(pin) is some(signal) and @marks.get(signal) is some(:spare)
 }
 
 // Returns the name of a pin's net, or none if it's on no net, or the connector has no such pin.
-pub fn PinMap.net(self, pin: Int) -> Str? { @net_of(try @signal(pin)) }
+pub fn PinMap.net(self, pin: Int) -> Str? {
+  claim result is none or 1 <= pin <= @pin_count()
+
+  @net_of(try @signal(pin))
+}
 
 fn PinMap.net_of(self, signal: Str) -> Str? {
   if @marks.get(signal) is some(:net(name)) { name } else { none }
@@ -168,9 +208,12 @@ fn lay_out(
   markings: [Marking] = [],
 ) -> PinMap fails Refusal {
   claim succeeds
-    == (bad_rules.is_empty() and bad_fields.is_empty() and every pin: Int {
-      takers(fields, pin) == if 1 <= pin <= pin_count { 1 } else { 0 }
-    })
+    == (bad_rules.is_empty()
+      and bad_fields.is_empty()
+      and marks_fit(fields, bad_fields, markings)
+      and every pin: Int {
+        takers(fields, pin) == if 1 <= pin <= pin_count { 1 } else { 0 }
+      })
 
   claim if succeeds { result.pin_count() == pin_count }
 
@@ -180,6 +223,22 @@ fn lay_out(
       every item in 0..(field.bus_size else 1) {
         result.signal(field.first_pin + item) == field.signal_path(item)
       }
+    }
+  }
+
+  // Each pin has the mark that covers its signal, and no other.
+  claim if succeeds {
+    every at, signal in result.signals {
+      result.is_spare(at + 1) == covers(markings, :spare, signal) and every net: Text {
+        (result.net(at + 1) == net) == covers(markings, :net(net), signal)
+      }
+    }
+  }
+
+  claim if fails Refusal(refusal) { lists_conflicts(markings, refusal.conflicts) }
+  claim if fails Refusal(refusal) {
+    every bad: BadNet {
+      refusal.bad_nets.has(bad) == is_bad_net(fields, bad_fields, markings, bad)
     }
   }
 
@@ -223,12 +282,11 @@ fn lay_out(
   }
 
   claimed = signals_by_pin(fields)
-  marks_on = marks_by_signal(markings)
   refusal = Refusal {
     bad_rules,
     bad_fields,
-    conflicts: find_conflicts(marks_on),
-    bad_nets: find_bad_nets(markings, claimed, bad_fields),
+    conflicts: find_conflicts(markings),
+    bad_nets: find_bad_nets(fields, bad_fields, markings),
     shared: shared_pins(claimed),
     out_of_range: out_of_range_pins(claimed, pin_count),
     unassigned: missing_pins(claimed, pin_count),
@@ -236,6 +294,7 @@ fn lay_out(
 
   // A pin is only listed as shared if it really is, so a good description isn't refused.
   prove if refusal.shared.first() is some(each) { takers(fields, each.pin) > 1 }
+  proof fit_by_lists(fields, bad_fields, markings, refusal.conflicts, refusal.bad_nets)
   if not refusal.is_empty() { fail refusal }
 
   prove every pin, signals in claimed { 1 <= pin <= pin_count and signals.size == 1 }
@@ -247,7 +306,25 @@ fn lay_out(
     }
   }
 
-  PinMap.with_marks(List.filled_by(pin_count, at => claimed[at + 1][0]), marks_on)
+  signals = List.filled_by(pin_count, at => claimed[at + 1][0])
+  prove every at, signal in signals { is_path(fields, bad_fields, signal) } by {
+    claimant_is_path(fields, bad_fields, at + 1)
+  }
+
+  marks = marks_of(signals, markings)
+  prove every signal, mark in marks {
+    if mark is :net(net) { not is_blank(net) and not signals.has(net) }
+  } by {
+    if mark is :net(net) { net_name_fits(fields, bad_fields, markings, net, signal) }
+  }
+
+  prove every signal, mark in marks {
+    every other: Mark { covers(markings, other, signal) == (other == mark) }
+  } by {
+    one_mark_each(fields, bad_fields, markings, signal, mark)
+  }
+
+  PinMap.with_marks(signals, marks)
 }
 
 fn shared_pins(claimed: SignalsByPin) -> List<ClaimedPin> {

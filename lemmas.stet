@@ -1,0 +1,390 @@
+// The code finds faults in a table's two indexes, where a net's name is one entry. The claims
+// describe them by the signals that each pin reaches. These lemmas show that the two agree.
+
+part of pinouts
+
+proof fn signals_of_net(map: PinMap, net: Str) {
+  require map.nets.has(net)
+
+  claim every signal: Text { map.nets[net].has(signal) == (map.net_of(signal) == net) }
+  claim not map.nets[net].is_empty() and map.net_of(map.nets[net][0]) == net
+}
+
+proof fn net_of_signal(map: PinMap, signal: Str) {
+  claim if map.net_of(signal) is some(net) {
+    map.nets.has(net) and not map.nets.has(signal) and map.signals.has(signal)
+  }
+}
+
+// A signal that the name counts as. There always is one.
+spec fn example_of(map: PinMap, name: Str) -> Text {
+  claim counts_as(map, name, result)
+
+  if map.nets.has(name) { proof signals_of_net(map, name) }
+  if map.nets.get(name) is some(signals) { signals[0] } else { name }
+}
+
+// A pin reaches a signal by a row with its path, or by one with its net's name.
+proof fn reach_by_rows(map: PinMap, table: [Reading], pin: Int, signal: Str) {
+  claim reaches(map, table, pin, signal)
+    == ((not map.nets.has(signal) and has_row(table, pin, signal))
+      or (map.net_of(signal) is some(net) and has_row(table, pin, net)))
+
+  net_of_signal(map, signal)
+}
+
+proof fn pins_of_signal(map: PinMap, index: Index, signal: Str) {
+  claim every pin: Int {
+    reaches(map, index.table, pin, signal)
+      == ((not map.nets.has(signal) and is_indexed(index, pin, signal))
+        or (map.net_of(signal) is some(net) and is_indexed(index, pin, net)))
+  } by {
+    reach_by_rows(map, index.table, pin, signal)
+  }
+
+  claim map.net_of(signal) is none or not map.nets.has(signal)
+}
+
+spec fn is_indexed(index: Index, pin: Int, name: Str) -> Bool {
+  index.pins_on.get(name) is some(pins) and pins.has(pin)
+}
+
+spec fn are_pins_of(map: PinMap, table: [Reading], signal: Str, pins: Set<Int>) -> Bool {
+  every pin: Int { pins.has(pin) == reaches(map, table, pin, signal) }
+}
+
+proof fn short_in_table(map: PinMap, table: [Reading], name: Str, signal: Str, pins: Set<Int>) {
+  require counts_as(map, name, signal)
+  require are_pins_of(map, table, signal, pins)
+
+  claim is_short(map, name, pins) == shows_short(map, table, signal)
+
+  prove every pin in pins { map.expects(pin, name) == is_own(map, pin, signal) }
+  prove every pin in pins {
+    reaches_outsider(map, table, pin, signal) == is_spread(map, pins)
+  } by {
+    outsider_in_set(map, pin, pins)
+  }
+}
+
+proof fn outsider_in_set(map: PinMap, pin: Int, pins: Set<Int>) {
+  require pins.has(pin)
+
+  claim is_spread(map, pins) == any other in pins { not are_joined(map, pin, other) }
+
+  prove pins.has(pins.key_at(0))
+
+  if pins.size > 1 {
+    prove pins.has(pins.key_at(1)) and pins.key_at(0) != pins.key_at(1)
+  }
+}
+
+// A signal that isn't a pin's own shows a short just if it also reaches a pin off that one's net.
+proof fn short_at_pin(map: PinMap, table: [Reading], pin: Int, signal: Str) {
+  require reaches(map, table, pin, signal), not is_own(map, pin, signal)
+
+  claim shows_short(map, table, signal) == reaches_outsider(map, table, pin, signal)
+}
+
+spec fn are_names_on(table: [Reading], pin: Int, names: Set<Text>) -> Bool {
+  every name: Text { names.has(name) == has_row(table, pin, name) }
+}
+
+proof fn reach_by_names(map: PinMap, table: [Reading], pin: Int, names: Set<Text>) {
+  require are_names_on(table, pin, names)
+
+  claim every signal: Text {
+    reaches(map, table, pin, signal) == any name in names { counts_as(map, name, signal) }
+  }
+
+  claim every name in names { reaches(map, table, pin, example_of(map, name)) }
+}
+
+proof fn own_by_names(map: PinMap, table: [Reading], pin: Int, names: Set<Text>) {
+  require are_names_on(table, pin, names)
+
+  claim reaches_own(map, table, pin) == names.any(name => map.expects(pin, name))
+
+  reach_by_names(map, table, pin, names)
+  prove every name in names {
+    map.expects(pin, name) == is_own(map, pin, example_of(map, name))
+  }
+}
+
+proof fn miswire_in_table(
+  map: PinMap,
+  table: [Reading],
+  pin: Int,
+  names: Set<Text>,
+  shorted: Set<Text>,
+) {
+  require is_wired(table, pin), are_names_on(table, pin, names)
+  require every name: Text { shorted.has(name) == is_shorted(map, table, name) }
+
+  claim shows_miswire(map, table, pin) == is_miswired(map, pin, names, shorted)
+
+  reach_by_names(map, table, pin, names)
+  own_by_names(map, table, pin, names)
+  if not reaches_own(map, table, pin) {
+    if table.first_where(row => row.pin == pin and signal_of(row) is not none) is some(row)
+        and signal_of(row) is some(name) {
+      prove names.has(name) and reaches(map, table, pin, example_of(map, name))
+    }
+
+    prove shows_miswire(map, table, pin)
+    return
+  }
+
+  prove every signal: Text {
+    if reaches(map, table, pin, signal) and not is_own(map, pin, signal) {
+      shows_short(map, table, signal) == reaches_outsider(map, table, pin, signal)
+    }
+  } by {
+    short_at_pin(map, table, pin, signal)
+  }
+
+  prove every name in names {
+    if not map.expects(pin, name) and not is_shorted(map, table, name) {
+      shows_miswire(map, table, pin)
+    }
+  }
+
+  prove every signal: Text {
+    if reaches(map, table, pin, signal)
+        and not is_own(map, pin, signal)
+        and not shows_short(map, table, signal) {
+      is_miswired(map, pin, names, shorted)
+    }
+  } by {
+    if names.keys().first_where(name => counts_as(map, name, signal)) is some(name) {
+      prove names.has(name) and not map.expects(pin, name) and not is_shorted(map, table, name)
+    }
+  }
+}
+
+// What a pin reaches of its own net, if it has no row with the net's name.
+proof fn break_in_table(map: PinMap, table: [Reading], pin: Int, net: Str, names: Set<Text>) {
+  require map.net(pin) == net, are_names_on(table, pin, names), map.nets.has(net)
+
+  claim if names.has(net) { not shows_break(map, table, pin) }
+  claim if not names.has(net) {
+    lacked_by(map, table, pin, net) == map.nets[net].filter(signal => not names.has(signal))
+      and reaches_own(map, table, pin) == names.any(name => map.net_of(name) == net)
+  }
+
+  own_by_names(map, table, pin, names)
+  prove every signal: Text {
+    if map.net_of(signal) == net {
+      reaches(map, table, pin, signal) == (names.has(signal) or names.has(net))
+    }
+  } by {
+    net_of_signal(map, signal)
+    reach_by_rows(map, table, pin, signal)
+  }
+
+  if not names.has(net) {
+    filter_twice(
+      map.signals,
+      signal => is_on(map.marks, signal, net),
+      signal => not names.has(signal),
+    )
+    filter_same(
+      map.signals,
+      signal => is_on(map.marks, signal, net) and not names.has(signal),
+      signal => map.net_of(signal) == net and not reaches(map, table, pin, signal),
+    )
+  }
+}
+
+proof fn filter_twice(items: [Text], first: fn(Text) -> Bool, second: fn(Text) -> Bool) {
+  claim items.filter(first).filter(second) == items.filter(item => first(item) and second(item))
+}
+
+proof fn only_one_part(map: PinMap, table: [Reading], pin: Int, a: NetPart, b: NetPart) {
+  require reaches_part(map, table, pin, a), reaches_part(map, table, pin, b)
+
+  claim a == b
+
+  unfold reaches_part(map, table, pin, a)
+  unfold reaches_part(map, table, pin, b)
+  same_rest(map, a, b)
+}
+
+proof fn same_rest(map: PinMap, a: NetPart, b: NetPart) {
+  require is_net_part(map, a), is_net_part(map, b), a.net == b.net
+  require rest_of_net(map, a) == rest_of_net(map, b)
+
+  claim a == b
+
+  prove every signal in a.signals {
+    not rest_of_net(map, a).has(signal) and b.signals.has(signal)
+  }
+
+  prove every signal in b.signals {
+    not rest_of_net(map, b).has(signal) and a.signals.has(signal)
+  }
+
+  same_members_sorted(a.signals, b.signals, (x, y) => x < y)
+}
+
+proof fn pins_of_break(map: PinMap, table: [Reading], part: NetPart, pins: [Int]) {
+  require are_pins_with(map, table, part, map.pin_count() + 1, pins)
+
+  claim map.nets.has(part.net)
+  claim are_broken_pins(map, table, part.net, rest_of_net(map, part), pins)
+
+  prove pins.has(pins[0])
+
+  unfold reaches_part(map, table, pins[0], part)
+  prove every pin: Int {
+    pins.has(pin) == is_broken_at(map, table, pin, part.net, rest_of_net(map, part))
+  } by {
+    unfold reaches_part(map, table, pin, part)
+  }
+}
+
+// Says that the pin has a fault of some kind.
+spec fn is_at_fault(map: PinMap, table: [Reading], pin: Int) -> Bool {
+  opaque
+  shows_open(map, table, pin)
+    or (any signal: Text {
+      shows_short(map, table, signal) and reaches(map, table, pin, signal)
+    })
+    or shows_miswire(map, table, pin)
+    or shows_break(map, table, pin)
+}
+
+spec fn shows_open(map: PinMap, table: [Reading], pin: Int) -> Bool {
+  1 <= pin <= map.pin_count()
+    and not map.is_spare(pin)
+    and (was_found_open(table, pin) or not is_wired(table, pin))
+}
+
+proof fn wrong_signal_is_fault(map: PinMap, table: [Reading], pin: Int, signal: Str) {
+  require reaches(map, table, pin, signal), not is_own(map, pin, signal)
+
+  claim is_at_fault(map, table, pin)
+
+  if reaches_outsider(map, table, pin, signal) {
+    prove shows_short(map, table, signal)
+  } else {
+    prove shows_miswire(map, table, pin)
+  }
+}
+
+proof fn lacked_signal_is_fault(map: PinMap, table: [Reading], pin: Int, signal: Str) {
+  require is_own(map, pin, signal), not reaches(map, table, pin, signal)
+
+  claim is_at_fault(map, table, pin)
+
+  net_of_signal(map, signal)
+  if table.first_where(row => row.pin == pin and signal_of(row) is not none) is some(row)
+      and signal_of(row) is some(name) {
+    other = example_of(map, name)
+    prove reaches(map, table, pin, other)
+    if not is_own(map, pin, other) {
+      wrong_signal_is_fault(map, table, pin, other)
+    } else if map.net(pin) is some(net) {
+      prove lacked_by(map, table, pin, net).has(signal)
+      prove shows_break(map, table, pin)
+    }
+  } else {
+    prove shows_open(map, table, pin)
+  }
+}
+
+proof fn sound_pin_has_no_fault(map: PinMap, table: [Reading], pin: Int) {
+  require is_sound(map, table, pin)
+
+  claim not is_at_fault(map, table, pin)
+
+  if map.signal(pin) is some(path) and not map.is_spare(pin) {
+    prove is_own(map, pin, path) and reaches(map, table, pin, path)
+  }
+
+  prove not shows_open(map, table, pin)
+  prove not shows_miswire(map, table, pin)
+  prove not shows_break(map, table, pin)
+  prove every signal: Text {
+    if reaches(map, table, pin, signal) { not shows_short(map, table, signal) }
+  }
+}
+
+proof fn mismatches_are_faults(map: PinMap, table: [Reading], pin: Int) {
+  claim every signal: Text {
+    if reaches(map, table, pin, signal) != is_own(map, pin, signal) { is_at_fault(map, table, pin) }
+  } by {
+    if is_own(map, pin, signal) {
+      lacked_signal_is_fault(map, table, pin, signal)
+    } else {
+      wrong_signal_is_fault(map, table, pin, signal)
+    }
+  }
+}
+
+proof fn matches_if_faultless(map: PinMap, table: [Reading]) {
+  require every row in table { 1 <= row.pin <= map.pin_count() }
+
+  claim matches(map, table) == every pin: Int { not is_at_fault(map, table, pin) }
+
+  if matches(map, table) {
+    prove every pin: Int { not is_at_fault(map, table, pin) } by {
+      matched_pin_has_no_fault(map, table, pin)
+    }
+  } else if every pin: Int { not is_at_fault(map, table, pin) } {
+    prove every pin: Int {
+      every signal: Text { reaches(map, table, pin, signal) == is_own(map, pin, signal) }
+    } by {
+      mismatches_are_faults(map, table, pin)
+    }
+
+    prove every row in table {
+      not is_at_fault(map, table, row.pin) and not shows_open(map, table, row.pin)
+    }
+  }
+}
+
+proof fn matched_pin_has_no_fault(map: PinMap, table: [Reading], pin: Int) {
+  require matches(map, table)
+
+  claim not is_at_fault(map, table, pin)
+
+  if map.signal(pin) is some(path) and not map.is_spare(pin) {
+    prove is_own(map, pin, path) and reaches(map, table, pin, path)
+  }
+
+  prove not shows_open(map, table, pin)
+  prove not shows_miswire(map, table, pin)
+  prove not shows_break(map, table, pin)
+  prove every signal: Text { not shows_short(map, table, signal) }
+}
+
+proof fn blames_faults(map: PinMap, table: [Reading], report: Report) {
+  require every pin: Int { report.open.has(pin) == shows_open(map, table, pin) }
+  require every signal: Text {
+    if shows_short(map, table, signal) {
+      any pins in report.shorts { are_pins_on(map, table, signal, pins) }
+    }
+  }
+
+  require every pins in report.shorts { is_real_short(map, table, pins) }
+  require every pin: Int {
+    report.miswired.any(each => each.pin == pin) == shows_miswire(map, table, pin)
+  }
+
+  require every pin: Int {
+    report.broken_nets.any(each => each.pins.has(pin)) == shows_break(map, table, pin)
+  }
+
+  require every each in report.broken_nets { not each.pins.is_empty() }
+
+  claim every pin: Int { report.blames(pin) == is_at_fault(map, table, pin) }
+  claim report.is_empty() == every pin: Int { not is_at_fault(map, table, pin) }
+
+  prove every pin: Int { report.blames(pin) == is_at_fault(map, table, pin) }
+
+  if report.open.first() is some(pin) { prove report.blames(pin) }
+  if report.shorts.first() is some(pins) { prove not pins.is_empty() and report.blames(pins[0]) }
+  if report.miswired.first() is some(each) { prove report.blames(each.pin) }
+  if report.broken_nets.first() is some(each) { prove report.blames(each.pins[0]) }
+}
