@@ -70,6 +70,12 @@ spec fn was_found_open(table: [Reading], pin: Int) -> Bool {
   any row in table { row.pin == pin and signal_of(row) is none }
 }
 
+spec fn shows_open(map: PinMap, table: [Reading], pin: Int) -> Bool {
+  1 <= pin <= map.pin_count()
+    and not map.is_spare(pin)
+    and (was_found_open(table, pin) or not is_wired(table, pin))
+}
+
 // A spare pin has no signal of its own, and a net's pin has all of that net's.
 spec fn is_own(map: PinMap, pin: Int, signal: Str) -> Bool {
   match map.net(pin) {

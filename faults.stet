@@ -68,18 +68,19 @@ fn pins_on_names(table: [Reading]) -> PinsOnName {
 
 // One row with no signal is enough, since a loose contact is only open in some runs.
 fn find_opens(map: PinMap, index: Index) -> List<Int> {
-  claim every pin: Int {
-    result.has(pin)
-      == (1 <= pin <= map.pin_count()
-        and not map.is_spare(pin)
-        and (was_found_open(index.table, pin) or not is_wired(index.table, pin)))
-  }
-
+  claim every pin: Int { result.has(pin) == shows_open(map, index.table, pin) }
   claim rises(result)
 
   found_open = Set.of(index.table.filter(row => row.reached() is none).map(row => row.pin))
+  prove every pin: Int { found_open.has(pin) == was_found_open(index.table, pin) }
+
   var pins = List<Int>()
   for pin in 1..map.pin_count() + 1 {
+    // The prover finds this by itself, but only after a long search.
+    invariant every done: Int {
+      pins.has(done) == (done < pin and shows_open(map, index.table, done))
+    }
+
     if map.is_spare(pin) { continue }
     if found_open.has(pin) or not index.names_on.has(pin) { pins.push(pin) }
   }
@@ -373,6 +374,7 @@ spec fn is_net_part(map: PinMap, part: NetPart) -> Bool {
 
 // The net's other signals, in pin order.
 spec fn rest_of_net(map: PinMap, part: NetPart) -> [Text] {
+  opaque
   (map.nets.get(part.net) else []).filter(signal => not part.signals.has(signal))
 }
 
@@ -394,17 +396,7 @@ fn part_reached(map: PinMap, index: Index, pin: Int) -> NetPart? {
   signals = in_order(names.filter(name => map.net_of(name) == net))
   if signals.is_empty() { return none }
   part = NetPart { net, signals }
-  prove is_net_part(map, part)
-  proof filter_same(
-    map.nets[net],
-    signal => not names.has(signal),
-    signal => not part.signals.has(signal),
-  )
-  prove lacked_by(map, index.table, pin, net) == rest_of_net(map, part)
-  prove part.signals.has(part.signals[0]) and names.has(part.signals[0])
-  prove reaches_own(map, index.table, pin)
-  prove not lacked_by(map, index.table, pin, net).is_empty()
-  proof unfold reaches_part(map, index.table, pin, part)
+  proof part_in_table(map, index.table, pin, names, part)
   part
 }
 

@@ -200,6 +200,25 @@ proof fn filter_twice(items: [Text], first: fn(Text) -> Bool, second: fn(Text) -
   claim items.filter(first).filter(second) == items.filter(item => first(item) and second(item))
 }
 
+proof fn part_in_table(map: PinMap, table: [Reading], pin: Int, names: Set<Text>, part: NetPart) {
+  require map.net(pin) == part.net, map.nets.has(part.net), reaches_own(map, table, pin)
+  require lacked_by(map, table, pin, part.net)
+    == map.nets[part.net].filter(signal => not names.has(signal))
+  require not lacked_by(map, table, pin, part.net).is_empty(), rises(part.signals)
+  require every signal: Text {
+    part.signals.has(signal) == (names.has(signal) and map.nets[part.net].has(signal))
+  }
+
+  claim reaches_part(map, table, pin, part)
+
+  filter_same(
+    map.nets[part.net],
+    signal => not names.has(signal),
+    signal => not part.signals.has(signal),
+  )
+  unfold reaches_part(map, table, pin, part)
+}
+
 proof fn only_one_part(map: PinMap, table: [Reading], pin: Int, a: NetPart, b: NetPart) {
   require reaches_part(map, table, pin, a), reaches_part(map, table, pin, b)
 
@@ -236,8 +255,17 @@ proof fn pins_of_break(map: PinMap, table: [Reading], part: NetPart, pins: [Int]
   prove pins.has(pins[0])
 
   unfold reaches_part(map, table, pins[0], part)
+  part_is_break(map, table, part, rest_of_net(map, part), pins)
+}
+
+proof fn part_is_break(map: PinMap, table: [Reading], part: NetPart, missing: [Text], pins: [Int]) {
+  require is_net_part(map, part), missing == rest_of_net(map, part)
+  require are_pins_with(map, table, part, map.pin_count() + 1, pins)
+
+  claim are_broken_pins(map, table, part.net, missing, pins)
+
   prove every pin: Int {
-    pins.has(pin) == is_broken_at(map, table, pin, part.net, rest_of_net(map, part))
+    pins.has(pin) == is_broken_at(map, table, pin, part.net, missing)
   } by {
     unfold reaches_part(map, table, pin, part)
   }
@@ -252,12 +280,6 @@ spec fn is_at_fault(map: PinMap, table: [Reading], pin: Int) -> Bool {
     })
     or shows_miswire(map, table, pin)
     or shows_break(map, table, pin)
-}
-
-spec fn shows_open(map: PinMap, table: [Reading], pin: Int) -> Bool {
-  1 <= pin <= map.pin_count()
-    and not map.is_spare(pin)
-    and (was_found_open(table, pin) or not is_wired(table, pin))
 }
 
 proof fn wrong_signal_is_fault(map: PinMap, table: [Reading], pin: Int, signal: Str) {
