@@ -70,19 +70,66 @@ Sensor is pinouts.Signals {
 
 A skipped field's own rules don't count, and nor does a range that its record puts on it, such as `part_number.size <= 10`.
 
+## Spare pins and nets
+
+A record's line for `Signals` can also mark a field as spare, or as on a net of pins that are joined on purpose. Marks work the same with `derive` as with a `Connector` line.
+
+```stet
+import harness/pinouts { Reading }
+
+type GroundPin = Int where 1 <= it <= 2
+
+data Aux { shield: Int where it == 4 }
+data Power { ground: [GroundPin; 2], sda: Int where it == 3, aux: Aux, nc: Int where it == 5 }
+
+Aux is pinouts.Signals { shield as :net("GND") }
+Power is pinouts.Signals { ground as :net("GND"), nc as :spare }
+Power is pinouts.Connector { pin_count = 5 }
+
+fn main() {
+  map = pinouts.pin_map<Power>()
+  report = map.check([
+    Reading { pin: 1, signal: "GND" },
+    Reading { pin: 2, signal: "GND" },
+    Reading { pin: 3, signal: "sda" },
+    Reading { pin: 4, signal: "aux.shield" },
+  ])
+
+  Console.print("{map}\n{report}")
+}
+```
+
+This prints:
+
+    1: ground[0] (net GND)
+    2: ground[1] (net GND)
+    3: sda
+    4: aux.shield (net GND)
+    5: nc (spare)
+    net GND is broken: pin 4 doesn't reach ground[0] and ground[1]
+
+A mark on a bus, a tuple or an inner record covers every signal in it, and each of those still needs a pin of its own. A line can mark a field once, and a tuple's items can't be marked one by one. A net's name means the same net throughout the connector, and is compared exactly. These are refused:
+- A net with just one signal.
+- A net whose name is blank, or is also a signal's path.
+- A signal that's covered by two different marks. The same mark twice is fine.
+
+A spare pin has no signal of its own, and should reach nothing. A net's pin should reach every signal of its net, and all of those are its own. A row with a net's name counts, on any pin, as one row for each of the net's signals.
+
 ## Calls
 
 | Call | What it does |
 |-|-|
 | `pin_map<C>()` | Returns the `PinMap` of a type that has a `Connector` line. |
-| `derive<T>(pin_count)` | Returns the map of a type that needs no such line, or fails with a `Refusal`, which lists `bad_rules`, `bad_fields`, and `shared`, `out_of_range` and `unassigned` pins. |
+| `derive<T>(pin_count)` | Returns the map of a type that needs no such line, or fails with a `Refusal`, which lists `bad_rules`, `bad_fields`, `conflicts` between marks, `bad_nets`, and `shared`, `out_of_range` and `unassigned` pins. |
 | `map.signal(pin)`, `map.pin_count()` | Return the path on a pin, if there's such a pin, and the number of pins. |
+| `map.is_spare(pin)`, `map.net(pin)` | Return whether a pin is spare, and the name of its net, if it has one. |
 | `map.check(table)` | Returns a `Report`, which `is_empty()` for a good harness. It fails with `UnknownPin` if a row's pin isn't on the connector, and names the first such pin. |
 
 A table has a `Reading` for each pin and signal that have continuity, in any order. A signal that's empty, or has only spaces, tabs and line breaks, means the same as `none`. Any other name, even "NC", is compared exactly, with no trimming. A report has:
-- `open`: the pins that have no row, or any row whose signal is `none`. So a loose contact shows in a table that joins several runs. The pin's other rows still count toward shorts and miswires.
-- `shorts`: each group of pins that reach the same signal.
-- `miswired`: the pins that reach other signals and not their own, or reach an extra one that no other pin does.
+- `open`: the pins that have no row, or any row whose signal is `none`. So a loose contact shows in a table that joins several runs. The pin's other rows still count toward shorts and miswires. A spare pin is never open.
+- `shorts`: each group of pins that reach the same signal, unless they're all on one net.
+- `miswired`: the pins that reach other signals and none of their own, or reach an extra one that no other pin off their net does. That includes a spare pin that reaches anything.
+- `broken_nets`: the pins that reach some of their net's signals but not all. Those that lack the same signals share an entry.
 
 Maps, refusals and reports can all be printed.
 
@@ -94,29 +141,33 @@ Given the ranges that were collected for an integer or an array of them:
 - It's recorded once, under the path that it was given, either with a first pin or as a bad field.
 - It gets a first pin only if its ranges allow just that number, or just its bus's pins. If they do, and the lowest number that they allow is from 0 to 2^56, it isn't a bad field, unless it's a lone integer with a blank path.
 
-Given the first pin and the size that were recorded for each field:
-- A description is accepted exactly when no rule or field is bad, each pin from 1 to the count is claimed once, and no other pin is claimed.
+Given the first pin and the size that were recorded for each field, and the marks that were recorded for each signal:
+- A description is accepted exactly when no rule, field or net is bad, no signal has two different marks, each pin from 1 to the count is claimed once, and no other pin is claimed.
 - An accepted map has that many pins, with each signal on the pin that it claimed. A bus of n items has n consecutive pins, in item order, and item i's path is the bus's with `[i]` after it.
+- A pin of an accepted map is spare, or on a net, exactly when its signal has that mark.
 - A refusal has every bad rule and bad field that was recorded.
+- A refusal lists exactly the signals that have different marks, each with all of those, and exactly the nets that have one signal, a blank name or a signal's path for a name.
 - A refusal lists exactly the shared, out-of-range and unassigned pins, each list in rising order with no repeats. For a shared or out-of-range pin, it names exactly the signals that claim it, in the order that their fields were recorded.
 
-For any map and table, where a blank signal counts as none:
-- No path in the map is blank.
+For any map and table, where a blank signal counts as none, and a net's name counts as each of its signals:
+- No path in the map is blank, and no net's name is blank or a path.
 - The table is rejected exactly when it has a pin that the connector doesn't, and `UnknownPin` names the first such pin.
-- The report is empty exactly when every pin has a row with its own signal, and no row with another or with none.
-- A pin is reported as open exactly when it has no row, or any row with no signal.
-- A group is reported as a short exactly when it's all the pins that reach some signal, there are at least two, and at least one of them shouldn't carry it.
-- A pin is reported as miswired exactly when it reaches a signal that isn't its own, and either lacks its own or is the only pin to reach that one. The entry has the pin's own signal, and exactly the ones that it reaches.
+- The report is empty exactly when each spare pin reaches nothing, and each other pin reaches all its own signals and no others, and has no row with no signal.
+- A pin is reported as open exactly when it isn't spare, and it has no row, or any row with no signal.
+- A group is reported as a short exactly when it's all the pins that reach some signal, there are at least two, they aren't all on one net, and at least one of them shouldn't carry it.
+- A pin is reported as miswired exactly when it reaches a signal that isn't its own, and either it reaches none of its own, or no other pin off its net reaches that one. The entry has the pin's net or else its path, whether it's spare, and exactly the signals that it reaches.
+- A pin is listed under a broken net exactly when it reaches some of its net's signals but not all. Its entry has that net, exactly the signals that it lacks, and every pin that lacks just those.
 - A pin that has only blank rows is never shorted or miswired.
-- Every list in a report is in rising order, with no repeats.
-- A pin that reaches a wrong signal is always somewhere in the report. One that reaches just its own signal, which no other pin reaches, never is, unless it was also found open.
+- Every list in a report is in rising order, with no repeats, except that broken nets go by their lowest pins, and their missing signals are in pin order.
+- A pin that reaches a wrong signal, or lacks one of its net's, is always somewhere in the report. One that reaches all its own signals and no others, which no other pin off its net reaches, never is, unless it was also found open.
 
 No index, lookup or sum in the package's own code can go out of range.
 
 ## What's only tested
 
-- Walking a type: visiting every field in order, collecting its rules, reading an array's size, and passing paths down. Two steps of that are proved, which are joining a name to its parent's path and picking a field's ranges out of its record's, but not that the walk gives them the right values. Besides fixed types, test/generated_types.stet writes 120 connectors, with nested records, tuples and buses. It compares each one's map with the map that it was written from, or its refusal with the bad rules that were put in it.
+- Walking a type: visiting every field in order, collecting its rules, reading an array's size, and passing paths and marks down. Two steps of that are proved, which are joining a name to its parent's path and picking a field's ranges out of its record's, but not that the walk gives them the right values. Besides fixed types, test/generated_types.stet writes 180 connectors, with nested records, tuples, buses and marks. It compares each one's map with the map that it was written from, or its refusal with the bad rules and marks that were put in it.
 - That a type is a compile error if it contains itself, or has a field that can't be a signal.
-- Which `problem` a bad field is given.
+- Which `problem` a bad field is given, and which paths it has when those are compared with a net's name.
+- The order of a refusal's conflicts and bad nets, and of a conflict's marks.
 - That `derive` and `pin_map` pass on what the walk found, and that a mistake stops the build.
 - The wording of messages, and that they leave out no pin or signal.
