@@ -72,8 +72,6 @@ fn find_opens(map: PinMap, index: Index) -> List<Int> {
   claim rises(result)
 
   found_open = Set.of(index.table.filter(row => row.reached() is none).map(row => row.pin))
-  prove every pin: Int { found_open.has(pin) == was_found_open(index.table, pin) }
-
   var pins = List<Int>()
   for pin in 1..map.pin_count() + 1 {
     // The prover finds this by itself, but only after a long search.
@@ -309,10 +307,6 @@ fn find_miswires(map: PinMap, index: Index, shorted: Set<Text>) -> List<Miswire>
   var miswired = List<Miswire>()
   for at, path in map.signals {
     invariant every each in miswired { each.pin <= at }
-    invariant every each in miswired {
-      shows_miswire(map, index.table, each.pin) and is_accurate(map, index.table, each)
-    }
-
     invariant every done in 1..at + 1 {
       if shows_miswire(map, index.table, done) { miswired.any(each => each.pin == done) }
     }
@@ -434,13 +428,11 @@ fn pins_by_part(map: PinMap, index: Index) -> Map<NetPart, List<Int>> {
     }
 
     invariant every part, pins in pins_with { are_pins_with(map, table, part, pin, pins) }
-    invariant first_pins_rise(pins_with.values())
 
     reached = part_reached(map, index, pin)
     prove every part: NetPart {
       if reaches_part(map, table, pin, part) { reached == part }
     } by {
-      unfold reaches_part(map, table, pin, part)
       if reached is some(its_part) { only_one_part(map, table, pin, its_part, part) }
     }
 

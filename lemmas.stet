@@ -1,5 +1,6 @@
 // The code finds faults in a table's two indexes, where a net's name is one entry. The claims
-// describe them by the signals that each pin reaches. These lemmas show that the two agree.
+// describe them by the signals that each pin reaches. These lemmas show that the two agree, and
+// then that every mismatch is a fault of some kind.
 
 part of pinouts
 
@@ -24,22 +25,11 @@ spec fn example_of(map: PinMap, name: Str) -> Text {
   if map.nets.get(name) is some(signals) { signals[0] } else { name }
 }
 
-// A pin reaches a signal by a row with its path, or by one with its net's name.
-proof fn reach_by_rows(map: PinMap, table: [Reading], pin: Int, signal: Str) {
-  claim reaches(map, table, pin, signal)
-    == ((not map.nets.has(signal) and has_row(table, pin, signal))
-      or (map.net_of(signal) is some(net) and has_row(table, pin, net)))
-
-  net_of_signal(map, signal)
-}
-
 proof fn pins_of_signal(map: PinMap, index: Index, signal: Str) {
   claim every pin: Int {
     reaches(map, index.table, pin, signal)
       == ((not map.nets.has(signal) and is_indexed(index, pin, signal))
         or (map.net_of(signal) is some(net) and is_indexed(index, pin, net)))
-  } by {
-    reach_by_rows(map, index.table, pin, signal)
   }
 
   claim map.net_of(signal) is none or not map.nets.has(signal)
@@ -71,12 +61,6 @@ proof fn outsider_in_set(map: PinMap, pin: Int, pins: Set<Int>) {
   require pins.has(pin)
 
   claim is_spread(map, pins) == any other in pins { not are_joined(map, pin, other) }
-
-  prove pins.has(pins.key_at(0))
-
-  if pins.size > 1 {
-    prove pins.has(pins.key_at(1)) and pins.key_at(0) != pins.key_at(1)
-  }
 }
 
 // A signal that isn't a pin's own shows a short just if it also reaches a pin off that one's net.
@@ -104,11 +88,6 @@ proof fn own_by_names(map: PinMap, table: [Reading], pin: Int, names: Set<Text>)
   require are_names_on(table, pin, names)
 
   claim reaches_own(map, table, pin) == names.any(name => map.expects(pin, name))
-
-  reach_by_names(map, table, pin, names)
-  prove every name in names {
-    map.expects(pin, name) == is_own(map, pin, example_of(map, name))
-  }
 }
 
 proof fn miswire_in_table(
@@ -172,14 +151,10 @@ proof fn break_in_table(map: PinMap, table: [Reading], pin: Int, net: Str, names
       and reaches_own(map, table, pin) == names.any(name => map.net_of(name) == net)
   }
 
-  own_by_names(map, table, pin, names)
   prove every signal: Text {
     if map.net_of(signal) == net {
       reaches(map, table, pin, signal) == (names.has(signal) or names.has(net))
     }
-  } by {
-    net_of_signal(map, signal)
-    reach_by_rows(map, table, pin, signal)
   }
 
   if not names.has(net) {
@@ -210,13 +185,6 @@ proof fn part_in_table(map: PinMap, table: [Reading], pin: Int, names: Set<Text>
   }
 
   claim reaches_part(map, table, pin, part)
-
-  filter_same(
-    map.nets[part.net],
-    signal => not names.has(signal),
-    signal => not part.signals.has(signal),
-  )
-  unfold reaches_part(map, table, pin, part)
 }
 
 proof fn only_one_part(map: PinMap, table: [Reading], pin: Int, a: NetPart, b: NetPart) {
@@ -224,8 +192,6 @@ proof fn only_one_part(map: PinMap, table: [Reading], pin: Int, a: NetPart, b: N
 
   claim a == b
 
-  unfold reaches_part(map, table, pin, a)
-  unfold reaches_part(map, table, pin, b)
   same_rest(map, a, b)
 }
 
@@ -234,14 +200,6 @@ proof fn same_rest(map: PinMap, a: NetPart, b: NetPart) {
   require rest_of_net(map, a) == rest_of_net(map, b)
 
   claim a == b
-
-  prove every signal in a.signals {
-    not rest_of_net(map, a).has(signal) and b.signals.has(signal)
-  }
-
-  prove every signal in b.signals {
-    not rest_of_net(map, b).has(signal) and a.signals.has(signal)
-  }
 
   same_members_sorted(a.signals, b.signals, (x, y) => x < y)
 }
@@ -253,22 +211,6 @@ proof fn pins_of_break(map: PinMap, table: [Reading], part: NetPart, pins: [Int]
   claim are_broken_pins(map, table, part.net, rest_of_net(map, part), pins)
 
   prove pins.has(pins[0])
-
-  unfold reaches_part(map, table, pins[0], part)
-  part_is_break(map, table, part, rest_of_net(map, part), pins)
-}
-
-proof fn part_is_break(map: PinMap, table: [Reading], part: NetPart, missing: [Text], pins: [Int]) {
-  require is_net_part(map, part), missing == rest_of_net(map, part)
-  require are_pins_with(map, table, part, map.pin_count() + 1, pins)
-
-  claim are_broken_pins(map, table, part.net, missing, pins)
-
-  prove every pin: Int {
-    pins.has(pin) == is_broken_at(map, table, pin, part.net, missing)
-  } by {
-    unfold reaches_part(map, table, pin, part)
-  }
 }
 
 // Says that the pin has a fault of some kind.
@@ -287,11 +229,8 @@ proof fn wrong_signal_is_fault(map: PinMap, table: [Reading], pin: Int, signal: 
 
   claim is_at_fault(map, table, pin)
 
-  if reaches_outsider(map, table, pin, signal) {
-    prove shows_short(map, table, signal)
-  } else {
-    prove shows_miswire(map, table, pin)
-  }
+  // It's a short if a pin off this one's net has the signal too, and otherwise a miswire.
+  prove shows_short(map, table, signal) or shows_miswire(map, table, pin)
 }
 
 proof fn lacked_signal_is_fault(map: PinMap, table: [Reading], pin: Int, signal: Str) {
@@ -319,28 +258,13 @@ proof fn sound_pin_has_no_fault(map: PinMap, table: [Reading], pin: Int) {
   require is_sound(map, table, pin)
 
   claim not is_at_fault(map, table, pin)
-
-  if map.signal(pin) is some(path) and not map.is_spare(pin) {
-    prove is_own(map, pin, path) and reaches(map, table, pin, path)
-  }
-
-  prove not shows_open(map, table, pin)
-  prove not shows_miswire(map, table, pin)
-  prove not shows_break(map, table, pin)
-  prove every signal: Text {
-    if reaches(map, table, pin, signal) { not shows_short(map, table, signal) }
-  }
 }
 
 proof fn mismatches_are_faults(map: PinMap, table: [Reading], pin: Int) {
   claim every signal: Text {
     if reaches(map, table, pin, signal) != is_own(map, pin, signal) { is_at_fault(map, table, pin) }
   } by {
-    if is_own(map, pin, signal) {
-      lacked_signal_is_fault(map, table, pin, signal)
-    } else {
-      wrong_signal_is_fault(map, table, pin, signal)
-    }
+    if is_own(map, pin, signal) { lacked_signal_is_fault(map, table, pin, signal) }
   }
 }
 
@@ -349,36 +273,13 @@ proof fn matches_if_faultless(map: PinMap, table: [Reading]) {
 
   claim matches(map, table) == every pin: Int { not is_at_fault(map, table, pin) }
 
-  if matches(map, table) {
-    prove every pin: Int { not is_at_fault(map, table, pin) } by {
-      matched_pin_has_no_fault(map, table, pin)
-    }
-  } else if every pin: Int { not is_at_fault(map, table, pin) } {
+  if every pin: Int { not is_at_fault(map, table, pin) } {
     prove every pin: Int {
       every signal: Text { reaches(map, table, pin, signal) == is_own(map, pin, signal) }
     } by {
       mismatches_are_faults(map, table, pin)
     }
-
-    prove every row in table {
-      not is_at_fault(map, table, row.pin) and not shows_open(map, table, row.pin)
-    }
   }
-}
-
-proof fn matched_pin_has_no_fault(map: PinMap, table: [Reading], pin: Int) {
-  require matches(map, table)
-
-  claim not is_at_fault(map, table, pin)
-
-  if map.signal(pin) is some(path) and not map.is_spare(pin) {
-    prove is_own(map, pin, path) and reaches(map, table, pin, path)
-  }
-
-  prove not shows_open(map, table, pin)
-  prove not shows_miswire(map, table, pin)
-  prove not shows_break(map, table, pin)
-  prove every signal: Text { not shows_short(map, table, signal) }
 }
 
 proof fn blames_faults(map: PinMap, table: [Reading], report: Report) {
@@ -405,8 +306,6 @@ proof fn blames_faults(map: PinMap, table: [Reading], report: Report) {
 
   prove every pin: Int { report.blames(pin) == is_at_fault(map, table, pin) }
 
-  if report.open.first() is some(pin) { prove report.blames(pin) }
-  if report.shorts.first() is some(pins) { prove not pins.is_empty() and report.blames(pins[0]) }
   if report.miswired.first() is some(each) { prove report.blames(each.pin) }
   if report.broken_nets.first() is some(each) { prove report.blames(each.pins[0]) }
 }

@@ -3,21 +3,6 @@
 
 part of pinouts
 
-proof fn conflict_in_marks(markings: [Marking], signal: Str, marks: [Mark]) {
-  require are_marks_on(markings, signal, marks)
-
-  claim (marks.size > 1) == has_conflict(markings, signal)
-
-  prove every each in markings {
-    if each.signal == signal { marks.has(each.mark) }
-  }
-
-  if marks.size > 1 {
-    prove marks.has(marks[0]) and marks.has(marks[1]) and marks[0] != marks[1]
-    prove covers(markings, marks[0], signal) and covers(markings, marks[1], signal)
-  }
-}
-
 proof fn bad_net_in_set(
   fields: [Field],
   bad_fields: [BadField],
@@ -52,9 +37,7 @@ proof fn fit_by_lists(
 
   claim marks_fit(fields, bad_fields, markings) == (conflicts.is_empty() and bad_nets.is_empty())
 
-  unfold marks_fit(fields, bad_fields, markings)
   if conflicts.first() is some(each) { prove has_conflict(markings, each.signal) }
-  if bad_nets.first() is some(bad) { prove is_bad_net(fields, bad_fields, markings, bad) }
 }
 
 proof fn net_name_fits(
@@ -68,30 +51,10 @@ proof fn net_name_fits(
 
   claim not is_blank(net) and not is_path(fields, bad_fields, net)
 
-  unfold marks_fit(fields, bad_fields, markings)
   prove not is_bad_net(fields, bad_fields, markings, BadNet { name: net, problem: :blank_name })
   prove not is_bad_net(fields, bad_fields, markings, BadNet { name: net, problem: :name_is_a_path })
 }
 
-proof fn one_mark_each(
-  fields: [Field],
-  bad_fields: [BadField],
-  markings: [Marking],
-  signal: Str,
-  mark: Mark,
-) {
-  require marks_fit(fields, bad_fields, markings), covers(markings, mark, signal)
-
-  claim every other: Mark { covers(markings, other, signal) == (other == mark) }
-
-  unfold marks_fit(fields, bad_fields, markings)
-  prove not has_conflict(markings, signal)
-}
-
 proof fn claimant_is_path(fields: [Field], bad_fields: [BadField], pin: Int) {
   claim every signal in claimants(fields, pin) { is_path(fields, bad_fields, signal) }
-
-  prove every field in fields {
-    if takes(field, pin) { has_path(field, field.signal_path(pin - field.first_pin)) }
-  }
 }

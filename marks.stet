@@ -88,9 +88,7 @@ fn find_conflicts(markings: [Marking]) -> List<MarkConflict> {
   claim lists_conflicts(markings, result)
 
   marks_on = marks_by_signal(markings)
-  prove every signal, marks in marks_on { (marks.size > 1) == has_conflict(markings, signal) } by {
-    conflict_in_marks(markings, signal, marks)
-  }
+  prove every signal, marks in marks_on { (marks.size > 1) == has_conflict(markings, signal) }
 
   marks_on
     .map((signal, marks) => MarkConflict { signal, marks })
@@ -162,11 +160,6 @@ fn net_problems(name: Str, signals: Set<Text>, paths: Set<Text>) -> List<BadNet>
     result.has(bad) == (bad.name == name and has_problem(signals, bad, paths.has(name)))
   }
 
-  prove signals.has(signals.key_at(0))
-  prove if signals.size > 1 {
-    signals.has(signals.key_at(1)) and signals.key_at(0) != signals.key_at(1)
-  }
-
   var problems = List<BadNet>()
   if signals.size == 1 {
     problems.push(BadNet { name, problem: :one_signal(signals.key_at(0)) })
@@ -193,7 +186,6 @@ fn signals_by_net(markings: [Marking]) -> Map<Text, Set<Text>> {
       nets.has(name) == any done in markings[..at] { done.mark == :net(name) }
     }
 
-    invariant every _, signals in nets { not signals.is_empty() }
     invariant every name, signals in nets {
       every signal: Text {
         signals.has(signal) == covers(markings[..at], :net(name), signal)

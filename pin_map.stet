@@ -318,12 +318,6 @@ fn lay_out(
     if mark is :net(net) { net_name_fits(fields, bad_fields, markings, net, signal) }
   }
 
-  prove every signal, mark in marks {
-    every other: Mark { covers(markings, other, signal) == (other == mark) }
-  } by {
-    one_mark_each(fields, bad_fields, markings, signal, mark)
-  }
-
   PinMap.with_marks(signals, marks)
 }
 
