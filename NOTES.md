@@ -30,15 +30,10 @@ None.
 - A bare integer type gets a `Refusal`, and not a compile error, from `derive`. A bare array or tuple gets a map, with paths such as `[0]` or `0`.
 - An integer type's own limits aren't rules, so `u8 where it >= 255` gives no pin.
 - An array of no items takes no pins, though its items still need a rule. A connector may have no pins.
-- A field can be marked as spare, or as on a named net. A mark on a bus or an inner record covers every signal in it.
-- A description is refused for a net with just one signal, a net whose name is blank or is a signal's path, or a signal that's covered by two different marks.
 - A mark that covers no signal, as on an array of no items, changes nothing and makes no net.
+- A net with several mistakes is listed once for each.
 - A net may have the name of a bus or an inner record, since those aren't signals' paths.
 - A signal counts toward its net even if it has another mistake, such as a second mark or no pin. A field inside a bus's records counts as a bus, as in `ports.shield[0]`.
-- A spare pin is never open, and is miswired if it reaches any signal.
-- A row with a net's name counts, on any pin, as one row for each of the net's signals.
-- A net's pin is miswired if it reaches a signal that isn't its own, and either it reaches none of its own, or no pin off its net reaches that signal.
-- A net is broken at each pin that reaches some of its signals but not all.
 - A table's signal has to be spelled exactly as its path or its net's name is. Any other name that isn't blank is a wrong signal.
 - Only the space, tab, line feed and carriage return make a signal blank. One that has a no-break space or another invisible character is a name.
 - A row that repeats changes nothing.
