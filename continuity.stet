@@ -4,7 +4,8 @@ part of pinouts
 
 // One row of a tester's table: this pin has continuity with the wire of this signal. A pin has a
 // row for each signal that it reaches. One that reaches nothing has no row, or one with no signal.
-// A row with a net's name counts as one for each of that net's signals.
+// A row with a net's name counts as one for each of that net's signals. One with a signal's label,
+// such as DATA0 for data[0], counts as one with its path, unless two signals share that label.
 // A signal that's empty, or has only spaces, tabs and line breaks, means the same as none.
 pub data Reading { pin: Int, signal: Text? }
 
@@ -326,7 +327,8 @@ pub fn PinMap.check(self, table: [Reading]) -> Report fails UnknownPin {
     fail UnknownPin { pin: row.pin }
   }
 
-  index = Index { table, names_on: names_on_pins(table), pins_on: pins_on_names(table) }
+  rows = @replace_labels(table)
+  index = Index { table: rows, names_on: names_on_pins(rows), pins_on: pins_on_names(rows) }
   shorts = find_shorts(self, index)
   report = Report {
     open: find_opens(self, index),

@@ -5,11 +5,11 @@ part of pinouts
 // A line for each pin, such as "3: data[0]" or "5: nc (spare)".
 pub PinMap is Shown {
   fn text(self) -> Text {
-    List.filled_by(@signals.size, at => "{at + 1}: {@label(@signals[at])}").join("\n")
+    List.filled_by(@signals.size, at => "{at + 1}: {@describe(@signals[at])}").join("\n")
   }
 }
 
-fn PinMap.label(self, signal: Str) -> Text {
+fn PinMap.describe(self, signal: Str) -> Text {
   match @marks.get(signal) {
     none => signal
     some(:spare) => "{signal} (spare)"

@@ -1,0 +1,163 @@
+// What a report says of a table that gives labels in place of paths.
+
+import pinouts { Miswire, Reading, Signals }
+
+type One = Int where it == 1
+type Two = Int where it == 2
+type Three = Int where it == 3
+type Four = Int where it == 4
+type Five = Int where it == 5
+
+type Row = (Int, Text?)
+
+fn readings(rows: [Row]) -> List<Reading> { rows.map(((pin, signal)) => Reading { pin, signal }) }
+
+fn report_for<T: Signals>(pin_count: Size, rows: [Row]) -> List<Text> {
+  "{pinouts.derive<T>(pin_count).check(readings(rows))}".lines().map(line => Text(line))
+}
+
+data Sensor { power: One, ground: Two, data: [Three; 2] }
+
+// Returns the report's lines for a Sensor whose first two pins are right, and have labels.
+fn sensor_with(rows: [Row]) -> List<Text> {
+  good: List<Row> = [(1, "POWER"), (2, "GROUND")]
+  report_for<Sensor>(4, good + rows)
+}
+
+test "a good table can have labels, or mix them with paths" {
+  expect sensor_with([(3, "DATA0"), (4, "DATA1")]) == ["no faults"]
+
+  mixed: List<Row> = [(1, "power"), (2, "GROUND"), (3, "DATA0"), (3, "data[0]"), (4, "data[1]")]
+  expect report_for<Sensor>(4, mixed) == ["no faults"]
+}
+
+test "swapped labels are reported by their paths" {
+  expect sensor_with([(3, "DATA1"), (4, "DATA0")]) == [
+    `pin 3 should carry data[0], but is wired to "data[1]"`,
+    `pin 4 should carry data[1], but is wired to "data[0]"`,
+  ]
+  expect pinouts.derive<Sensor>(4).check(readings([(3, "DATA1"), (3, "data[1]")])).miswired
+    == [Miswire { pin: 3, expected: "data[0]", found: ["data[1]"] }]
+}
+
+test "a label on one pin and its path on another are a short" {
+  expect sensor_with([(3, "DATA0"), (4, "DATA1"), (4, "data[0]")]) == ["pins 3 and 4 are shorted"]
+}
+
+test "a label is compared exactly" {
+  rows: List<Row> = [(1, "Power"), (2, "GROUND"), (3, "DATA[0]"), (4, "DATA1"), (4, "DATA2")]
+  expect report_for<Sensor>(4, rows) == [
+    `pin 1 should carry power, but is wired to "Power"`,
+    `pin 3 should carry data[0], but is wired to "DATA[0]"`,
+    `pin 4 should carry data[1], but is wired to "DATA2" and "data[1]"`,
+  ]
+
+  name = each("Data0", "DATA00", "data0", "DATA_0", "DATA0 ", "DATA")
+  expect sensor_with([(3, name), (4, "DATA1")])
+    == ["pin 3 should carry data[0], but is wired to \"{name}\""]
+}
+
+test "a pin with a label is still open if it was ever found open" {
+  expect sensor_with([(3, "DATA0"), (3, ""), (4, "DATA1"), (4, none)])
+    == ["pin 3 is open", "pin 4 is open"]
+}
+
+data Aux { shield: Four }
+data Power { ground: [One; 2], sda: Three, aux: Aux, nc: Five }
+
+Aux is Signals { shield as :net("GND") }
+Power is Signals { ground as :net("GND"), nc as :spare }
+
+test "labels mix with nets' names, and a spare signal has one" {
+  good: List<Row> = [(1, "GND"), (2, "GND"), (3, "SDA"), (4, "GND")]
+  expect report_for<Power>(5, good) == ["no faults"]
+  expect report_for<Power>(5, good + [(5, "NC")]) == [`pin 5 is spare, but is wired to "nc"`]
+}
+
+test "a net's signals have labels, and a broken net lists their paths" {
+  var rows: List<Row> = [(3, "SDA"), (4, "AUX_SHIELD")]
+  for pin in [1, 2] { rows += [(pin, "GROUND0"), (pin, "GROUND1")] }
+  expect report_for<Power>(5, rows) == [
+    "net GND is broken: pins 1 and 2 don't reach aux.shield",
+    "net GND is broken: pin 4 doesn't reach ground[0] and ground[1]",
+  ]
+}
+
+data Return { a: One, b: Two }
+
+Return is Signals { a as :net("rtn.0"), b as :net("rtn.0") }
+
+test "a net's name has no label" {
+  expect report_for<Return>(2, [(1, "rtn.0"), (2, "RTN_0")])
+    == [`pin 2 should carry rtn.0, but is wired to "RTN_0"`]
+}
+
+data Lanes { az_2: [Two; 1] }
+data Nested { serial: (One, Lanes), vBus: Three }
+
+test "a label is formed from the whole path" {
+  expect report_for<Nested>(3, [(1, "SERIAL_0"), (2, "SERIAL_1_AZ_20"), (3, "VBUS")])
+    == ["no faults"]
+  expect report_for<[One; 2]>(2, [(1, "0"), (2, "1")]) == ["no faults"]
+  expect report_for<(One, [Two; 1])>(2, [(1, "0"), (2, "10")]) == ["no faults"]
+}
+
+data Split { b: [Three; 1] }
+
+// Every signal but sda has the label A_B0.
+data Alike { a_b0: One, a_b: [Two; 1], a: Split, sda: Four }
+
+test "a label that signals share counts as none of them, so a swap can't pass" {
+  expect report_for<Alike>(4, [(1, "A_B0"), (2, "A_B0"), (3, "A_B0"), (4, "SDA")]) == [
+    "pins 1, 2 and 3 are shorted",
+    `pin 1 should carry a_b0, but is wired to "A_B0"`,
+    `pin 2 should carry a_b[0], but is wired to "A_B0"`,
+    `pin 3 should carry a.b[0], but is wired to "A_B0"`,
+  ]
+
+  paths = ["a_b0", "a_b[0]", "a.b[0]"]
+  var rows: List<Row> = [(1, paths[0]), (2, paths[1]), (3, paths[2]), (4, "SDA")]
+  expect report_for<Alike>(4, rows) == ["no faults"]
+
+  at = each(0..3)
+  rows[at].1 = "A_B0"
+  expect report_for<Alike>(4, rows)
+    == ["pin {at + 1} should carry {paths[at]}, but is wired to \"A_B0\""]
+}
+
+data Joined { g: [One; 1], g0: Two }
+
+Joined is Signals { g as :net("GND"), g0 as :net("GND") }
+
+test "a label that a net's signals share can't hide a missing join" {
+  expect report_for<Joined>(2, [(1, "G0"), (2, "G0")]) == [
+    `pin 1 should carry GND, but is wired to "G0"`,
+    `pin 2 should carry GND, but is wired to "G0"`,
+  ]
+}
+
+data Grounded { gnd: One, shield: Two }
+data Beside { gnd: One, shield: [Two; 2] }
+
+Grounded is Signals { gnd as :net("GND"), shield as :net("GND") }
+Beside is Signals { shield as :net("GND") }
+
+test "a net's name means the net, even if it's also a signal's label" {
+  expect report_for<Grounded>(2, [(1, "GND"), (2, "GND")]) == ["no faults"]
+  expect report_for<Grounded>(2, [(1, "GND"), (2, "SHIELD")])
+    == ["net GND is broken: pin 2 doesn't reach gnd"]
+  expect report_for<Beside>(3, [(1, "gnd"), (2, "GND"), (3, "GND")]) == ["no faults"]
+  expect report_for<Beside>(3, [(1, "GND"), (2, "SHIELD0"), (2, "SHIELD1"), (3, "GND")]) == [
+    "pins 1, 2 and 3 are shorted",
+    `pin 1 should carry gnd, but is wired to "shield[0]" and "shield[1]"`,
+  ]
+}
+
+// The paths are 1[0] and 10.
+type Wide = ((), [One; 1], (), (), (), (), (), (), (), (), Two)
+
+test "a path means its own signal, even if it's also another's label" {
+  expect report_for<Wide>(2, [(1, "1[0]"), (2, "10")]) == ["no faults"]
+  expect report_for<Wide>(2, [(1, "10")])
+    == ["pin 2 is open", `pin 1 should carry 1[0], but is wired to "10"`]
+}
