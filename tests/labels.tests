@@ -161,3 +161,25 @@ test "a path means its own signal, even if it's also another's label" {
   expect report_for<Wide>(2, [(1, "10")])
     == ["pin 2 is open", `pin 1 should carry 1[0], but is wired to "10"`]
 }
+
+// Some labels of these buses are shared, such as D10 by d[10] and d1[0], and the rest aren't.
+type AfterD = Int where it == 1_001
+data Buses { d: [One; 1_000], d1: [AfterD; 20] }
+
+test "on a large connector, just the shared labels are wrong, and no swap passes" {
+  map = pinouts.derive<Buses>(1_020)
+  labels = List.filled_by(1_000, at => "D{at}") + List.filled_by(20, at => "D1{at}")
+  pins = List.filled_by(1_020, at => at + 1)
+  shared = pins.filter(pin => labels.count(label => label == labels[pin - 1]) > 1)
+  expect shared.size == 40
+
+  var table = pins.map(pin => Reading { pin, signal: labels[pin - 1] })
+  expect map.check(table).miswired.map(each => each.pin) == shared
+
+  for pin in shared { table[pin - 1].signal = map.signal(pin) }
+  expect map.check(table).is_empty()
+
+  table[10].signal = labels[1_000]
+  table[1_000].signal = labels[10]
+  expect map.check(table).miswired.map(each => each.pin) == [11, 1_001]
+}

@@ -1,5 +1,5 @@
-// Compares reports with a slow model, which writes out a row for each signal of a named net, and
-// then searches those rows for each question.
+// Compares reports with a slow model, which writes out a row for each signal that a net's name or a
+// label stands for, and then searches those rows for each question.
 
 import pinouts { BrokenNet, Connector, Miswire, Reading, Report, Signals }
 import random
@@ -26,7 +26,8 @@ Mixed is Signals, Connector {
 
 const pins: List<Int> = [1, 2, 3, 4, 5, 6, 7, 8, 9]
 const paths: List<Text> = ["g_b", "v_b", "g_c", "sda", "v_a", "g_a", "nc_a", "scl", "nc_b"]
-const names: List<Text> = paths + ["GND", "VCC", "chassis"]
+const labels: List<Text> = ["G_B", "V_B", "G_C", "SDA", "V_A", "G_A", "NC_A", "SCL", "NC_B"]
+const names: List<Text> = paths + ["GND", "VCC", "chassis", "CHASSIS"]
 
 fn is_spare(pin: Int) -> Bool { pin is 7 | 9 }
 
@@ -37,6 +38,7 @@ table net_on(pin: Int) -> Str? {
 }
 
 fn signals_named(name: Str) -> List<Text> {
+  if labels.find(name) is some(at) { return [paths[at]] }
   on_net = pins.filter(pin => net_on(pin) == name).map(pin => paths[pin - 1])
   if on_net.is_empty() { [name] } else { on_net }
 }
@@ -105,6 +107,18 @@ fn good_table(edit rng: random.Rng) -> List<Reading> {
   table
 }
 
+// Returns the table with a label in place of each path, by this chance.
+fn with_labels(table: [Reading], chance: F64, edit rng: random.Rng) -> List<Reading> {
+  var rows = copy table
+  for edit row in rows {
+    if row.signal is some(name) and paths.find(name) is some(at) and rng.chance(chance) {
+      row.signal = labels[at]
+    }
+  }
+
+  rows
+}
+
 test "a good table with rows lost and added gets the plain report, in any order" {
   map = pinouts.pin_map<Mixed>()
   var rng = random.new(1)
@@ -121,7 +135,12 @@ test "a good table with rows lost and added gets the plain report, in any order"
     }
 
     rng.shuffle(edit table)
-    expect map.check(table) == plain_report(table)
+    report = map.check(table)
+    expect report == plain_report(table)
+
+    labeled = with_labels(table, [0.1, 0.5, 1.0][rng.below(3)], edit rng)
+    expect map.check(labeled) == plain_report(labeled)
+    expect map.check(labeled) == report and map.check(table + labeled) == report
   }
 }
 
