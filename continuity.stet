@@ -327,7 +327,8 @@ pub fn PinMap.check(self, table: [Reading]) -> Report fails UnknownPin {
     fail UnknownPin { pin: row.pin }
   }
 
-  rows = @replace_labels(table)
+  // A table with no labels is neither copied nor slowed down by working out the map's.
+  rows = if table.any(row => @may_have_label(row)) { @replace_labels(table)[..] } else { table }
   index = Index { table: rows, names_on: names_on_pins(rows), pins_on: pins_on_names(rows) }
   shorts = find_shorts(self, index)
   report = Report {

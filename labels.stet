@@ -10,6 +10,13 @@ fn label_of(path: Str) -> List<u8> {
   })
 }
 
+// Returns whether the row's name is spelled like a label, and isn't a net's.
+fn PinMap.may_have_label(self, row: Reading) -> Bool {
+  row.reached() is some(name)
+    and not name.bytes.any(byte => byte is 'a'..='z' | '.' | '[' | ']')
+    and not @nets.has(name)
+}
+
 // A label that stands for no path has none, or has no entry.
 type PathsByLabel = Map<List<u8>, Text?>
 
