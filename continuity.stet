@@ -202,13 +202,15 @@ spec fn Report.blames(self, pin: Int) -> Bool {
 
 // The rows may come in any order, and may repeat.
 pub fn PinMap.check(self, table: [Reading]) -> Report fails UnknownPin {
+  spec rows = rows_by_path(self, table)
+
   claim fails == any row in table { row.pin < 1 or row.pin > @pin_count() }
   claim if fails UnknownPin(unknown) {
     table.first_where(row => row.pin < 1 or row.pin > @pin_count()) is some(stray)
       and unknown.pin == stray.pin
   }
 
-  claim if succeeds { result.is_empty() == matches(self, table) }
+  claim if succeeds { result.is_empty() == matches(self, rows) }
   claim if succeeds {
     every pin: Int {
       result.open.has(pin)
@@ -221,8 +223,8 @@ pub fn PinMap.check(self, table: [Reading]) -> Report fails UnknownPin {
   // Every short is listed with all its pins, and nothing else is.
   claim if succeeds {
     every signal: Text {
-      if shows_short(self, table, signal) {
-        any pins in result.shorts { are_pins_on(self, table, signal, pins) }
+      if shows_short(self, rows, signal) {
+        any pins in result.shorts { are_pins_on(self, rows, signal, pins) }
       }
     }
   }
@@ -230,7 +232,7 @@ pub fn PinMap.check(self, table: [Reading]) -> Report fails UnknownPin {
   claim if succeeds {
     every pins in result.shorts {
       any signal: Text {
-        shows_short(self, table, signal) and are_pins_on(self, table, signal, pins)
+        shows_short(self, rows, signal) and are_pins_on(self, rows, signal, pins)
       }
     }
   }
@@ -238,24 +240,24 @@ pub fn PinMap.check(self, table: [Reading]) -> Report fails UnknownPin {
   // Every miswired pin is listed, and no other is.
   claim if succeeds {
     every pin: Int {
-      result.miswired.any(each => each.pin == pin) == shows_miswire(self, table, pin)
+      result.miswired.any(each => each.pin == pin) == shows_miswire(self, rows, pin)
     }
   }
 
   claim if succeeds {
-    every miswire in result.miswired { is_accurate(self, table, miswire) }
+    every miswire in result.miswired { is_accurate(self, rows, miswire) }
   }
 
   // Every pin where a net is broken is listed, along with those that lack the same signals.
   claim if succeeds {
     every pin: Int {
-      if shows_break(self, table, pin) { result.broken_nets.any(each => each.pins.has(pin)) }
+      if shows_break(self, rows, pin) { result.broken_nets.any(each => each.pins.has(pin)) }
     }
   }
 
   claim if succeeds {
     every each in result.broken_nets {
-      are_broken_pins(self, table, each.net, each.missing, each.pins)
+      are_broken_pins(self, rows, each.net, each.missing, each.pins)
     }
   }
 
@@ -272,16 +274,14 @@ pub fn PinMap.check(self, table: [Reading]) -> Report fails UnknownPin {
   // wrong signal is passed over.
   claim if succeeds {
     every pin: Int {
-      if is_sound(self, table, pin) { not result.blames(pin) }
+      if is_sound(self, rows, pin) { not result.blames(pin) }
     }
   }
 
   claim if succeeds {
     every pin: Int {
       every signal: Text {
-        if reaches(self, table, pin, signal) and not is_own(self, pin, signal) {
-          result.blames(pin)
-        }
+        if reaches(self, rows, pin, signal) and not is_own(self, pin, signal) { result.blames(pin) }
       }
     }
   }
@@ -290,9 +290,7 @@ pub fn PinMap.check(self, table: [Reading]) -> Report fails UnknownPin {
   claim if succeeds {
     every pin: Int {
       every at, signal in @signals {
-        if @net(pin) is some(net)
-            and @net(at + 1) == net
-            and not reaches(self, table, pin, signal) {
+        if @net(pin) is some(net) and @net(at + 1) == net and not reaches(self, rows, pin, signal) {
           result.blames(pin)
         }
       }
@@ -323,13 +321,39 @@ pub fn PinMap.check(self, table: [Reading]) -> Report fails UnknownPin {
     }
   }
 
+  // A label that could be either of two wires never passes.
+  claim if succeeds {
+    every row in table {
+      if signal_of(row) is some(name)
+          and is_shared_label(self, name)
+          and not is_map_name(self, name) {
+        result.blames(row.pin)
+      }
+    }
+  }
+
+  // A report has no label that stands for a path, and quotes any other name as it was recorded.
+  claim if succeeds {
+    every miswire in result.miswired {
+      every name in miswire.found {
+        @signals.has(name) or is_unknown_on(self, table, miswire.pin, name)
+      }
+    }
+  }
+
   if table.first_where(row => @signal(row.pin) is none) is some(row) {
     fail UnknownPin { pin: row.pin }
   }
 
   // A table with no labels is neither copied nor slowed down by working out the map's.
-  rows = if table.any(row => @may_have_label(row)) { @replace_labels(table)[..] } else { table }
-  index = Index { table: rows, names_on: names_on_pins(rows), pins_on: pins_on_names(rows) }
+  by_path = if table.any(row => @may_have_label(row)) { @replace_labels(table)[..] } else { table }
+  prove by_path == rows
+  index = Index {
+    table: by_path,
+    names_on: names_on_pins(by_path),
+    pins_on: pins_on_names(by_path),
+  }
+
   shorts = find_shorts(self, index)
   report = Report {
     open: find_opens(self, index),
@@ -338,23 +362,42 @@ pub fn PinMap.check(self, table: [Reading]) -> Report fails UnknownPin {
     broken_nets: find_broken_nets(self, index),
   }
 
-  prove every row in table { 1 <= row.pin <= @pin_count() }
-  proof blames_faults(self, table, report)
-  proof matches_if_faultless(self, table)
+  proof same_pins(self, table)
+  prove every row in rows { 1 <= row.pin <= @pin_count() }
+  proof blames_faults(self, rows, report)
+  proof matches_if_faultless(self, rows)
   prove every pin: Int {
-    if is_sound(self, table, pin) { not is_at_fault(self, table, pin) }
+    if is_sound(self, rows, pin) { not is_at_fault(self, rows, pin) }
   } by {
-    sound_pin_has_no_fault(self, table, pin)
+    sound_pin_has_no_fault(self, rows, pin)
   }
 
   prove every pin: Int {
     every signal: Text {
-      if reaches(self, table, pin, signal) != is_own(self, pin, signal) {
-        is_at_fault(self, table, pin)
+      if reaches(self, rows, pin, signal) != is_own(self, pin, signal) {
+        is_at_fault(self, rows, pin)
       }
     }
   } by {
-    mismatches_are_faults(self, table, pin)
+    mismatches_are_faults(self, rows, pin)
+  }
+
+  prove every row in table {
+    if signal_of(row) is some(name)
+        and is_shared_label(self, name)
+        and not is_map_name(self, name) {
+      report.blames(row.pin)
+    }
+  } by {
+    if signal_of(row) is some(name) { shared_label_is_wrong(self, table, row, name) }
+  }
+
+  prove every miswire in report.miswired {
+    every name in miswire.found {
+      @signals.has(name) or is_unknown_on(self, table, miswire.pin, name)
+    }
+  } by {
+    if not @signals.has(name) { other_name_is_as_recorded(self, table, miswire.pin, name) }
   }
 
   report

@@ -2,7 +2,7 @@
 
 pub module
 
-part pin_map, marks, walk, continuity, labels, faults, lemmas, mark_lemmas, messages
+part pin_map, marks, walk, continuity, labels, faults, lemmas, mark_lemmas, label_lemmas, messages
 
 import json
 import type_parts { Array, End, Range, Refused, Rule }
