@@ -115,6 +115,23 @@ A mark on a bus, a tuple or an inner record covers every signal in it, and each 
 
 A spare pin has no signal of its own, and should reach nothing. A net's pin should reach every signal of its net, and all of those are its own. A row with a net's name counts, on any pin, as one row for each of the net's signals.
 
+## Labels
+
+A row can give a signal's label in place of its path, with nothing to turn on. A label is the path with the letters a to z made capitals, each dot changed to an underscore, and the square brackets dropped:
+
+| Path | Label |
+|-|-|
+| `sda` | `SDA` |
+| `data[0]` | `DATA0` |
+| `aux.shield` | `AUX_SHIELD` |
+| `serial.0` | `SERIAL_0` |
+
+A row with a label counts as one with that path, on any pin, and one table can mix labels, paths and nets' names. Reports still name signals by their paths. Spare signals and a net's signals have labels, but a net's name has none. A label is compared exactly, so `Data0` and `DATA00` are wrong signals.
+
+In two cases, a signal's rows have to give its path:
+- **Another signal has the same label,** as `data[0]` and `data0` do. A table couldn't show that their wires were swapped, so the label counts as neither. It's a wrong signal, and is quoted as it was recorded.
+- **Its label is also a net's name or another signal's path,** as for `gnd` beside a net "GND". That name still means the whole net, or the other signal.
+
 ## Calls
 
 | Call | What it does |
@@ -125,7 +142,7 @@ A spare pin has no signal of its own, and should reach nothing. A net's pin shou
 | `map.is_spare(pin)`, `map.net(pin)` | Return whether a pin is spare, and the name of its net, if it has one. |
 | `map.check(table)` | Returns a `Report`, which `is_empty()` for a good harness. It fails with `UnknownPin` if a row's pin isn't on the connector, and names the first such pin. |
 
-A table has a `Reading` for each pin and signal that have continuity, in any order. A signal that's empty, or has only spaces, tabs and line breaks, means the same as `none`. Any other name, even "NC", is compared exactly, with no trimming. A report has:
+A table has a `Reading` for each pin and signal that have continuity, in any order. A signal that's empty, or has only spaces, tabs and line breaks, means the same as `none`. Any other name, even "NC", is taken for a signal's or a net's, and is compared exactly, with no trimming. A report has:
 - `open`: the pins that have no row, or any row whose signal is `none`. So a loose contact shows in a table that joins several runs. The pin's other rows still count toward shorts and miswires. A spare pin is never open.
 - `shorts`: each group of pins that reach the same signal, unless they're all on one net.
 - `miswired`: the pins that reach other signals and none of their own, or reach an extra one that no other pin off their net does. That includes a spare pin that reaches anything.
@@ -149,7 +166,10 @@ Given the first pin and the size that were recorded for each field, and the mark
 - A refusal lists exactly the signals that have different marks, each with all of those, and exactly the nets that have one signal, a blank name or a signal's path for a name.
 - A refusal lists exactly the shared, out-of-range and unassigned pins, each list in rising order with no repeats. For a shared or out-of-range pin, it names exactly the signals that claim it, in the order that their fields were recorded.
 
-For any map and table, where a blank signal counts as none, and a net's name counts as each of its signals:
+For any map and table, where a blank signal counts as none, a label counts as its path, and a net's name counts as each of its signals:
+- A name counts as another path exactly when it's the label of that signal and no other, and isn't itself a path or a net's name. So a table that has only paths, nets' names and rows with no signal is judged just as it was recorded.
+- A pin with a label that two signals share is always somewhere in the report, unless that label is also a path or a net's name.
+- Each name that a miswire lists as found is a path, or else is one that was recorded on that pin and counts as no path. A broken net's missing signals are paths.
 - No path in the map is blank, and no net's name is blank or a path.
 - The table is rejected exactly when it has a pin that the connector doesn't, and `UnknownPin` names the first such pin.
 - The report is empty exactly when each spare pin reaches nothing, and each other pin reaches all its own signals and no others, and has no row with no signal.
