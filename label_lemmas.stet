@@ -13,9 +13,6 @@ proof fn same_pins(map: PinMap, table: [Reading]) {
   claim every pin: Int { is_wired(rows, pin) == is_wired(table, pin) }
 
   prove rows.size == table.size
-  prove every at, row in table {
-    rows[at].pin == row.pin and (signal_of(rows[at]) is none) == (signal_of(row) is none)
-  }
 }
 
 proof fn shared_label_is_wrong(map: PinMap, table: [Reading], row: Reading, name: Str) {
@@ -25,17 +22,12 @@ proof fn shared_label_is_wrong(map: PinMap, table: [Reading], row: Reading, name
   claim reaches(map, rows_by_path(map, table), row.pin, name) and not is_own(map, row.pin, name)
 
   prove row_by_path(map, row) == row
-  prove rows_by_path(map, table).has(row)
 }
 
 proof fn other_name_is_as_recorded(map: PinMap, table: [Reading], pin: Int, name: Str) {
   require reaches(map, rows_by_path(map, table), pin, name), not map.signals.has(name)
 
   claim is_unknown_on(map, table, pin, name)
-
-  net_of_signal(map, name)
-  prove has_row(rows_by_path(map, table), pin, name)
-  prove any row in table { row.pin == pin and signal_of(row_by_path(map, row)) == name }
 }
 
 proof fn same_row(map: PinMap, paths: PathsByLabel, row: Reading) {
@@ -46,9 +38,5 @@ proof fn same_row(map: PinMap, paths: PathsByLabel, row: Reading) {
   name = signal_of(row) else return
   if paths.get(name.bytes) is some(some(path)) {
     prove gives(paths, name, path) and stands_for(map, name, path)
-  }
-
-  if map.signals.first_where(path => stands_for(map, name, path)) is some(path) {
-    prove gives(paths, name, path)
   }
 }
