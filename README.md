@@ -142,7 +142,7 @@ In two cases, a signal's rows have to give its path:
 | `map.is_spare(pin)`, `map.net(pin)` | Return whether a pin is spare, and the name of its net, if it has one. |
 | `map.check(table)` | Returns a `Report`, which `is_empty()` for a good harness. It fails with `UnknownPin` if a row's pin isn't on the connector, and names the first such pin. |
 
-A table has a `Reading` for each pin and signal that have continuity, in any order. A signal that's empty, or has only spaces, tabs and line breaks, means the same as `none`. Any other name, even "NC", is taken for a signal's or a net's, and is compared exactly, with no trimming. A report has:
+A table has a `Reading` for each pin and signal that have continuity, in any order. A signal that's empty, or has only spaces, tabs and line breaks, means the same as `none`. Any other name is compared exactly with the paths, labels and nets' names, with no trimming. So "NC" is a name, and never means `none`. A report has:
 - `open`: the pins that have no row, or any row whose signal is `none`. So a loose contact shows in a table that joins several runs. The pin's other rows still count toward shorts and miswires. A spare pin is never open.
 - `shorts`: each group of pins that reach the same signal, unless they're all on one net.
 - `miswired`: the pins that reach other signals and none of their own, or reach an extra one that no other pin off their net does. That includes a spare pin that reaches anything.
