@@ -152,42 +152,65 @@ Maps, refusals and reports can all be printed.
 
 ## What's proved
 
-Given the rules of one type, each range is handed on, and exactly the other rules are recorded as bad, as they were written. Given the ranges that were collected for a bus, exactly those that its size doesn't meet are recorded as bad. Neither step changes a field.
+These rules are about the data in maps, refusals and reports. Their printed text is only tested.
 
-Given the ranges that were collected for an integer or an array of them:
-- It's recorded once, under the path that it was given, either with a first pin or as a bad field.
-- It gets a first pin only if its ranges allow just that number, or just its bus's pins. If they do, and the lowest number that they allow is from 0 to 2^56, it isn't a bad field, unless it's a lone integer with a blank path.
+### Descriptions
 
-Given the first pin and the size that were recorded for each field, and the marks that were recorded for each signal:
+The package first walks your type, to collect its fields, rules and marks. **That walk is only tested,** so these rules are proved for whatever it collected.
+
+Rules and fields:
+- A rule is refused exactly when it isn't a range, or is a range on a bus's size that the bus doesn't meet. It's quoted as it was written. The ranges beside a bad rule still count.
+- Each signal or bus either gets its pins, or is refused as a bad field.
+- No pin is guessed. A signal's ranges have to allow just its pin, and a bus's have to allow just its pins, or just its first.
+- A field whose ranges do that is never a bad field, so long as the lowest number that they allow is from 0 to 2^56.
+
+Maps:
 - A description is accepted exactly when no rule, field or net is bad, no signal has two different marks, each pin from 1 to the count is claimed once, and no other pin is claimed.
-- An accepted map has that many pins, with each signal on the pin that it claimed. A bus of n items has n consecutive pins, in item order, and item i's path is the bus's with `[i]` after it.
-- A pin of an accepted map is spare, or on a net, exactly when its signal has that mark.
-- A refusal has every bad rule and bad field that was recorded.
-- A refusal lists exactly the signals that have different marks, each with all of those, and exactly the nets that have one signal, a blank name or a signal's path for a name.
-- A refusal lists exactly the shared, out-of-range and unassigned pins, each list in rising order with no repeats. For a shared or out-of-range pin, it names exactly the signals that claim it, in the order that their fields were recorded.
+- An accepted map has that many pins, with each signal on the pin that it claimed.
+- A bus of n items has n consecutive pins, in item order. Item i's path is the bus's with `[i]` after it.
+- A pin is spare, or on a net, exactly when its signal has that mark.
+- No path is blank, and no net's name is blank or a path.
 
-For any map and table, where a blank signal counts as none, a label counts as its path, and a net's name counts as each of its signals:
-- A name counts as another path exactly when it's the label of that signal and no other, and isn't itself a path or a net's name. So a table that has only paths, nets' names and rows with no signal is judged just as it was recorded.
-- A pin with a label that two signals share is always somewhere in the report, unless that label is also a path or a net's name.
-- Each name that a miswire lists as found is a path, or else is one that was recorded on that pin and counts as no path. A broken net's missing signals are paths.
-- No path in the map is blank, and no net's name is blank or a path.
-- The table is rejected exactly when it has a pin that the connector doesn't, and `UnknownPin` names the first such pin.
-- The report is empty exactly when each spare pin reaches nothing, and each other pin reaches all its own signals and no others, and has no row with no signal.
-- A pin is reported as open exactly when it isn't spare, and it has no row, or any row with no signal.
-- A group is reported as a short exactly when it's all the pins that reach some signal, there are at least two, they aren't all on one net, and at least one of them shouldn't carry it.
-- A pin is reported as miswired exactly when it reaches a signal that isn't its own, and either it reaches none of its own, or no other pin off its net reaches that one. The entry has the pin's net or else its path, whether it's spare, and exactly the signals that it reaches.
-- A pin is listed under a broken net exactly when it reaches some of its net's signals but not all. Its entry has that net, exactly the signals that it lacks, and every pin that lacks just those.
-- A pin that has only blank rows is never shorted or miswired.
-- Every list in a report is in rising order, with no repeats, except that broken nets go by their lowest pins, and their missing signals are in pin order.
-- A pin that reaches a wrong signal, or lacks one of its net's, is always somewhere in the report. One that reaches all its own signals and no others, which no other pin off its net reaches, never is, unless it was also found open.
+A refusal lists exactly:
+- The bad rules and bad fields.
+- The signals that have different marks, each with all of its marks.
+- The nets that have one signal, a blank name, or a signal's path for a name.
+- The shared, out-of-range and unassigned pins, each list in rising order with no repeats. A shared or out-of-range pin comes with just the signals that claim it, in the order of their fields.
+
+### Tables
+
+How a row is read:
+- A blank signal counts as none, and a net's name counts as each of that net's signals.
+- A label counts as its signal's path, unless it's also another signal's label, a path or a net's name. Every other name stays as it was recorded, so labels change nothing for a table that has only paths, nets' names and rows with no signal.
+- A table is rejected exactly when it has a pin that the connector doesn't, and `UnknownPin` names the first such pin.
+
+In the rules below, a pin "reaches" the signals that its rows count as. **For two kinds of label, that isn't what the tester measured:**
+- One that's also a net's name or a path is read as that name. So with a signal `gnd` on a net "GND", a harness with a missing join can pass.
+- Any other that two signals share is read as a wrong signal. Its pin is always somewhere in the report, even in a good harness, and two such pins can be called shorted.
+
+The report as a whole:
+- It's empty exactly when each spare pin reaches nothing, and each other pin reaches all its own signals and no others, and was never found open. A pin was found open if it has a row with no signal.
+- It lists every pin that reaches a wrong signal, or lacks one of its net's.
+- It never lists a good pin. That's one that reaches all its own signals and no others, shares them with no pin off its net, and was never found open.
+- It never calls a pin shorted or miswired if all that pin's rows are blank.
+
+Each kind of fault:
+- A pin is open exactly when it isn't spare, and it has no row or was found open.
+- The pins that reach one signal are a short exactly when there are at least two, they aren't all on one net, and at least one of them shouldn't carry it.
+- A pin is miswired exactly when it reaches a wrong signal and none of its own, or reaches a wrong one that no other pin off its net does. Its entry has the pin's net or else its path, whether it's spare, and just the signals that it reaches.
+- A pin is listed under a broken net exactly when it reaches some of its net's signals but not all. Its entry has that net, just the signals that it lacks, and every pin that lacks the same ones.
+
+Names and order:
+- A report names the connector's signals by their paths. A name that counts as none of them is given as it was recorded.
+- No list has repeats. Pins are in rising order, and a miswire's signals are sorted as text. Broken nets go by their lowest pins, and their missing signals are in pin order.
 
 No index, lookup or sum in the package's own code can go out of range.
 
 ## What's only tested
 
-- Walking a type: visiting every field in order, collecting its rules, reading an array's size, and passing paths and marks down. Two steps of that are proved, which are joining a name to its parent's path and picking a field's ranges out of its record's, but not that the walk gives them the right values. Besides fixed types, test/generated_types.stet writes 180 connectors, with nested records, tuples, buses and marks. It compares each one's map with the map that it was written from, or its refusal with the bad rules and marks that were put in it.
+- Walking a type: visiting every field in order, collecting its rules, reading an array's size, giving each signal a path of its own, and passing marks down. Besides fixed types, test/generated_types.stet writes 180 connectors, with nested records, tuples, buses and marks. It compares each one's map with the map that it was written from, or its refusal with the bad rules and marks that were put in it.
 - That a type is a compile error if it contains itself, or has a field that can't be a signal.
-- Which `problem` a bad field is given, and which paths it has when those are compared with a net's name.
+- Which `problem` a bad field is given, and that a net is refused for having a bad field's path as its name.
 - The order of a refusal's conflicts and bad nets, and of a conflict's marks.
 - That `derive` and `pin_map` pass on what the walk found, and that a mistake stops the build.
-- The wording of messages, and that they leave out no pin or signal.
+- The printed text of maps, refusals and reports, and that it leaves out no pin or signal.
