@@ -35,3 +35,56 @@ README.md or NOTES.md names each of these. The worst is first.
 - Empty tables, unknown pins, and names with control characters.
 - Size. A connector of 2,000 fields builds in 6 s, and a bus of 100,000 pins in 2 s.
 - Speed. If one pin lists a net's signals one by one, and the net's other pins give its name, `check` takes time in the square of the net's size. That's 0.4 s for a net of 4,000 pins and 7 s for 16,000, against 6 ms by the name alone, and that run peaked at 2 GB. No real connector should have a net so large, so it isn't listed as a bug.
+
+## 2027-01-07, a second look at the same code
+
+Two minor bugs, which stop a build and give no wrong answer. The first gap below matters more than either, since it lets a bad harness pass. The code hasn't changed since the review above, so its findings still stand.
+
+### Bugs
+**1. A pin number is refused if its constant is chosen by a variant, a text or a `match`,** as for a board's revision. This is akin to the bug above, but nothing here is read from an array or a record.
+
+```stet
+type Revision = a | b
+
+const revision = Revision.a
+const power_pin = if revision == :a { 1 } else { 2 }
+
+data Plug { power: Int where it == power_pin }
+
+Plug is pinouts.Connector { pin_count = 1 }
+```
+
+- Right answer: the map `1: power`, as it is with `const revision = 1` and `if revision == 1`. README.md allows "constants that call no function", and this one calls none.
+- What it did: the build stopped with ``power has the rule `it == power_pin`, which isn't a range``, and the two messages that follow from that. It's also refused with `if revision == "A"`, with a `match` even on an integer, and with a constant that uses `~` or `+%` on a u8.
+
+**2. A range is refused if it has two bounds on one side, and one doesn't fit in an Int.** Few users would write this.
+
+```stet
+data Plug { power: u64 where it == 1 and it <= 0xffff_ffff_ffff_ffff }
+
+Plug is pinouts.Connector { pin_count = 1 }
+```
+
+- Right answer: the map `1: power`. The rule uses just `==`, `<=` and numbers, as README.md asks. It's accepted with `0x7fff_ffff_ffff_ffff`, or on a named type with a comma in place of `and`.
+- What it did: the build stopped, and said that the rule "isn't a range".
+
+### Gaps for the owner to decide
+Each follows from a rule in README.md or NOTES.md. The worst is first. `Power` is the connector in README.md.
+
+1. **Joining a good run to a bad one can hide a loose contact.** README.md says that "a loose contact shows in a table that joins several runs", but that's only so if the bad run has a row with no signal. On `Power`, take the good run (1, "GND"), (2, "GND"), (3, "sda"), (4, "GND"), and then flex the harness:
+   - The shield's join opens. Pins 1 and 2 each have "ground[0]" and "ground[1]", pin 3 has "sda", and pin 4 has just "aux.shield". Alone, that run gives two lines of "net GND is broken". Joined to the good one, it gives **"no faults"**. Every pin still reaches something, so no tester would write a row with no signal, and a loose join like this never shows.
+   - Pin 3 opens, and the tester writes no row for it, which README.md allows. Alone, that run gives "pin 3 is open". Joined, it gives **"no faults"**.
+
+   Both meet rule 5 of NOTES.md, and a table doesn't say where a run ends, so they aren't listed as bugs. But nothing warns a shop that it has to check each run by itself.
+2. **A misspelled net's name is accepted if it's on a bus,** since that net has more than one signal. With a bus `ground` on "GND", and a bus `shield` on "Gnd" or "GND ", a harness with no join between them gives "no faults". A good one is called shorted, which sends someone to cut the join.
+3. **A record that's used twice joins its nets.** Take `data Channel<A: Signals> { ret: [A; 2] }`, with `ret as :net("RET")`, as the fields `left` and `right`. All four pins are on one net, so a bridge between the channels' returns gives "no faults", and a harness that keeps them apart gets "net RET is broken".
+4. **An invisible character makes a miswire that can't be read.** With a zero-width or no-break space after the name, the report seems to say `pin 3 should carry sda, but is wired to "sda"`. A byte order mark before it does the same. Control characters are escaped, but these aren't. The harness fails, and nothing shows why.
+
+### What was tried
+Apart from the findings above, all of these gave the right answer.
+- Every way to join `Power`'s five pins and five wires, which is 115,975 harnesses, through a release for Python. Just the good wiring passed, the shorts were just the real bridges, and every wrongly wired pin was named. The text was the same by paths, labels and nets' names, shuffled or repeated.
+- 3,600 generated fields and buses, whose rules had several bounds, chains in both directions and arithmetic. Each one's pins or refusal matched the numbers that its rules really allow.
+- About 130 hand-written descriptions. They had fields named `size`, `it` or `skip`, methods that look like an array's, refinements of a connector, generic lines and marks, and other modules' private types and rules.
+- A connector from a second package inside a user's own, a user's release, 4,000 tasks that check at once, and the package's tests as JavaScript.
+- Rebuilding after a pin, a field or a net's name changed. No map was stale. Build errors kept their whole lists, for up to 5,000 unassigned pins and 200 shared ones.
+- Size. A connector of 150,000 pins with a net and spares builds in 4 s. On 7,000 pins, `check` took at most 0.3 s for each of twelve kinds of table, of up to 3 million rows.
