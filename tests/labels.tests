@@ -1,6 +1,7 @@
 // What a report says of a table that gives labels in place of paths.
 
 import pinouts { Miswire, Reading, Signals }
+import ./helpers { outcome }
 
 type One = Int where it == 1
 type Two = Int where it == 2
@@ -151,6 +152,26 @@ test "a net's name means the net, even if it's also a signal's label" {
     "pins 1, 2 and 3 are shorted",
     `pin 1 should carry gnd, but is wired to "shield[0]" and "shield[1]"`,
   ]
+}
+
+test "a net can't have a signal's label for its name, whether or not that signal is on it" {
+  expect outcome<Grounded>(2) == `net "GND" has the same name as a signal's label`
+  expect outcome<Beside>(3) == `net "GND" has the same name as a signal's label`
+}
+
+data Renamed { gnd: One, shield: Two }
+data GroundBus { gnd: [One; 2] }
+
+Renamed is Signals { gnd as :net("GROUND"), shield as :net("GROUND") }
+GroundBus is Signals { gnd as :net("GND") }
+
+test "a missing join shows in a table of labels" {
+  expect report_for<Renamed>(2, [(1, "GND"), (2, "GND"), (2, "SHIELD")])
+    == ["net GROUND is broken: pin 1 doesn't reach shield"]
+}
+
+test "a net can have a bus's name in capitals, since that's no signal's label" {
+  expect outcome<GroundBus>(2) == "1: gnd[0] (net GND)\n2: gnd[1] (net GND)"
 }
 
 // The paths are 1[0] and 10.
