@@ -14,6 +14,12 @@ pub type PinMap {
 
   // Nor could it tell a net from an open pin or a signal, if it had such a name.
   claim every net, _ in @nets { not is_blank(net) and not @signals.has(net) }
+
+  // A row for one wire must never count for a whole net, or a missing join could pass.
+  claim every net, _ in @nets {
+    every signal in @signals { label(signal) != net.bytes }
+  }
+
   claim lists_nets(@signals, @marks, @nets)
 
 // Says that only these signals have marks, and that `nets` has just their nets, each with its
