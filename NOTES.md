@@ -2,7 +2,6 @@
 
 ## Open questions
 1. **What should a label mean if two signals share it,** as `data[0]` and `data0` do? The ticket says that a label counts as its path, but a table couldn't show that those two wires were swapped, so rule 6 wins. The description is still accepted, and that label counts as neither signal. It's a wrong signal, quoted as it was recorded, so a good harness only passes if those rows give paths.
-2. **What should a label mean if it's also a net's name,** as for a signal `gnd` beside a net "GND"? By rule 11 it still means the whole net, so a row for just that signal has to give its path. If the tester meant only the signal, the row says more than was measured. Refusing such a description would be safer, but would break some that are accepted today.
 
 ## Rules that must always hold
 1. An accepted map gives every pin from 1 to the connector's count exactly one signal, and leaves no signal out. Marks never excuse a shared or unassigned pin.
@@ -17,6 +16,7 @@
 10. A missing join never passes, and pins of one net alone are never called a short.
 11. Labels never change what a path or a net's name means. A table that has only those, and rows with no signal, gets the report that it would if there were no labels.
 12. A report names the connector's signals by their paths.
+13. In an accepted description, a table's name never counts as a net when it could be a signal's label.
 
 ## Other rules
 - A short is reported between any pins, whatever their numbers, since a type doesn't say where its pins sit.
@@ -35,7 +35,8 @@
 - An array of no items takes no pins, though its items still need a rule. A connector may have no pins.
 - A mark that covers no signal, as on an array of no items, changes nothing and makes no net.
 - A net with several mistakes is listed once for each.
-- A net may have the name of a bus or an inner record, since those aren't signals' paths.
+- A net may have the name of a bus or an inner record, even in capitals, since those aren't signals' paths or labels.
+- A net's name that's both a path and a label is only refused as a path.
 - A signal counts toward its net even if it has another mistake, such as a second mark or no pin. A field inside a bus's records counts as a bus, as in `ports.shield[0]`.
 - A table's signal has to be spelled exactly as its path, its label or its net's name is. Any other name that isn't blank is a wrong signal.
 - A label that two signals share counts as neither, even if they're on one net, or one is spare.

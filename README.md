@@ -110,7 +110,7 @@ This prints:
 
 A mark on a bus, a tuple or an inner record covers every signal in it, and each of those still needs a pin of its own. A line can mark a field once, and a tuple's items can't be marked one by one. A net's name means the same net throughout the connector, and is compared exactly. These are refused:
 - A net with just one signal.
-- A net whose name is blank, or is also a signal's path.
+- A net whose name is blank, or is also the path or [label](#labels) of any signal, on that net or not. So a signal `gnd` rules out a net "GND", but a bus `gnd` doesn't, since its labels are `GND0` and so on.
 - A signal that's covered by two different marks. The same mark twice is fine.
 
 A spare pin has no signal of its own, and should reach nothing. A net's pin should reach every signal of its net, and all of those are its own. A row with a net's name counts, on any pin, as one row for each of the net's signals.
@@ -130,7 +130,7 @@ A row with a label counts as one with that path, on any pin, and one table can m
 
 In two cases, a signal's rows have to give its path:
 - **Another signal has the same label,** as `data[0]` and `data0` do. A table couldn't show that their wires were swapped, so the label counts as neither. It's a wrong signal, and is quoted as it was recorded.
-- **Its label is also a net's name or another signal's path,** as for `gnd` beside a net "GND". That name still means the whole net, or the other signal.
+- **Its label is also another signal's path,** as `10` is for `1[0]` in a long tuple. That name still means the other signal.
 
 ## Calls
 
@@ -169,23 +169,23 @@ Maps:
 - An accepted map has that many pins, with each signal on the pin that it claimed.
 - A bus of n items has n consecutive pins, in item order. Item i's path is the bus's with `[i]` after it.
 - A pin is spare, or on a net, exactly when its signal has that mark.
-- No path is blank, and no net's name is blank or a path.
+- No path is blank, and no net's name is blank, a path or a label.
 
 A refusal lists exactly:
 - The bad rules and bad fields.
 - The signals that have different marks, each with all of its marks.
-- The nets that have one signal, a blank name, or a signal's path for a name.
+- The nets that have one signal, a blank name, or a signal's path or label for a name.
 - The shared, out-of-range and unassigned pins, each list in rising order with no repeats. A shared or out-of-range pin comes with just the signals that claim it, in the order of their fields.
 
 ### Tables
 
 How a row is read:
 - A blank signal counts as none, and a net's name counts as each of that net's signals.
-- A label counts as its signal's path, unless it's also another signal's label, a path or a net's name. Every other name stays as it was recorded, so labels change nothing for a table that has only paths, nets' names and rows with no signal.
+- A label counts as its signal's path, unless it's also another signal's label, or a path. Every other name stays as it was recorded, so labels change nothing for a table that has only paths, nets' names and rows with no signal.
 - A table is rejected exactly when it has a pin that the connector doesn't, and `UnknownPin` names the first such pin.
 
 In the rules below, a pin "reaches" the signals that its rows count as. **For two kinds of label, that isn't what the tester measured:**
-- One that's also a net's name or a path is read as that name. So with a signal `gnd` on a net "GND", a harness with a missing join can pass.
+- One that's also another signal's path is read as that path.
 - Any other that two signals share is read as a wrong signal. Its pin is always somewhere in the report, even in a good harness, and two such pins can be called shorted.
 
 The report as a whole:
@@ -210,7 +210,7 @@ No index, lookup or sum in the package's own code can go out of range.
 
 - Walking a type: visiting every field in order, collecting its rules, reading an array's size, giving each signal a path of its own, and passing marks down. Besides fixed types, test/generated_types.stet writes 180 connectors, with nested records, tuples, buses and marks. It compares each one's map with the map that it was written from, or its refusal with the bad rules and marks that were put in it.
 - That a type is a compile error if it contains itself, or has a field that can't be a signal.
-- Which `problem` a bad field is given, and that a net is refused for having a bad field's path as its name.
+- Which `problem` a bad field is given, and that a net is refused for having a bad field's path or label as its name.
 - The order of a refusal's conflicts and bad nets, and of a conflict's marks.
 - That `derive` and `pin_map` pass on what the walk found, and that a mistake stops the build.
 - The printed text of maps, refusals and reports, and that it leaves out no pin or signal.

@@ -11,9 +11,9 @@ spec fn label_byte(byte: u8) -> u8 {
   if byte == '.' { '_' } else if 'a' <= byte <= 'z' { byte - 'a' + 'A' } else { byte }
 }
 
-// The name is the label of this signal and no other, and isn't a path or a net's name.
+// The name is the label of this signal and no other, and isn't a path.
 spec fn stands_for(map: PinMap, name: Str, path: Str) -> Bool {
-  is_only_owner(map.signals, name.bytes, path) and not is_map_name(map, name)
+  is_only_owner(map.signals, name.bytes, path) and not map.signals.has(name)
 }
 
 spec fn is_only_owner(signals: [Text], name: [u8], path: Str) -> Bool {
@@ -110,7 +110,7 @@ fn PinMap.paths_by_label(self) -> PathsByLabel {
     if owner != path { owner = none }
   }
 
-  // A path or a net's name keeps its meaning, even if it's also a label.
+  // A path keeps its meaning, even if it's also a label.
   spec all = paths
   for at, path in @signals {
     invariant every name: Text {
@@ -118,19 +118,6 @@ fn PinMap.paths_by_label(self) -> PathsByLabel {
     }
 
     _ = paths.swap_remove(path.bytes)
-  }
-
-  for net, _ in @nets {
-    invariant every name: Text {
-      paths.get(name.bytes)
-        == if @signals.has(name) or (@nets.has(name) and not _rest.has(name)) {
-          none
-        } else {
-          all.get(name.bytes)
-        }
-    }
-
-    _ = paths.swap_remove(net.bytes)
   }
 
   paths

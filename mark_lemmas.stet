@@ -9,14 +9,17 @@ proof fn bad_net_in_set(
   markings: [Marking],
   bad: BadNet,
   signals: Set<Text>,
+  clashes: Clashes,
 ) {
   require any each in markings { each.mark == :net(bad.name) }
   require every signal: Text {
     signals.has(signal) == covers(markings, :net(bad.name), signal)
   }
 
-  claim is_bad_net(fields, bad_fields, markings, bad)
-    == has_problem(signals, bad, is_path(fields, bad_fields, bad.name))
+  require clashes.with_path == is_path(fields, bad_fields, bad.name)
+  require clashes.with_label == is_label(fields, bad_fields, bad.name)
+
+  claim is_bad_net(fields, bad_fields, markings, bad) == has_problem(signals, bad, clashes)
 
   prove every each in markings {
     if each.mark == :net(bad.name) { signals.has(each.signal) }
@@ -38,6 +41,7 @@ proof fn fit_by_lists(
   claim marks_fit(fields, bad_fields, markings) == (conflicts.is_empty() and bad_nets.is_empty())
 
   if conflicts.first() is some(each) { prove has_conflict(markings, each.signal) }
+  if bad_nets.first() is some(bad) { prove is_bad_net(fields, bad_fields, markings, bad) }
 }
 
 proof fn net_name_fits(
@@ -50,9 +54,14 @@ proof fn net_name_fits(
   require marks_fit(fields, bad_fields, markings), covers(markings, :net(net), signal)
 
   claim not is_blank(net) and not is_path(fields, bad_fields, net)
+  claim not is_label(fields, bad_fields, net)
 
   prove not is_bad_net(fields, bad_fields, markings, BadNet { name: net, problem: :blank_name })
   prove not is_bad_net(fields, bad_fields, markings, BadNet { name: net, problem: :name_is_a_path })
+  prove not is_bad_net(fields, bad_fields, markings, BadNet {
+    name: net,
+    problem: :name_is_a_label,
+  })
 }
 
 proof fn claimant_is_path(fields: [Field], bad_fields: [BadField], pin: Int) {

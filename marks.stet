@@ -24,6 +24,8 @@ pub type NetProblem =
   | blank_name
   // A table couldn't tell a row for the net from one for that signal.
   | name_is_a_path
+  // Nor from one with that signal's label. A name that's a path too is only `name_is_a_path`.
+  | name_is_a_label
 
 // One mark that covers one signal.
 data Marking { signal: Text, mark: Mark }
@@ -63,6 +65,12 @@ spec fn has_path(field: Field, name: Str) -> Bool {
   any item in 0..(field.bus_size else 1) { field.signal_path(item) == name }
 }
 
+spec fn is_label(fields: [Field], bad_fields: [BadField], name: Str) -> Bool {
+  any path: Text {
+    is_path(fields, bad_fields, path) and label(path) == name.bytes
+  }
+}
+
 spec fn is_bad_net(
   fields: [Field],
   bad_fields: [BadField],
@@ -75,6 +83,8 @@ spec fn is_bad_net(
     }
     :blank_name => is_blank(bad.name)
     :name_is_a_path => is_path(fields, bad_fields, bad.name)
+    :name_is_a_label =>
+      is_label(fields, bad_fields, bad.name) and not is_path(fields, bad_fields, bad.name)
   }
 }
 
@@ -123,6 +133,9 @@ fn find_bad_nets(fields: [Field], bad_fields: [BadField], markings: [Marking]) -
   if nets.is_empty() { return [] }
 
   paths = all_paths(fields, bad_fields)
+  labels = Set.of(paths.map(label_of))
+  prove every name: Text { labels.has(name.bytes) == is_label(fields, bad_fields, name) }
+
   var bad_nets = List<BadNet>()
   for name, signals in nets {
     invariant every bad: BadNet {
@@ -130,13 +143,14 @@ fn find_bad_nets(fields: [Field], bad_fields: [BadField], markings: [Marking]) -
         == (not _rest.has(bad.name) and is_bad_net(fields, bad_fields, markings, bad))
     }
 
-    problems = net_problems(name, signals, paths)
+    clashes = Clashes { with_path: paths.has(name), with_label: labels.has(name.bytes) }
+    problems = net_problems(name, signals, clashes)
     prove every bad: BadNet {
       if bad.name == name {
         problems.has(bad) == is_bad_net(fields, bad_fields, markings, bad)
       }
     } by {
-      bad_net_in_set(fields, bad_fields, markings, bad, signals)
+      bad_net_in_set(fields, bad_fields, markings, bad, signals, clashes)
     }
 
     bad_nets += problems
@@ -145,19 +159,23 @@ fn find_bad_nets(fields: [Field], bad_fields: [BadField], markings: [Marking]) -
   bad_nets
 }
 
-spec fn has_problem(signals: Set<Text>, bad: BadNet, is_a_path: Bool) -> Bool {
+// The other names in a description that a net's could be taken for.
+data Clashes { with_path: Bool, with_label: Bool }
+
+spec fn has_problem(signals: Set<Text>, bad: BadNet, clashes: Clashes) -> Bool {
   match bad.problem {
     :one_signal(path) => every signal in signals { signal == path }
     :blank_name => is_blank(bad.name)
-    :name_is_a_path => is_a_path
+    :name_is_a_path => clashes.with_path
+    :name_is_a_label => clashes.with_label and not clashes.with_path
   }
 }
 
-fn net_problems(name: Str, signals: Set<Text>, paths: Set<Text>) -> List<BadNet> {
+fn net_problems(name: Str, signals: Set<Text>, clashes: Clashes) -> List<BadNet> {
   proved require not signals.is_empty()
 
   claim every bad: BadNet {
-    result.has(bad) == (bad.name == name and has_problem(signals, bad, paths.has(name)))
+    result.has(bad) == (bad.name == name and has_problem(signals, bad, clashes))
   }
 
   var problems = List<BadNet>()
@@ -166,7 +184,12 @@ fn net_problems(name: Str, signals: Set<Text>, paths: Set<Text>) -> List<BadNet>
   }
 
   if names_nothing(name) { problems.push(BadNet { name, problem: :blank_name }) }
-  if paths.has(name) { problems.push(BadNet { name, problem: :name_is_a_path }) }
+  if clashes.with_path {
+    problems.push(BadNet { name, problem: :name_is_a_path })
+  } else if clashes.with_label {
+    problems.push(BadNet { name, problem: :name_is_a_label })
+  }
+
   problems
 }
 

@@ -73,6 +73,7 @@ fn BadNet.message(self) -> Text {
     :one_signal(path) => "has just one signal, {path}"
     :blank_name => "has a blank name"
     :name_is_a_path => "has the same name as a signal"
+    :name_is_a_label => "has the same name as a signal's label"
   }
 
   "{quoted_net(@name)} {fault}"

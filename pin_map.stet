@@ -16,11 +16,12 @@ pub type PinMap {
   claim every net, _ in @nets { not is_blank(net) and not @signals.has(net) }
 
   // A row for one wire must never count for a whole net, or a missing join could pass.
-  claim every net, _ in @nets {
-    every signal in @signals { label(signal) != net.bytes }
-  }
-
+  claim every net, _ in @nets { not has_label(@signals, net) }
   claim lists_nets(@signals, @marks, @nets)
+
+spec fn has_label(signals: [Text], name: Str) -> Bool {
+  any signal in signals { label(signal) == name.bytes }
+}
 
 // Says that only these signals have marks, and that `nets` has just their nets, each with its
 // signals in order.
@@ -40,7 +41,9 @@ spec fn is_on(marks: Map<Text, Mark>, signal: Str, net: Str) -> Bool {
 fn PinMap.with_marks(take signals: List<Text>, take marks: Map<Text, Mark>) -> PinMap {
   proved require every signal in signals { not is_blank(signal) }
   proved require every _, mark in marks {
-    if mark is :net(net) { not is_blank(net) and not signals.has(net) }
+    if mark is :net(net) {
+      not is_blank(net) and not signals.has(net) and not has_label(signals, net)
+    }
   }
 
   proved require every signal, _ in marks { signals.has(signal) }
@@ -319,7 +322,9 @@ fn lay_out(
 
   marks = marks_of(signals, markings)
   prove every signal, mark in marks {
-    if mark is :net(net) { not is_blank(net) and not signals.has(net) }
+    if mark is :net(net) {
+      not is_blank(net) and not signals.has(net) and not has_label(signals, net)
+    }
   } by {
     if mark is :net(net) { net_name_fits(fields, bad_fields, markings, net, signal) }
   }

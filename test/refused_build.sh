@@ -60,6 +60,8 @@ expect_refusal "$shielded" 'aux.shield is marked as spare and as on net "GND"' \
   'a as :net("GND"), aux as :spare'
 expect_refusal "$good" 'net " " has a blank name' 'a as :net(" "), b as :net(" ")'
 expect_refusal "$good" 'net "c" has the same name as a signal' 'a as :net("c"), b as :net("c")'
+expect_refusal "$good" "net \"C\" has the same name as a signal's label" \
+  'a as :net("C"), b as :net("C")'
 expect_refusal 'a: Int where it == 1, aux: Aux' \
   'net "GND" has just one signal, aux.shield; no signal is assigned to pin 3'
 

@@ -1,7 +1,7 @@
 // What a report says of a table that gives labels in place of paths.
 
-import pinouts { Miswire, Reading, Signals }
-import ./helpers { outcome }
+import pinouts { BadNet, Miswire, Reading, Signals }
+import ./helpers { outcome, refusal_of }
 
 type One = Int where it == 1
 type Two = Int where it == 2
@@ -143,20 +143,33 @@ data Beside { gnd: One, shield: [Two; 2] }
 Grounded is Signals { gnd as :net("GND"), shield as :net("GND") }
 Beside is Signals { shield as :net("GND") }
 
-test "a net's name means the net, even if it's also a signal's label" {
-  expect report_for<Grounded>(2, [(1, "GND"), (2, "GND")]) == ["no faults"]
-  expect report_for<Grounded>(2, [(1, "GND"), (2, "SHIELD")])
-    == ["net GND is broken: pin 2 doesn't reach gnd"]
-  expect report_for<Beside>(3, [(1, "gnd"), (2, "GND"), (3, "GND")]) == ["no faults"]
-  expect report_for<Beside>(3, [(1, "GND"), (2, "SHIELD0"), (2, "SHIELD1"), (3, "GND")]) == [
-    "pins 1, 2 and 3 are shorted",
-    `pin 1 should carry gnd, but is wired to "shield[0]" and "shield[1]"`,
-  ]
-}
-
 test "a net can't have a signal's label for its name, whether or not that signal is on it" {
   expect outcome<Grounded>(2) == `net "GND" has the same name as a signal's label`
   expect outcome<Beside>(3) == `net "GND" has the same name as a signal's label`
+}
+
+data Holder<Held> { held: Held, ground: [Two; 2] }
+
+Holder<Held: Signals> is Signals { ground as :net("HELD0") }
+
+data Unused { held: [One; 1], held0: Four, ground: [Two; 2] }
+
+Unused is Signals { held as :spare, held0 as :spare, ground as :net("HELD0") }
+
+data Numbered { ground: [Two; 2] }
+
+Numbered is Signals { ground as :net("0") }
+
+test "any signal's label counts, even if the signal is spare or has no pin, or shares the label" {
+  named = [BadNet { name: "HELD0", problem: :name_is_a_label }]
+  expect refusal_of<Holder<[One; 1]>>(3).bad_nets == named
+  expect refusal_of<Holder<[Int; 1]>>(3).bad_nets == named
+  expect refusal_of<Holder<[Five; 1]>>(3).bad_nets == named
+  expect refusal_of<Unused>(4).bad_nets == named
+}
+
+test "a net's name that's both a path and a label is only refused as a path" {
+  expect outcome<(One, Numbered)>(3) == `net "0" has the same name as a signal`
 }
 
 data Renamed { gnd: One, shield: Two }
