@@ -149,6 +149,29 @@ test "a net's name can't be blank, and each of a net's problems is listed" {
     == [`net " " has a blank name`, `net "" has just one signal, shield`, `net "" has a blank name`]
 }
 
+data Buses<Shield> { ground: [One; 2], aux: Shield }
+
+Buses<Shield: Signals> is Signals { ground as :net("GND") }
+
+data MixedCase { shield: [Three; 2] }
+data SpaceAfter { shield: [Three; 2] }
+data SpaceInside { shield: [Three; 2] }
+data Analog { shield: [Three; 2] }
+
+MixedCase is Signals { shield as :net("Gnd") }
+SpaceAfter is Signals { shield as :net("GND ") }
+SpaceInside is Signals { shield as :net("G ND") }
+Analog is Signals { shield as :net("AGND") }
+
+const differs = "differs from another only by case or spaces"
+
+test "nets whose names differ only by case or spaces are refused, even on buses" {
+  expect outcome<Buses<MixedCase>>(4) == "net \"GND\" {differs}; net \"Gnd\" {differs}"
+  expect outcome<Buses<SpaceAfter>>(4) == "net \"GND\" {differs}; net \"GND \" {differs}"
+  expect outcome<Buses<SpaceInside>>(4) == "net \"GND\" {differs}; net \"G ND\" {differs}"
+  expect pinouts.derive<Buses<Analog>>(4).net(3) == "AGND"
+}
+
 data Grounded<Other> { ground: One, other: Other }
 
 Grounded<Other: Signals> is Signals { ground as :net("GND") }
