@@ -71,6 +71,15 @@ spec fn is_label(fields: [Field], bad_fields: [BadField], name: Str) -> Bool {
   }
 }
 
+// Says that the names differ, but only by the case of a to z, or by spaces, tabs and line breaks.
+spec fn are_alike(name: Str, other: Str) -> Bool { name != other and folded(name) == folded(other) }
+
+spec fn folded(name: Str) -> [u8] {
+  name.bytes
+    .filter(byte => byte != ' ' and byte != '\t' and byte != '\n' and byte != '\r')
+    .map(byte => if 'a' <= byte <= 'z' { byte - 'a' + 'A' } else { byte })
+}
+
 spec fn is_bad_net(
   fields: [Field],
   bad_fields: [BadField],

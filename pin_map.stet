@@ -17,6 +17,12 @@ pub type PinMap {
 
   // A row for one wire must never count for a whole net, or a missing join could pass.
   claim every net, _ in @nets { not has_label(@signals, net) }
+
+  // A slip of the shift key or the space bar must never split a net in two.
+  claim every net, _ in @nets {
+    every other, _ in @nets { not are_alike(net, other) }
+  }
+
   claim lists_nets(@signals, @marks, @nets)
 
 spec fn has_label(signals: [Text], name: Str) -> Bool {
