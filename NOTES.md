@@ -34,7 +34,7 @@
 - An integer type's own limits aren't rules, so `u8 where it >= 255` gives no pin.
 - An array of no items takes no pins, though its items still need a rule. A connector may have no pins.
 - A mark that covers no signal, as on an array of no items, changes nothing and makes no net.
-- A net with several mistakes is listed once for each.
+- A net with several mistakes is listed once for each, and being like another net comes last. Two blank names are alike too.
 - A net may have the name of a bus or an inner record, even in capitals, since those aren't signals' paths or labels.
 - A net's name that's both a path and a label is only refused as a path.
 - A signal counts toward its net even if it has another mistake, such as a second mark or no pin. A field inside a bus's records counts as a bus, as in `ports.shield[0]`.

@@ -111,7 +111,10 @@ This prints:
 A mark on a bus, a tuple or an inner record covers every signal in it, and each of those still needs a pin of its own. A line can mark a field once, and a tuple's items can't be marked one by one. A net's name means the same net throughout the connector, and is compared exactly. These are refused:
 - A net with just one signal.
 - A net whose name is blank, or is also the path or [label](#labels) of any signal, on that net or not. So a signal `gnd` rules out a net "GND", but a bus `gnd` doesn't, since its labels are `GND0` and so on.
+- Nets whose names differ only by the case of the letters a to z, or by spaces, tabs and line breaks anywhere in them, such as "GND", "Gnd" and "G ND".
 - A signal that's covered by two different marks. The same mark twice is fine.
+
+**Other misspellings aren't caught,** unless they leave a net with one signal. "GDN" on a bus makes a net of its own, and so does "GND" with a no-break space after it. A harness with no join between that bus and GND then passes.
 
 A spare pin has no signal of its own, and should reach nothing. A net's pin should reach every signal of its net, and all of those are its own. A row with a net's name counts, on any pin, as one row for each of the net's signals.
 
@@ -170,11 +173,12 @@ Maps:
 - A bus of n items has n consecutive pins, in item order. Item i's path is the bus's with `[i]` after it.
 - A pin is spare, or on a net, exactly when its signal has that mark.
 - No path is blank, and no net's name is blank, a path or a label.
+- No two nets' names differ only by case or spaces.
 
 A refusal lists exactly:
 - The bad rules and bad fields.
 - The signals that have different marks, each with all of its marks.
-- The nets that have one signal, a blank name, or a signal's path or label for a name.
+- The nets that have one signal, a blank name, a signal's path or label for a name, or a name that differs from another net's only by case or spaces.
 - The shared, out-of-range and unassigned pins, each list in rising order with no repeats. A shared or out-of-range pin comes with just the signals that claim it, in the order of their fields.
 
 ### Tables

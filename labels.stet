@@ -4,6 +4,7 @@ part of pinouts
 
 // The path with no square brackets, an underscore for each dot, and capitals for a to z.
 spec fn label(path: Str) -> [u8] {
+  opaque
   path.bytes.filter(byte => byte != '[' and byte != ']').map(label_byte)
 }
 

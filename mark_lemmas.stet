@@ -18,11 +18,24 @@ proof fn bad_net_in_set(
 
   require clashes.with_path == is_path(fields, bad_fields, bad.name)
   require clashes.with_label == is_label(fields, bad_fields, bad.name)
+  require clashes.with_net == is_like_a_net(markings, bad.name)
 
   claim is_bad_net(fields, bad_fields, markings, bad) == has_problem(signals, bad, clashes)
 
   prove every each in markings {
     if each.mark == :net(bad.name) { signals.has(each.signal) }
+  }
+}
+
+proof fn like_a_net_in_list(markings: [Marking], nets: [Text], name: Str) {
+  require every net: Text {
+    nets.has(net) == any each in markings { each.mark == :net(net) }
+  }
+
+  claim is_like_a_net(markings, name) == any other in nets { are_alike(name, other) }
+
+  prove every each in markings {
+    if each.mark is :net(other) { nets.has(other) }
   }
 }
 
@@ -54,13 +67,18 @@ proof fn net_name_fits(
   require marks_fit(fields, bad_fields, markings), covers(markings, :net(net), signal)
 
   claim not is_blank(net) and not is_path(fields, bad_fields, net)
-  claim not is_label(fields, bad_fields, net)
+  claim not is_label(fields, bad_fields, net) and not is_like_a_net(markings, net)
 
   prove not is_bad_net(fields, bad_fields, markings, BadNet { name: net, problem: :blank_name })
   prove not is_bad_net(fields, bad_fields, markings, BadNet { name: net, problem: :name_is_a_path })
   prove not is_bad_net(fields, bad_fields, markings, BadNet {
     name: net,
     problem: :name_is_a_label,
+  })
+
+  prove not is_bad_net(fields, bad_fields, markings, BadNet {
+    name: net,
+    problem: :name_is_like_another,
   })
 }
 

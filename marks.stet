@@ -26,6 +26,8 @@ pub type NetProblem =
   | name_is_a_path
   // Nor from one with that signal's label. A name that's a path too is only `name_is_a_path`.
   | name_is_a_label
+  // Another net's name differs only by case or spaces, so one of them is probably misspelled.
+  | name_is_like_another
 
 // One mark that covers one signal.
 data Marking { signal: Text, mark: Mark }
@@ -75,9 +77,15 @@ spec fn is_label(fields: [Field], bad_fields: [BadField], name: Str) -> Bool {
 spec fn are_alike(name: Str, other: Str) -> Bool { name != other and folded(name) == folded(other) }
 
 spec fn folded(name: Str) -> [u8] {
+  opaque
   name.bytes
     .filter(byte => byte != ' ' and byte != '\t' and byte != '\n' and byte != '\r')
     .map(byte => if 'a' <= byte <= 'z' { byte - 'a' + 'A' } else { byte })
+}
+
+spec fn is_like_a_net(markings: [Marking], name: Str) -> Bool {
+  opaque
+  any each in markings { each.mark is :net(other) and are_alike(name, other) }
 }
 
 spec fn is_bad_net(
@@ -94,6 +102,7 @@ spec fn is_bad_net(
     :name_is_a_path => is_path(fields, bad_fields, bad.name)
     :name_is_a_label =>
       is_label(fields, bad_fields, bad.name) and not is_path(fields, bad_fields, bad.name)
+    :name_is_like_another => is_like_a_net(markings, bad.name)
   }
 }
 
@@ -145,6 +154,11 @@ fn find_bad_nets(fields: [Field], bad_fields: [BadField], markings: [Marking]) -
   labels = Set.of(paths.map(label_of))
   prove every name: Text { labels.has(name.bytes) == is_label(fields, bad_fields, name) }
 
+  alike = alike_names(nets.keys())
+  prove every name, _ in nets { alike.has(name) == is_like_a_net(markings, name) } by {
+    like_a_net_in_list(markings, nets.keys(), name)
+  }
+
   var bad_nets = List<BadNet>()
   for name, signals in nets {
     invariant every bad: BadNet {
@@ -152,7 +166,12 @@ fn find_bad_nets(fields: [Field], bad_fields: [BadField], markings: [Marking]) -
         == (not _rest.has(bad.name) and is_bad_net(fields, bad_fields, markings, bad))
     }
 
-    clashes = Clashes { with_path: paths.has(name), with_label: labels.has(name.bytes) }
+    clashes = Clashes {
+      with_path: paths.has(name),
+      with_label: labels.has(name.bytes),
+      with_net: alike.has(name),
+    }
+
     problems = net_problems(name, signals, clashes)
     prove every bad: BadNet {
       if bad.name == name {
@@ -169,7 +188,7 @@ fn find_bad_nets(fields: [Field], bad_fields: [BadField], markings: [Marking]) -
 }
 
 // The other names in a description that a net's could be taken for.
-data Clashes { with_path: Bool, with_label: Bool }
+data Clashes { with_path: Bool, with_label: Bool, with_net: Bool }
 
 spec fn has_problem(signals: Set<Text>, bad: BadNet, clashes: Clashes) -> Bool {
   match bad.problem {
@@ -177,6 +196,7 @@ spec fn has_problem(signals: Set<Text>, bad: BadNet, clashes: Clashes) -> Bool {
     :blank_name => is_blank(bad.name)
     :name_is_a_path => clashes.with_path
     :name_is_a_label => clashes.with_label and not clashes.with_path
+    :name_is_like_another => clashes.with_net
   }
 }
 
@@ -199,7 +219,30 @@ fn net_problems(name: Str, signals: Set<Text>, clashes: Clashes) -> List<BadNet>
     problems.push(BadNet { name, problem: :name_is_a_label })
   }
 
+  if clashes.with_net {
+    problems.push(BadNet { name, problem: :name_is_like_another })
+  }
+
   problems
+}
+
+// Returns the names that differ from another only by case or spaces.
+fn alike_names(names: [Text]) -> Set<Text> {
+  claim every name in names {
+    result.has(name) == any other in names { are_alike(name, other) }
+  }
+
+  spellings = names.group_by(name => fold(name))
+  Set.of(names.filter(name => spellings[fold(name)].any(other => other != name)))
+}
+
+fn fold(name: Str) -> List<u8> {
+  claim result == folded(name)
+
+  name.bytes.filter_map(byte => match byte {
+    ' ' | '\t' | '\n' | '\r' => none
+    else => byte.upper_ascii()
+  })
 }
 
 fn signals_by_net(markings: [Marking]) -> Map<Text, Set<Text>> {

@@ -74,6 +74,7 @@ fn BadNet.message(self) -> Text {
     :blank_name => "has a blank name"
     :name_is_a_path => "has the same name as a signal"
     :name_is_a_label => "has the same name as a signal's label"
+    :name_is_like_another => "differs from another only by case or spaces"
   }
 
   "{quoted_net(@name)} {fault}"

@@ -44,12 +44,20 @@ spec fn is_on(marks: Map<Text, Mark>, signal: Str, net: Str) -> Bool {
   marks.get(signal) is some(:net(name)) and name == net
 }
 
+// Says that the name can't be taken for an open pin, a signal or another net.
+spec fn can_name_net(signals: [Text], marks: Map<Text, Mark>, net: Str) -> Bool {
+  not is_blank(net)
+    and not signals.has(net)
+    and not has_label(signals, net)
+    and every _, mark in marks {
+      if mark is :net(other) { not are_alike(net, other) }
+    }
+}
+
 fn PinMap.with_marks(take signals: List<Text>, take marks: Map<Text, Mark>) -> PinMap {
   proved require every signal in signals { not is_blank(signal) }
   proved require every _, mark in marks {
-    if mark is :net(net) {
-      not is_blank(net) and not signals.has(net) and not has_label(signals, net)
-    }
+    if mark is :net(net) { can_name_net(signals, marks, net) }
   }
 
   proved require every signal, _ in marks { signals.has(signal) }
@@ -328,9 +336,7 @@ fn lay_out(
 
   marks = marks_of(signals, markings)
   prove every signal, mark in marks {
-    if mark is :net(net) {
-      not is_blank(net) and not signals.has(net) and not has_label(signals, net)
-    }
+    if mark is :net(net) { can_name_net(signals, marks, net) }
   } by {
     if mark is :net(net) { net_name_fits(fields, bad_fields, markings, net, signal) }
   }

@@ -18,8 +18,9 @@ const names: List<Text> = ["a", "ab", "data", "data2"]
 // A connector stops growing at this many pins, so that all its bounds fit in an i8.
 const enough_pins = 60
 
-// These are marks: "spare", and the names of nets.
-const all_marks: List<Text> = ["spare", "GND", "Gnd"]
+// These are marks: "spare", and the names of nets. A connector can't have both of `alike_nets`.
+const all_marks: List<Text> = ["spare", "GND", "AGND", "Gnd"]
+const alike_nets: List<Text> = ["GND", "Gnd"]
 
 type Writer {
   rng: random.Rng,
@@ -128,6 +129,10 @@ fn Writer.complain_of_marks(edit self) {
   for name, paths in nets {
     if name != "spare" and paths is [path] {
       @complaints.push("net \"{name}\" has just one signal, {path}")
+    }
+
+    if alike_nets.has(name) and alike_nets.all(net => nets.has(net)) {
+      @complaints.push("net \"{name}\" differs from another only by case or spaces")
     }
   }
 }

@@ -62,6 +62,8 @@ expect_refusal "$good" 'net " " has a blank name' 'a as :net(" "), b as :net(" "
 expect_refusal "$good" 'net "c" has the same name as a signal' 'a as :net("c"), b as :net("c")'
 expect_refusal "$good" "net \"C\" has the same name as a signal's label" \
   'a as :net("C"), b as :net("C")'
+expect_refusal "$shielded" 'net "Gnd" differs from another only by case or spaces' \
+  'a as :net("Gnd"), c as :net("Gnd")'
 expect_refusal 'a: Int where it == 1, aux: Aux' \
   'net "GND" has just one signal, aux.shield; no signal is assigned to pin 3'
 

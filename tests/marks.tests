@@ -8,6 +8,7 @@ type Two = Int where it == 2
 type Three = Int where it == 3
 type Four = Int where it == 4
 type Five = Int where it == 5
+type Seven = Int where it == 7
 
 data Aux<Pin> { shield: Pin }
 
@@ -97,17 +98,17 @@ test "marks don't excuse a shared or unassigned pin" {
 
 data Misspelled { shield: Four }
 
-Misspelled is Signals { shield as :net("Gnd") }
+Misspelled is Signals { shield as :net("GDN") }
 
 test "a net with just one signal is refused, beside the other mistakes" {
   expect refusal_of<Power<Misspelled>>(6) == Refusal {
     ..no_mistakes,
-    bad_nets: [BadNet { name: "Gnd", problem: :one_signal("aux.shield") }],
+    bad_nets: [BadNet { name: "GDN", problem: :one_signal("aux.shield") }],
     unassigned: [6],
   }
 
   expect outcome<Power<Misspelled>>(6)
-    == `net "Gnd" has just one signal, aux.shield; no signal is assigned to pin 6`
+    == `net "GDN" has just one signal, aux.shield; no signal is assigned to pin 6`
 }
 
 test "one signal isn't enough for a net, even if it's a bus or is marked twice" {
@@ -145,8 +146,13 @@ data Unnamed { ground: [One; 2], shield: Three }
 Unnamed is Signals { ground as :net(" "), shield as :net("") }
 
 test "a net's name can't be blank, and each of a net's problems is listed" {
-  expect outcome<Unnamed>(3).split_text("; ").list()
-    == [`net " " has a blank name`, `net "" has just one signal, shield`, `net "" has a blank name`]
+  expect outcome<Unnamed>(3).split_text("; ").list() == [
+    `net " " has a blank name`,
+    "net \" \" {differs}",
+    `net "" has just one signal, shield`,
+    `net "" has a blank name`,
+    "net \"\" {differs}",
+  ]
 }
 
 data Buses<Shield> { ground: [One; 2], aux: Shield }
@@ -170,6 +176,32 @@ test "nets whose names differ only by case or spaces are refused, even on buses"
   expect outcome<Buses<SpaceAfter>>(4) == "net \"GND\" {differs}; net \"GND \" {differs}"
   expect outcome<Buses<SpaceInside>>(4) == "net \"GND\" {differs}; net \"G ND\" {differs}"
   expect pinouts.derive<Buses<Analog>>(4).net(3) == "AGND"
+}
+
+data Spellings { a: [One; 2], gnd: Three, b: [Four; 2] }
+
+Spellings is Signals {
+  a as :net("GND"), gnd as :net("g\tn\r\nd"), b as :net(" Gnd")
+}
+
+test "a net that's like several others is listed once for that, after its other mistakes" {
+  expect refusal_of<Spellings>(5).bad_nets == [
+    BadNet { name: "GND", problem: :name_is_a_label },
+    BadNet { name: "GND", problem: :name_is_like_another },
+    BadNet { name: "g\tn\r\nd", problem: :one_signal("gnd") },
+    BadNet { name: "g\tn\r\nd", problem: :name_is_like_another },
+    BadNet { name: " Gnd", problem: :name_is_like_another },
+  ]
+}
+
+data Distinct { a: [One; 2], b: [Three; 2], c: [Five; 2], d: [Seven; 2] }
+
+Distinct is Signals {
+  a as :net("É.1"), b as :net("é.1"), c as :net("É_1"), d as :net("É.1\u{a0}")
+}
+
+test "any other difference between nets' names is enough" {
+  expect pinouts.derive<Distinct>(8).net(3) == "é.1"
 }
 
 data Grounded<Other> { ground: One, other: Other }
