@@ -103,6 +103,44 @@ test "a label is formed from the whole path" {
   expect report_for<(One, [Two; 1])>(2, [(1, "0"), (2, "10")]) == ["no faults"]
 }
 
+data Shared { data: [One; 2], data0: Three }
+
+const data0_is_shared = `the label "DATA0" is shared by data[0] and data0, so their rows need paths`
+
+test "a shared label makes no short, and the report says whose it is" {
+  expect report_for<Shared>(3, [(1, "DATA0"), (2, "DATA1"), (3, "DATA0")]) == [
+    `pin 1 should carry data[0], but is wired to "DATA0"`,
+    `pin 3 should carry data0, but is wired to "DATA0"`,
+    data0_is_shared,
+  ]
+  expect report_for<Shared>(3, [(1, "data[0]"), (2, "DATA1"), (3, "data0")]) == ["no faults"]
+}
+
+test "a pin with a shared label is miswired even if it has its own path, beside any real short" {
+  rows: List<Row> = [
+    (1, "DATA0"),
+    (1, "data[0]"),
+    (2, "DATA1"),
+    (2, "data0"),
+    (3, "DATA0"),
+    (3, "data0"),
+  ]
+  expect report_for<Shared>(3, rows) == [
+    "pins 2 and 3 are shorted",
+    `pin 1 should carry data[0], but is wired to "DATA0" and "data[0]"`,
+    `pin 3 should carry data0, but is wired to "DATA0" and "data0"`,
+    data0_is_shared,
+  ]
+}
+
+test "any other unknown name on two pins is a short" {
+  expect report_for<Shared>(3, [(1, "VBAT"), (2, "DATA1"), (3, "VBAT")]) == [
+    "pins 1 and 3 are shorted",
+    `pin 1 should carry data[0], but is wired to "VBAT"`,
+    `pin 3 should carry data0, but is wired to "VBAT"`,
+  ]
+}
+
 data Split { b: [Three; 1] }
 
 // Every signal but sda has the label A_B0.
