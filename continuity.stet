@@ -304,6 +304,15 @@ pub fn PinMap.check(self, table: [Reading]) -> Report fails UnknownPin {
     }
   }
 
+  // Nor to hunt for a bridge, unless its pins all reach something that isn't a shared label.
+  claim if succeeds {
+    every pins in result.shorts {
+      any signal: Text {
+        not is_shared_label(self, signal) and are_pins_on(self, rows, signal, pins)
+      }
+    }
+  }
+
   // No other row can hide that the tester once found a pin open.
   claim if succeeds {
     every row in table {

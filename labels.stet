@@ -29,8 +29,9 @@ spec fn has_only_map_names(map: PinMap, table: [Reading]) -> Bool {
   }
 }
 
+// The name is the label of several signals, and isn't a path.
 spec fn is_shared_label(map: PinMap, name: Str) -> Bool {
-  any first in map.signals {
+  not map.signals.has(name) and any first in map.signals {
     label(first) == name.bytes
       and any second in map.signals { second != first and label(second) == name.bytes }
   }
