@@ -1,8 +1,5 @@
 # Notes
 
-## Open questions
-1. **What should a label mean if two signals share it,** as `data[0]` and `data0` do? The ticket says that a label counts as its path, but a table couldn't show that those two wires were swapped, so rule 6 wins. The description is still accepted, and that label counts as neither signal. It's a wrong signal, quoted as it was recorded, so a good harness only passes if those rows give paths.
-
 ## Rules that must always hold
 1. An accepted map gives every pin from 1 to the connector's count exactly one signal, and leaves no signal out. Marks never excuse a shared or unassigned pin.
 2. A description with no mistake in it is accepted.
@@ -17,6 +14,7 @@
 11. Labels never change what a path or a net's name means. A table that has only those, and rows with no signal, gets the report that it would if there were no labels.
 12. A report names the connector's signals by their paths.
 13. In an accepted description, a table's name never counts as a net when it could be a signal's label.
+14. A shared label never makes a short, and a table that has one never passes. A name that's a path isn't a shared label.
 
 ## Other rules
 - A short is reported between any pins, whatever their numbers, since a type doesn't say where its pins sit.

@@ -132,7 +132,7 @@ A row can give a signal's label in place of its path, with nothing to turn on. A
 A row with a label counts as one with that path, on any pin, and one table can mix labels, paths and nets' names. Reports still name signals by their paths. Spare signals and a net's signals have labels, but a net's name has none. A label is compared exactly, so `Data0` and `DATA00` are wrong signals.
 
 In two cases, a signal's rows have to give its path:
-- **Another signal has the same label,** as `data[0]` and `data0` do. A table couldn't show that their wires were swapped, so the label counts as neither. It's a wrong signal, and is quoted as it was recorded.
+- **Another signal has the same label,** as `data[0]` and `data0` do. A table couldn't show that their wires were swapped, so the label counts as neither. It makes no short, but each pin that has it is miswired, even if the pin also reaches its own signal. The report ends with a line for each such label, as in `the label "DATA0" is shared by data[0] and data0, so their rows need paths`.
 - **Its label is also another signal's path,** as `10` is for `1[0]` in a long tuple. That name still means the other signal.
 
 ## Calls
@@ -147,9 +147,10 @@ In two cases, a signal's rows have to give its path:
 
 A table has a `Reading` for each pin and signal that have continuity, in any order. A signal that's empty, or has only spaces, tabs and line breaks, means the same as `none`. Any other name is compared exactly with the paths, labels and nets' names, with no trimming. So "NC" is a name, and never means `none`. A report has:
 - `open`: the pins that have no row, or any row whose signal is `none`. So a loose contact shows in a table that joins several runs. The pin's other rows still count toward shorts and miswires. A spare pin is never open.
-- `shorts`: each group of pins that reach the same signal, unless they're all on one net.
-- `miswired`: the pins that reach other signals and none of their own, or reach an extra one that no other pin off their net does. That includes a spare pin that reaches anything.
+- `shorts`: each group of pins that reach the same signal, unless they're all on one net. A shared label makes no short.
+- `miswired`: the pins that reach other signals and none of their own, or reach an extra one that no other pin off their net does. That includes a spare pin that reaches anything, and any pin that has a shared label.
 - `broken_nets`: the pins that reach some of their net's signals but not all. Those that lack the same signals share an entry.
+- `shared_labels`: each label in the table that several signals share, with all those signals.
 
 Maps, refusals and reports can all be printed.
 
@@ -190,7 +191,7 @@ How a row is read:
 
 In the rules below, a pin "reaches" the signals that its rows count as. **For two kinds of label, that isn't what the tester measured:**
 - One that's also another signal's path is read as that path.
-- Any other that two signals share is read as a wrong signal. Its pin is always somewhere in the report, even in a good harness, and two such pins can be called shorted.
+- Any other that two signals share is read as a wrong signal, so its pin is miswired even in a good harness.
 
 The report as a whole:
 - It's empty exactly when each spare pin reaches nothing, and each other pin reaches all its own signals and no others, and was never found open. A pin was found open if it has a row with no signal.
@@ -200,9 +201,10 @@ The report as a whole:
 
 Each kind of fault:
 - A pin is open exactly when it isn't spare, and it has no row or was found open.
-- The pins that reach one signal are a short exactly when there are at least two, they aren't all on one net, and at least one of them shouldn't carry it.
-- A pin is miswired exactly when it reaches a wrong signal and none of its own, or reaches a wrong one that no other pin off its net does. Its entry has the pin's net or else its path, whether it's spare, and just the signals that it reaches.
+- The pins that reach one signal are a short exactly when there are at least two, they aren't all on one net, and at least one of them shouldn't carry it. A shared label never makes a short.
+- A pin is miswired exactly when it has a shared label, or reaches a wrong signal and none of its own, or reaches a wrong one that no other pin off its net does. Its entry has the pin's net or else its path, whether it's spare, and just the signals that it reaches.
 - A pin is listed under a broken net exactly when it reaches some of its net's signals but not all. Its entry has that net, just the signals that it lacks, and every pin that lacks the same ones.
+- A report lists just the shared labels that the table has, sorted, each with all its signals in pin order.
 
 Names and order:
 - A report names the connector's signals by their paths. A name that counts as none of them is given as it was recorded.

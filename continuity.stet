@@ -23,6 +23,8 @@ pub data Report {
   shorts: List<List<Int>>,
   miswired: List<Miswire>,
   broken_nets: List<BrokenNet> = [],
+  // These are sorted by label. Each pin that has one is in `miswired`.
+  shared_labels: List<SharedLabel> = [],
 }
 
 // A pin that's wired, but not to its own signal, or also to one that no short accounts for.
@@ -34,12 +36,19 @@ pub data Miswire { pin: Int, expected: Text, found: List<Text>, is_spare: Bool =
 // are in pin order.
 pub data BrokenNet { net: Text, pins: List<Int>, missing: List<Text> }
 
+// A label in the table that could mean any of these signals, which are in pin order.
+pub data SharedLabel { label: Text, signals: List<Text> }
+
 // The table has a pin that the connector doesn't, so it's probably of another connector. `pin` is
 // from the first such row.
 pub data UnknownPin { pin: Int }
 
 pub fn Report.is_empty(self) -> Bool {
-  @open.is_empty() and @shorts.is_empty() and @miswired.is_empty() and @broken_nets.is_empty()
+  @open.is_empty()
+    and @shorts.is_empty()
+    and @miswired.is_empty()
+    and @broken_nets.is_empty()
+    and @shared_labels.is_empty()
 }
 
 // A blank signal means the same as none.
@@ -97,9 +106,10 @@ spec fn matches(map: PinMap, table: [Reading]) -> Bool {
   }) and every row in table { signal_of(row) is not none or map.is_spare(row.pin) }
 }
 
-// The signal reaches another pin, which isn't on this one's net.
+// The signal reaches another pin, which isn't on this one's net. A shared label can't show that,
+// since it may mean a different wire on each.
 spec fn reaches_outsider(map: PinMap, table: [Reading], pin: Int, signal: Str) -> Bool {
-  any other: Int {
+  not is_shared_label(map, signal) and any other: Int {
     reaches(map, table, other, signal) and not are_joined(map, pin, other)
   }
 }
@@ -330,16 +340,16 @@ pub fn PinMap.check(self, table: [Reading]) -> Report fails UnknownPin {
     }
   }
 
-  // A label that could be either of two wires never passes.
+  // A label that could be either of two wires never passes, whatever else its pin reaches.
   claim if succeeds {
     every row in table {
-      if signal_of(row) is some(name)
-          and is_shared_label(self, name)
-          and not is_map_name(self, name) {
-        result.blames(row.pin)
+      if signal_of(row) is some(name) and is_shared_label(self, name) {
+        result.miswired.any(each => each.pin == row.pin)
       }
     }
   }
+
+  claim if succeeds { lists_shared(self, table, result.shared_labels) }
 
   // A report has no label that stands for a path, and quotes any other name as it was recorded.
   claim if succeeds {
@@ -355,7 +365,10 @@ pub fn PinMap.check(self, table: [Reading]) -> Report fails UnknownPin {
   }
 
   // A table with no labels is neither copied nor slowed down by working out the map's.
-  by_path = if table.any(row => @may_have_label(row)) { @replace_labels(table)[..] } else { table }
+  has_labels = table.any(row => @may_have_label(row))
+  owners = if has_labels { @owners_by_label() } else { OwnersByLabel() }
+  by_path = if has_labels { replace_labels(self, table, owners)[..] } else { table }
+  shared = shared_labels_in(self, table, owners)
   prove by_path == rows
   index = Index {
     table: by_path,
@@ -363,16 +376,27 @@ pub fn PinMap.check(self, table: [Reading]) -> Report fails UnknownPin {
     pins_on: pins_on_names(by_path),
   }
 
-  shorts = find_shorts(self, index)
+  proof shared_labels_in_index(self, table, index, shared)
+  shorts = find_shorts(self, index, shared)
   report = Report {
     open: find_opens(self, index),
     shorts: shorts.groups,
     miswired: find_miswires(self, index, shorts.names),
     broken_nets: find_broken_nets(self, index),
+    shared_labels: list_shared(self, table, owners, shared),
   }
 
   proof same_pins(self, table)
   prove every row in rows { 1 <= row.pin <= @pin_count() }
+  prove every row in table {
+    if signal_of(row) is some(name) and is_shared_label(self, name) {
+      shows_miswire(self, rows, row.pin)
+    }
+  } by {
+    if signal_of(row) is some(name) { shared_label_is_miswire(self, table, row, name) }
+  }
+
+  proof miswired_if_shared(self, table, shared, report.miswired)
   proof blames_faults(self, rows, report)
   proof matches_if_faultless(self, rows)
   prove every pin: Int {
@@ -389,16 +413,6 @@ pub fn PinMap.check(self, table: [Reading]) -> Report fails UnknownPin {
     }
   } by {
     mismatches_are_faults(self, rows, pin)
-  }
-
-  prove every row in table {
-    if signal_of(row) is some(name)
-        and is_shared_label(self, name)
-        and not is_map_name(self, name) {
-      report.blames(row.pin)
-    }
-  } by {
-    if signal_of(row) is some(name) { shared_label_is_wrong(self, table, row, name) }
   }
 
   prove every miswire in report.miswired {

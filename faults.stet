@@ -15,6 +15,7 @@ type Index { table: [Reading], names_on: NamesOnPin, pins_on: PinsOnName }
     if signal_of(row) is some(name) { @pins_on.has(name) }
   }
 
+  claim every _, pins in @pins_on { not pins.is_empty() }
   claim every name, pins in @pins_on {
     every pin: Int { pins.has(pin) == has_row(@table, pin, name) }
   }
@@ -46,6 +47,7 @@ fn pins_on_names(table: [Reading]) -> PinsOnName {
     if signal_of(row) is some(name) { result.has(name) }
   }
 
+  claim every _, pins in result { not pins.is_empty() }
   claim every name, pins in result {
     every pin: Int { pins.has(pin) == has_row(table, pin, name) }
   }
@@ -139,8 +141,12 @@ spec fn is_shorted(map: PinMap, table: [Reading], name: Str) -> Bool {
   }
 }
 
-fn find_shorts(map: PinMap, index: Index) -> Shorts {
+fn find_shorts(map: PinMap, index: Index, shared_labels: Set<Text>) -> Shorts {
   spec table = index.table
+
+  proved require every name, _ in index.pins_on {
+    shared_labels.has(name) == is_shared_label(map, name)
+  }
 
   claim every signal: Text {
     if shows_short(map, table, signal) {
@@ -174,6 +180,8 @@ fn find_shorts(map: PinMap, index: Index) -> Shorts {
       }
     }
 
+    // Two pins with a shared label may each have their own wire.
+    if shared_labels.has(name) { continue }
     short = short_under(map, index, name, pins) else continue
     shorted.extend(short.signals)
     groups.push(take short.pins)
@@ -224,6 +232,7 @@ data Short { signals: List<Text>, pins: List<Int> }
 
 fn short_under(map: PinMap, index: Index, name: Str, pins: Set<Int>) -> Short? {
   proved require index.pins_on.get(name) is some(its_pins) and identical(its_pins, pins)
+  proved require not is_shared_label(map, name)
 
   claim if result is some(short) {
     not short.signals.is_empty() and rises(short.pins) and every signal in short.signals {

@@ -15,28 +15,44 @@ proof fn same_pins(map: PinMap, table: [Reading]) {
   prove rows.size == table.size
 }
 
-proof fn shared_label_is_wrong(map: PinMap, table: [Reading], row: Reading, name: Str) {
+proof fn shared_label_is_miswire(map: PinMap, table: [Reading], row: Reading, name: Str) {
   require table.has(row), signal_of(row) == name
-  require is_shared_label(map, name), not is_map_name(map, name)
+  require is_shared_label(map, name)
 
-  claim reaches(map, rows_by_path(map, table), row.pin, name) and not is_own(map, row.pin, name)
+  claim shows_miswire(map, rows_by_path(map, table), row.pin)
 
   prove row_by_path(map, row) == row
+  prove reaches(map, rows_by_path(map, table), row.pin, name) and not is_own(map, row.pin, name)
+}
+
+proof fn miswired_if_shared(map: PinMap, table: [Reading], shared: Set<Text>, miswired: [Miswire]) {
+  require every name: Text { shared.has(name) == has_shared_label(map, table, name) }
+  require every pin: Int {
+    miswired.any(each => each.pin == pin) == shows_miswire(map, rows_by_path(map, table), pin)
+  }
+
+  claim shared.is_empty() or not miswired.is_empty()
+
+  if shared.is_empty() { return }
+  name = shared.key_at(0)
+  prove has_shared_label(map, table, name)
+  if table.first_where(row => signal_of(row) == name) is some(row) {
+    shared_label_is_miswire(map, table, row, name)
+    prove miswired.any(each => each.pin == row.pin)
+  }
+}
+
+proof fn shared_labels_in_index(map: PinMap, table: [Reading], index: Index, shared: Set<Text>) {
+  require index.table == rows_by_path(map, table)
+  require every name: Text { shared.has(name) == has_shared_label(map, table, name) }
+
+  claim every name, _ in index.pins_on { shared.has(name) == is_shared_label(map, name) }
+
+  prove every name, pins in index.pins_on { has_row(index.table, pins.key_at(0), name) }
 }
 
 proof fn other_name_is_as_recorded(map: PinMap, table: [Reading], pin: Int, name: Str) {
   require reaches(map, rows_by_path(map, table), pin, name), not map.signals.has(name)
 
   claim is_unknown_on(map, table, pin, name)
-}
-
-proof fn same_row(map: PinMap, paths: PathsByLabel, row: Reading) {
-  require lists_labels(map, paths)
-
-  claim row.with_path(paths) == row_by_path(map, row)
-
-  name = signal_of(row) else return
-  if paths.get(name.bytes) is some(some(path)) {
-    prove gives(paths, name, path) and stands_for(map, name, path)
-  }
 }

@@ -12,14 +12,17 @@ spec fn label_byte(byte: u8) -> u8 {
   if byte == '.' { '_' } else if 'a' <= byte <= 'z' { byte - 'a' + 'A' } else { byte }
 }
 
-// The name is the label of this signal and no other, and isn't a path.
-spec fn stands_for(map: PinMap, name: Str, path: Str) -> Bool {
-  is_only_owner(map.signals, name.bytes, path) and not map.signals.has(name)
+// The signals that have this label, in pin order. A path keeps its meaning, so it's no one's label.
+spec fn owners_of(map: PinMap, name: Str) -> [Text] {
+  opaque
+
+  claim every path in result { map.signals.has(path) }
+  claim if is_map_name(map, name) { result.is_empty() }
+
+  if map.signals.has(name) { [] } else { map.signals.filter(path => label(path) == name.bytes) }
 }
 
-spec fn is_only_owner(signals: [Text], name: [u8], path: Str) -> Bool {
-  signals.has(path) and every other in signals { (label(other) == name) == (other == path) }
-}
+spec fn is_shared_label(map: PinMap, name: Str) -> Bool { owners_of(map, name).size > 1 }
 
 spec fn is_map_name(map: PinMap, name: Str) -> Bool { map.signals.has(name) or map.nets.has(name) }
 
@@ -29,22 +32,13 @@ spec fn has_only_map_names(map: PinMap, table: [Reading]) -> Bool {
   }
 }
 
-// The name is the label of several signals, and isn't a path.
-spec fn is_shared_label(map: PinMap, name: Str) -> Bool {
-  not map.signals.has(name) and any first in map.signals {
-    label(first) == name.bytes
-      and any second in map.signals { second != first and label(second) == name.bytes }
-  }
-}
-
 // The pin has a row with just this name, which stands for no path.
 spec fn is_unknown_on(map: PinMap, table: [Reading], pin: Int, name: Str) -> Bool {
-  has_row(table, pin, name) and not map.signals.any(path => stands_for(map, name, path))
+  has_row(table, pin, name) and owners_of(map, name).size != 1
 }
 
 spec fn row_by_path(map: PinMap, row: Reading) -> Reading {
-  if signal_of(row) is some(name)
-      and map.signals.first_where(path => stands_for(map, name, path)) is some(path) {
+  if signal_of(row) is some(name) and owners_of(map, name) is [path] {
     Reading { pin: row.pin, signal: path }
   } else {
     row
@@ -73,73 +67,101 @@ fn label_of(path: Str) -> List<u8> {
 
 // Returns whether the row's name is spelled like a label, and isn't a net's.
 fn PinMap.may_have_label(self, row: Reading) -> Bool {
-  claim result or row_by_path(self, row) == row
+  claim if signal_of(row) is some(name) { result or owners_of(self, name).is_empty() }
 
   row.reached() is some(name)
     and not name.bytes.any(byte => byte is 'a'..='z' | '.' | '[' | ']')
     and not @nets.has(name)
 }
 
-// A label that stands for no path has none, or has no entry.
-type PathsByLabel = Map<List<u8>, Text?>
+// The paths of the signals that have each label, in pin order.
+type OwnersByLabel = Map<List<u8>, List<Text>>
 
-spec fn lists_labels(map: PinMap, paths: PathsByLabel) -> Bool {
-  every name: Text {
-    every path: Text { gives(paths, name, path) == stands_for(map, name, path) }
+// Says that `owners` is right about every name that the table has.
+spec fn lists_owners(map: PinMap, table: [Reading], owners: OwnersByLabel) -> Bool {
+  every row in table {
+    if signal_of(row) is some(name) { (owners.get(name.bytes) else []) == owners_of(map, name) }
   }
 }
 
-spec fn gives(paths: PathsByLabel, name: Str, path: Str) -> Bool {
-  paths.get(name.bytes) is some(some(owner)) and owner == path
-}
+fn PinMap.owners_by_label(self) -> OwnersByLabel {
+  claim every name: Text { (result.get(name.bytes) else []) == owners_of(self, name) }
 
-fn PinMap.paths_by_label(self) -> PathsByLabel {
-  claim lists_labels(self, result)
-
-  var paths = PathsByLabel()
-  for at, path in @signals {
-    invariant every done in @signals[..at] { paths.has(label(done)) }
-    invariant every name, _ in paths {
-      any done in @signals[..at] { label(done) == name }
-    }
-
-    invariant every name, owner in paths {
-      every done: Text { (owner == done) == is_only_owner(@signals[..at], name, done) }
-    }
-
-    // If a shared label stood for either signal, swapping their wires wouldn't show in a table.
-    edit owner = paths.get_or_insert(label_of(path), path)
-    if owner != path { owner = none }
-  }
+  var owners = @signals.group_by(label_of)
 
   // A path keeps its meaning, even if it's also a label.
-  spec all = paths
+  spec all = owners
   for at, path in @signals {
     invariant every name: Text {
-      paths.get(name.bytes) == if @signals[..at].has(name) { none } else { all.get(name.bytes) }
+      owners.get(name.bytes) == if @signals[..at].has(name) { none } else { all.get(name.bytes) }
     }
 
-    _ = paths.swap_remove(path.bytes)
+    _ = owners.swap_remove(path.bytes)
   }
 
-  paths
+  owners
 }
 
-fn PinMap.replace_labels(self, table: [Reading]) -> List<Reading> {
-  claim result == rows_by_path(self, table)
-
-  paths = @paths_by_label()
-  prove every row in table { row.with_path(paths) == row_by_path(self, row) } by {
-    same_row(self, paths, row)
-  }
-
-  table.map(row => row.with_path(paths))
-}
-
-fn Reading.with_path(self, paths: PathsByLabel) -> Reading {
-  if @reached() is some(name) and paths.get(name.bytes) is some(some(path)) {
+// If a shared label stood for either signal, swapping their wires wouldn't show in a table.
+fn Reading.with_path(self, owners: OwnersByLabel) -> Reading {
+  if @reached() is some(name) and owners.get(name.bytes) is some([path]) {
     Reading { pin: @pin, signal: path }
   } else {
     self
   }
+}
+
+fn replace_labels(map: PinMap, table: [Reading], owners: OwnersByLabel) -> List<Reading> {
+  proved require lists_owners(map, table, owners)
+
+  claim result == rows_by_path(map, table)
+
+  prove every row in table { row.with_path(owners) == row_by_path(map, row) }
+  table.map(row => row.with_path(owners))
+}
+
+spec fn has_shared_label(map: PinMap, table: [Reading], name: Str) -> Bool {
+  is_shared_label(map, name) and any row in table { signal_of(row) == name }
+}
+
+fn shared_labels_in(map: PinMap, table: [Reading], owners: OwnersByLabel) -> Set<Text> {
+  proved require lists_owners(map, table, owners)
+
+  claim every name: Text { result.has(name) == has_shared_label(map, table, name) }
+
+  var labels = Set<Text>()
+  for at, row in table {
+    invariant every name: Text { labels.has(name) == has_shared_label(map, table[..at], name) }
+
+    if row.reached() is some(name) and owners.get(name.bytes) is some([_, _, ..]) {
+      labels.add(name)
+    }
+  }
+
+  labels
+}
+
+// Says that the list has just the table's shared labels, sorted, each with all its signals.
+spec fn lists_shared(map: PinMap, table: [Reading], shared: [SharedLabel]) -> Bool {
+  opaque
+  (every name: Text {
+    shared.any(each => each.label == name) == has_shared_label(map, table, name)
+  })
+    and (every each in shared { each.signals == owners_of(map, each.label) })
+    and rises(shared.map(each => each.label))
+}
+
+fn list_shared(
+  map: PinMap,
+  table: [Reading],
+  owners: OwnersByLabel,
+  labels: Set<Text>,
+) -> List<SharedLabel> {
+  proved require lists_owners(map, table, owners)
+  proved require every name: Text { labels.has(name) == has_shared_label(map, table, name) }
+
+  claim lists_shared(map, table, result)
+  claim result.is_empty() == labels.is_empty()
+
+  in_order(labels).map(name => SharedLabel { label: name, signals: owners[name.bytes] })
 }

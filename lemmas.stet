@@ -44,7 +44,7 @@ spec fn are_pins_of(map: PinMap, table: [Reading], signal: Str, pins: Set<Int>) 
 }
 
 proof fn short_in_table(map: PinMap, table: [Reading], name: Str, signal: Str, pins: Set<Int>) {
-  require counts_as(map, name, signal)
+  require counts_as(map, name, signal), not is_shared_label(map, signal)
   require are_pins_of(map, table, signal, pins)
 
   claim is_short(map, name, pins) == shows_short(map, table, signal)
@@ -300,6 +300,7 @@ proof fn blames_faults(map: PinMap, table: [Reading], report: Report) {
   }
 
   require every each in report.broken_nets { not each.pins.is_empty() }
+  require report.shared_labels.is_empty() or not report.miswired.is_empty()
 
   claim every pin: Int { report.blames(pin) == is_at_fault(map, table, pin) }
   claim report.is_empty() == every pin: Int { not is_at_fault(map, table, pin) }

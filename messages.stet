@@ -90,7 +90,8 @@ pub Report is Shown {
     opens = @open.map(pin => "pin {pin} is open")
     shorts = @shorts.map(pins => "{listed_pins(pins)} are shorted")
     miswires = @miswired.map(miswire => miswire.message())
-    (opens + shorts + miswires + @broken_nets.map(net => net.message())).join("\n")
+    breaks = @broken_nets.map(net => net.message())
+    (opens + shorts + miswires + breaks + @shared_labels.map(each => each.message())).join("\n")
   }
 }
 
@@ -104,6 +105,10 @@ fn Miswire.message(self) -> Text {
 fn BrokenNet.message(self) -> Text {
   verb = if @pins.size == 1 { "doesn't" } else { "don't" }
   "net {@net} is broken: {listed_pins(@pins)} {verb} reach {listed(@missing)}"
+}
+
+fn SharedLabel.message(self) -> Text {
+  "the label {json.quote(@label)} is shared by {listed(@signals)}, so their rows need paths"
 }
 
 pub UnknownPin is Shown {

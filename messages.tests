@@ -116,6 +116,7 @@ test "a report's text leaves out no pin or signal" (
   shorts: List<List<u16>>,
   miswired: List<(u16, u16, List<u16>)>,
   broken_nets: List<(u16, List<u16>, List<u16>)>,
+  shared_labels: List<(u16, List<u16>)>,
 ) {
   report = Report {
     open: as_ints(open),
@@ -126,6 +127,9 @@ test "a report's text leaves out no pin or signal" (
     broken_nets: broken_nets.map(((net, pins, missing)) => {
       BrokenNet { net: "n{net}", pins: as_ints(pins), missing: paths_for(missing) }
     }),
+    shared_labels: shared_labels.map(((label, signals)) => {
+      SharedLabel { label: "L{label}", signals: paths_for(signals) }
+    }),
   }
 
   var named = as_ints(open)
@@ -134,6 +138,8 @@ test "a report's text leaves out no pin or signal" (
   for (net, pins, missing) in broken_nets {
     named += as_ints([net]) + as_ints(pins) + as_ints(missing)
   }
+
+  for (label, signals) in shared_labels { named += as_ints([label]) + as_ints(signals) }
 
   expect numbers_in("{report}") == named
 }

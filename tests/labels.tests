@@ -1,6 +1,6 @@
 // What a report says of a table that gives labels in place of paths.
 
-import pinouts { BadNet, Miswire, Reading, Signals }
+import pinouts { BadNet, Miswire, Reading, SharedLabel, Signals }
 import ./helpers { outcome, refusal_of }
 
 type One = Int where it == 1
@@ -147,11 +147,12 @@ data Split { b: [Three; 1] }
 data Alike { a_b0: One, a_b: [Two; 1], a: Split, sda: Four }
 
 test "a label that signals share counts as none of them, so a swap can't pass" {
+  shared = `the label "A_B0" is shared by a_b0, a_b[0] and a.b[0], so their rows need paths`
   expect report_for<Alike>(4, [(1, "A_B0"), (2, "A_B0"), (3, "A_B0"), (4, "SDA")]) == [
-    "pins 1, 2 and 3 are shorted",
     `pin 1 should carry a_b0, but is wired to "A_B0"`,
     `pin 2 should carry a_b[0], but is wired to "A_B0"`,
     `pin 3 should carry a.b[0], but is wired to "A_B0"`,
+    shared,
   ]
 
   paths = ["a_b0", "a_b[0]", "a.b[0]"]
@@ -161,7 +162,7 @@ test "a label that signals share counts as none of them, so a swap can't pass" {
   at = each(0..3)
   rows[at].1 = "A_B0"
   expect report_for<Alike>(4, rows)
-    == ["pin {at + 1} should carry {paths[at]}, but is wired to \"A_B0\""]
+    == ["pin {at + 1} should carry {paths[at]}, but is wired to \"A_B0\"", shared]
 }
 
 data Joined { g: [One; 1], g0: Two }
@@ -172,6 +173,36 @@ test "a label that a net's signals share can't hide a missing join" {
   expect report_for<Joined>(2, [(1, "G0"), (2, "G0")]) == [
     `pin 1 should carry GND, but is wired to "G0"`,
     `pin 2 should carry GND, but is wired to "G0"`,
+    `the label "G0" is shared by g[0] and g0, so their rows need paths`,
+  ]
+}
+
+// Neither the fields nor the labels are in pin order.
+data Crossed { a: [Four; 1], a0: Three, z0: Two, z: [One; 1], m: [Five; 1], m0: Int where it == 6 }
+
+Crossed is Signals { a as :net("GND"), a0 as :net("GND"), z0 as :spare }
+
+test "the table's shared labels come last, once each and sorted, with their signals in pin order" {
+  rows: List<Row> = [
+    (1, "Z0"),
+    (2, "Z0"),
+    (3, "GND"),
+    (4, "a[0]"),
+    (5, "m[0]"),
+    (6, "m0"),
+    (6, "A0"),
+  ]
+  expect report_for<Crossed>(6, rows) == [
+    `pin 1 should carry z[0], but is wired to "Z0"`,
+    `pin 2 is spare, but is wired to "Z0"`,
+    `pin 6 should carry m0, but is wired to "A0" and "m0"`,
+    "net GND is broken: pin 4 doesn't reach a0",
+    `the label "A0" is shared by a0 and a[0], so their rows need paths`,
+    `the label "Z0" is shared by z[0] and z0, so their rows need paths`,
+  ]
+  expect pinouts.derive<Crossed>(6).check(readings(rows)).shared_labels == [
+    SharedLabel { label: "A0", signals: ["a0", "a[0]"] },
+    SharedLabel { label: "Z0", signals: ["z[0]", "z0"] },
   ]
 }
 
@@ -232,6 +263,7 @@ test "a path means its own signal, even if it's also another's label" {
   expect report_for<Wide>(2, [(1, "1[0]"), (2, "10")]) == ["no faults"]
   expect report_for<Wide>(2, [(1, "10")])
     == ["pin 2 is open", `pin 1 should carry 1[0], but is wired to "10"`]
+  expect report_for<Wide>(2, [(1, "1[0]"), (1, "10"), (2, "10")]) == ["pins 1 and 2 are shorted"]
 }
 
 // Some labels of these buses are shared, such as D10 by d[10] and d1[0], and the rest aren't.
@@ -246,7 +278,9 @@ test "on a large connector, just the shared labels are wrong, and no swap passes
   expect shared.size == 40
 
   var table = pins.map(pin => Reading { pin, signal: labels[pin - 1] })
-  expect map.check(table).miswired.map(each => each.pin) == shared
+  report = map.check(table)
+  expect report.miswired.map(each => each.pin) == shared
+  expect report.shorts == [] and report.shared_labels.size == 20
 
   for pin in shared { table[pin - 1].signal = map.signal(pin) }
   expect map.check(table).is_empty()

@@ -1,10 +1,13 @@
 // Compares reports with a slow model, which writes out a row for each signal that a net's name or a
 // label stands for, and then searches those rows for each question.
 
-import pinouts { BrokenNet, Connector, Miswire, Reading, Report, Signals }
+import pinouts { BrokenNet, Connector, Miswire, Reading, Report, SharedLabel, Signals }
 import random
 
-// The nets' pins alternate, and neither the fields nor their names are in pin order.
+data Aux { v: Int where it == 10 }
+
+// The nets' pins alternate, and neither the fields nor their names are in pin order. Pins 10
+// and 11 share a label.
 data Mixed {
   g_a: Int where it == 6,
   g_b: Int where it == 1,
@@ -15,19 +18,27 @@ data Mixed {
   scl: Int where it == 8,
   nc_a: Int where it == 7,
   nc_b: Int where it == 9,
+  aux_v: Int where it == 11,
+  aux: Aux,
 }
 
 Mixed is Signals, Connector {
-  pin_count = 9
+  pin_count = 11
   g_a as :net("GND"), g_b as :net("GND"), g_c as :net("GND")
   v_a as :net("VCC"), v_b as :net("VCC")
   nc_a as :spare, nc_b as :spare
 }
 
-const pins: List<Int> = [1, 2, 3, 4, 5, 6, 7, 8, 9]
-const paths: List<Text> = ["g_b", "v_b", "g_c", "sda", "v_a", "g_a", "nc_a", "scl", "nc_b"]
+const pins: List<Int> = [1, 2, 3, 4, 5, 6, 7, 8, 9, 10, 11]
+
+const paths: List<Text> = [
+  "g_b", "v_b", "g_c", "sda", "v_a", "g_a", "nc_a", "scl", "nc_b", "aux.v", "aux_v",
+]
+
+// These are the labels that just one signal has.
 const labels: List<Text> = ["G_B", "V_B", "G_C", "SDA", "V_A", "G_A", "NC_A", "SCL", "NC_B"]
-const names: List<Text> = paths + ["GND", "VCC", "chassis", "CHASSIS"]
+const shared = SharedLabel { label: "AUX_V", signals: ["aux.v", "aux_v"] }
+const names: List<Text> = paths + ["GND", "VCC", "chassis", "CHASSIS", shared.label]
 
 fn is_spare(pin: Int) -> Bool { pin is 7 | 9 }
 
@@ -58,7 +69,8 @@ fn plain_report(table: [Reading]) -> Report {
   }
 
   var report = Report { open: [], shorts: [], miswired: [] }
-  for signal in names {
+  if table.any(row => row.signal == shared.label) { report.shared_labels.push(shared) }
+  for signal in names.filter(name => name != shared.label) {
     group = pins.filter(pin => rows.has((pin, signal)))
     if group.size > 1 and not group.all(pin => share_a_net(pin, group[0])) {
       report.shorts.push_unique(group)
@@ -76,7 +88,10 @@ fn plain_report(table: [Reading]) -> Report {
     has_own = own.any(signal => found.has(signal))
     outsiders = pins.filter(other => other != pin and not share_a_net(pin, other))
     wrong = found.filter(signal => not own.has(signal))
-    if wrong.any(signal => not has_own or not outsiders.any(other => rows.has((other, signal)))) {
+    if found.has(shared.label)
+        or wrong.any(
+          signal => not has_own or not outsiders.any(other => rows.has((other, signal)))
+        ) {
       expected = net_on(pin) else paths[pin - 1]
       report.miswired.push(Miswire { pin, expected, found, is_spare: is_spare(pin) })
     }
@@ -111,7 +126,9 @@ fn good_table(edit rng: random.Rng) -> List<Reading> {
 fn with_labels(table: [Reading], chance: F64, edit rng: random.Rng) -> List<Reading> {
   var rows = copy table
   for edit row in rows {
-    if row.signal is some(name) and paths.find(name) is some(at) and rng.chance(chance) {
+    if row.signal is some(name)
+        and paths[..labels.size].find(name) is some(at)
+        and rng.chance(chance) {
       row.signal = labels[at]
     }
   }
