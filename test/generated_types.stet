@@ -12,6 +12,10 @@ const connector_count = 180
 const max_depth = 5
 const integers: List<Text> = ["Int", "Size", "i8", "i16", "i32", "i128", "u8", "u16", "u32", "u64"]
 
+const huge_numbers: List<Text> = [
+  "0xffff_ffff_ffff_ffff", "9223372036854775808", "0o1777777777777777777777",
+]
+
 // The names repeat at every level, and some start with others, so a mix-up would show.
 const names: List<Text> = ["a", "ab", "data", "data2"]
 
@@ -56,18 +60,32 @@ fn Writer.range_rule(edit self, name: Str, low: Int, high: Int) -> Text {
   }
 }
 
+// The same for a number of this type, perhaps with looser bounds too, which may not fit in an Int.
+fn Writer.integer_rule(edit self, integer: Str, name: Str, low: Int, high: Int) -> Text {
+  var bounds = [@range_rule(name, low, high)].list()
+  if @rng.chance(0.2) { bounds.push(@range_rule(name, low, high + 2)) }
+  if integer is "u64" | "i128" and @rng.chance(0.5) {
+    huge = huge_numbers[@rng.below(huge_numbers.size)]
+    bounds.push(if @rng.chance(0.5) { "{name} <= {huge}" } else { "{huge} > {name}" })
+    if integer == "i128" and @rng.chance(0.5) { bounds.push("{name} > -{huge}") }
+  }
+
+  @rng.shuffle(edit bounds)
+  bounds.join(" and ")
+}
+
 fn Writer.integer(edit self) -> Text { integers[@rng.below(integers.size)] }
 
 // Declares an integer type that allows the numbers from `low` to `high`.
 fn Writer.ranged(edit self, low: Int, high: Int) -> Text {
   integer = @integer()
-  rule = @range_rule("it", low, high)
+  rule = @integer_rule(integer, "it", low, high)
   match @rng.below(3) {
     0 => @declare("type", "= {integer} where {rule}")
     // Stet doesn't allow a rule on a distinct Size.
     1 if integer != "Size" => @declare("type", "= distinct {integer} where {rule}")
     else => {
-      wider_rule = @range_rule("it", low, high + 2)
+      wider_rule = @integer_rule(integer, "it", low, high + 2)
       wider = @declare("type", "= {integer} where {wider_rule}")
       @declare("type", "= {wider} where it <= {high}")
     }
@@ -215,11 +233,12 @@ fn Writer.record(edit self, prefix: Str, depth: Int) -> Text {
     }
 
     pin = @assign("{prefix}{name}")
+    integer = @integer()
     match @rng.below(3) {
-      0 => fields.push("{name}: {@integer()} where {@range_rule("it", pin, pin)}")
+      0 => fields.push("{name}: {integer} where {@integer_rule(integer, "it", pin, pin)}")
       1 => {
-        fields.push("{name}: {@integer()}")
-        rules.push(@range_rule(name, pin, pin))
+        fields.push("{name}: {integer}")
+        rules.push(@integer_rule(integer, name, pin, pin))
       }
       else => {
         fields.push("{name}: {@ranged(pin, pin + 2)}")
