@@ -2,7 +2,7 @@
 
 ## Rules that must always hold
 1. An accepted map gives every pin from 1 to the connector's count exactly one signal, and leaves no signal out. Marks never excuse a shared or unassigned pin.
-2. A description with no mistake in it is accepted.
+2. A description with no mistake in it is accepted, if its rules are written as README.md allows.
 3. A refusal names every field on each shared pin, and lists every unassigned pin.
 4. A bus of n items takes n consecutive pins, in item order.
 5. A report is empty exactly when each spare pin reaches nothing, and each other pin reaches all its own signals and no others, and was never found open. Every signal of a pin's net is its own.

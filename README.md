@@ -47,7 +47,7 @@ demo/main.stet is a longer example.
 | `data: [DataPin; 2]` | One for each item, in order. The items' rule gives either exactly those pins, or just the first, as in `it == 3` | `data[0]`, `data[1]` |
 | `serial: Serial`, a record or a tuple | Its own fields' pins, numbered on the whole connector | `serial.transmit`, or `serial.0` |
 
-A rule can be on the field, on a named type, or on the record that has the field. It has to use `==`, `<`, `<=`, `>` or `>=`, with numbers or with constants that call no function. So `it == 1 or it == 2`, `it != 2` and `it is 3..=6` aren't ranges, and nor is `it == n` for a type's parameter `n`. A field is refused if its ranges would leave its pins a guess, and so is a pin outside 1 to `pin_count`. A bare integer type isn't a connector, and is refused too.
+A rule can be on the field, on a named type, or on the record that has the field. It has to use `==`, `<`, `<=`, `>` or `>=`, with numbers or with [simple constants](#constants-in-a-rule). So `it == 1 or it == 2`, `it != 2` and `it is 3..=6` aren't ranges, and nor is `it == n` for a type's parameter `n`. A field is refused if its ranges would leave its pins a guess, and so is a pin outside 1 to `pin_count`. A bare integer type isn't a connector, and is refused too.
 
 **Every rule has to be a range, at any depth.** Any other is refused, even a harmless one such as `where a < b`, since the package can't tell whether the map would contradict it. The refusal has the rule, with the path of the field or inner record that it's on, or the name of the connector's type. Fields still take the pins that their ranges give. A range on a bus's size, such as `data.size == 4`, is refused in the same way if the bus doesn't meet it. Write rules with `where`, since the package can't usually see a type's `claim`.
 
@@ -69,6 +69,24 @@ Sensor is pinouts.Signals {
 ```
 
 A skipped field's own rules don't count, and nor does a range that its record puts on it, such as `part_number.size <= 10`.
+
+### Constants in a rule
+
+Stet only tells the package a constant's number if it's made from numbers, Bools and other such constants, with `if`, `min`, `max`, conversions, an array's size and operators that don't wrap. So to choose a pin by a board's revision, make the revision a number:
+
+```stet
+const revision = 1
+const power_pin = if revision == 1 { 1 } else { 2 }
+
+data Plug { power: Int where it == power_pin }
+```
+
+A rule with any other constant is refused as not being a range. That rules out a constant that:
+- Is read from an array, a tuple, a record or a table, as `pins[0]` and `pins.power` are.
+- Uses a `match`, or is chosen by a variant or a text, as in `if revision == :a` or `if revision == "A"`.
+- Calls any other function, or uses `~` or an operator such as `+%`.
+
+If a rule has two bounds on one side, and one doesn't fit in an Int, the package reads the rule's text. So write it with just numbers, comparisons and `and`, with spaces between them and no parentheses, as in `it == 1 and it <= 0xffff_ffff_ffff_ffff`. To use a constant there, make it two rules on a named type, as in `type PowerPin = u64 where it == power_pin, it <= limit`.
 
 ## Spare pins and nets
 
@@ -163,7 +181,7 @@ These rules are about the data in maps, refusals and reports. Their printed text
 The package first walks your type, to collect its fields, rules and marks. **That walk is only tested,** so these rules are proved for whatever it collected.
 
 Rules and fields:
-- A rule is refused exactly when it isn't a range, or is a range on a bus's size that the bus doesn't meet. It's quoted as it was written. The ranges beside a bad rule still count.
+- A rule is refused exactly when the walk found no range in it, or is a range on a bus's size that the bus doesn't meet. It's quoted as it was written. The ranges beside a bad rule still count.
 - Each signal or bus either gets its pins, or is refused as a bad field.
 - No pin is guessed. A signal's ranges have to allow just its pin, and a bus's have to allow just its pins, or just its first.
 - A field whose ranges do that is never a bad field, so long as the lowest number that they allow is from 0 to 2^56.
@@ -214,7 +232,7 @@ No index, lookup or sum in the package's own code can go out of range.
 
 ## What's only tested
 
-- Walking a type: visiting every field in order, collecting its rules, reading an array's size, giving each signal a path of its own, and passing marks down. Besides fixed types, test/generated_types.stet writes 180 connectors, with nested records, tuples, buses and marks. It compares each one's map with the map that it was written from, or its refusal with the bad rules and marks that were put in it.
+- Walking a type: visiting every field in order, collecting its rules, reading a range from a rule's text, reading an array's size, giving each signal a path of its own, and passing marks down. Besides fixed types, test/generated_types.stet writes 180 connectors, with nested records, tuples, buses and marks. It compares each one's map with the map that it was written from, or its refusal with the bad rules and marks that were put in it.
 - That a type is a compile error if it contains itself, or has a field that can't be a signal.
 - Which `problem` a bad field is given, and that a net is refused for having a bad field's path or label as its name.
 - The order of a refusal's conflicts and bad nets, and of a conflict's marks.

@@ -2,7 +2,17 @@
 
 pub module
 
-part pin_map, marks, walk, continuity, labels, faults, lemmas, mark_lemmas, label_lemmas, messages
+part pin_map
+part marks
+part walk
+part bounds
+part continuity
+part labels
+part faults
+part lemmas
+part mark_lemmas
+part label_lemmas
+part messages
 
 import json
 import type_parts { Array, End, Range, Refused, Rule }

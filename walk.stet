@@ -32,7 +32,8 @@ every wrapper of Signals is Signals {
 
   fn find_fields(at: Position, edit found: Findings) {
     end_check
-    rules = found.read_rules(at.name_or(Self.facts.name), Self.facts.rules)
+    written = with_written_ranges(Self.facts.rules, [Subject { word: "it", part: "" }])
+    rules = found.read_rules(at.name_or(Self.facts.name), written)
     inner = Position { ..at, rules: at.rules + rules }
     for part<F> in Self { F.find_fields(inner, edit found) }
   }
@@ -44,7 +45,10 @@ every record of Signals is Signals {
   fn find_fields(at: Position, edit found: Findings) {
     end_check
     is_refused = found.refuse_if_item(at)
-    rules = found.read_rules(at.name_or(Self.facts.name), Self.facts.rules)
+    var subjects = Self.facts.skipped.map(name => Subject { word: name, part: name })
+    for part in Self { subjects.push(Subject { word: part.name, part: part.name }) }
+    written = with_written_ranges(Self.facts.rules, subjects)
+    rules = found.read_rules(at.name_or(Self.facts.name), written)
     for part<F> in Self {
       name = if Self.facts.is_tuple { "{part.index}" } else { part.name }
       inner = Position {
