@@ -149,3 +149,47 @@ test "a long list of unassigned pins isn't cut short" {
   refusal = Refusal { bad_fields: [], shared: [], out_of_range: [], unassigned }
   expect numbers_in("{refusal}") == unassigned
 }
+
+// Returns how the name is quoted by each message that quotes one.
+fn quotings_of(name: Str) -> List<Text> {
+  report = Report {
+    open: [],
+    shorts: [],
+    miswired: [Miswire { pin: 1, expected: "a", found: [name] }],
+    shared_labels: [SharedLabel { label: name, signals: ["a", "b"] }],
+  }
+
+  refusal = Refusal {
+    bad_fields: [],
+    conflicts: [MarkConflict { signal: "a", marks: [:spare, :net(name)] }],
+    bad_nets: [BadNet { name, problem: :name_is_like_another }],
+    shared: [],
+    out_of_range: [],
+    unassigned: [],
+  }
+
+  ("{report}".lines().map(line => Text(line)) + refusal.messages()).map(line => {
+    first = line.find('"') else panic("nothing is quoted")
+    last = line.find_last('"') else panic("nothing is quoted")
+    Text(line[first..last + 1])
+  })
+}
+
+// If the name can be read back from characters that are all visible, no other name looks the same.
+fn is_legible(name: Str) -> Bool {
+  quotings_of(name)
+    .all(shown => shown.bytes.all(byte => byte is ' '..='~') and json.unquote(shown) == name)
+}
+
+test "two different names never look the same when quoted" (name: Text) { expect is_legible(name) }
+
+test "every character is legible when quoted" {
+  for block in 0..0x1100 {
+    var name = ""
+    for code in block * 0x100..(block + 1) * 0x100 {
+      if Char.of(u32(code)) is some(char) { name.push_char(char) }
+    }
+
+    expect is_legible(name)
+  }
+}
