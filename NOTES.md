@@ -15,6 +15,7 @@
 12. A report names the connector's signals by their paths.
 13. In an accepted description, a table's name never counts as a net when it could be a signal's label.
 14. A shared label never makes a short, and a table that has one never passes. A name that's a path isn't a shared label.
+15. Two different names never look the same when quoted.
 
 ## Other rules
 - A short is reported between any pins, whatever their numbers, since a type doesn't say where its pins sit.

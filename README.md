@@ -170,7 +170,7 @@ A table has a `Reading` for each pin and signal that have continuity, in any ord
 - `broken_nets`: the pins that reach some of their net's signals but not all. Those that lack the same signals share an entry.
 - `shared_labels`: each label in the table that several signals share, with all those signals.
 
-Maps, refusals and reports can all be printed.
+Maps, refusals and reports can all be printed. Where the text quotes a name, it's a JSON string with an escape for each character outside the space to `~`, so sda with a no-break space after it shows as `"sda\u00a0"`. The data keeps each name as it was given.
 
 ## What's proved
 
@@ -237,4 +237,4 @@ No index, lookup or sum in the package's own code can go out of range.
 - Which `problem` a bad field is given, and that a net is refused for having a bad field's path or label as its name.
 - The order of a refusal's conflicts and bad nets, and of a conflict's marks.
 - That `derive` and `pin_map` pass on what the walk found, and that a mistake stops the build.
-- The printed text of maps, refusals and reports, and that it leaves out no pin or signal.
+- The printed text of maps, refusals and reports, that it leaves out no pin or signal, and that two different names never look the same when quoted.

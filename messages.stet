@@ -81,7 +81,7 @@ fn BadNet.message(self) -> Text {
 }
 
 // A refusal quotes a net's name, since the mistake may be a stray space in it.
-fn quoted_net(name: Str) -> Text { "net {json.quote(name)}" }
+fn quoted_net(name: Str) -> Text { "net {quoted(name)}" }
 
 // A line for each fault, or "no faults".
 pub Report is Shown {
@@ -97,7 +97,7 @@ pub Report is Shown {
 
 fn Miswire.message(self) -> Text {
   // These names come from the tester, so they may have stray spaces or line breaks.
-  found = listed(@found.map(signal => json.quote(signal)))
+  found = listed(@found.map(signal => quoted(signal)))
   purpose = if @is_spare { "is spare" } else { "should carry {@expected}" }
   "pin {@pin} {purpose}, but is wired to {found}"
 }
@@ -108,11 +108,24 @@ fn BrokenNet.message(self) -> Text {
 }
 
 fn SharedLabel.message(self) -> Text {
-  "the label {json.quote(@label)} is shared by {listed(@signals)}, so their rows need paths"
+  "the label {quoted(@label)} is shared by {listed(@signals)}, so their rows need paths"
 }
 
 pub UnknownPin is Shown {
   fn text(self) -> Text { "the table has pin {@pin}, which the connector doesn't" }
+}
+
+// Writes the name as a JSON string that has only the characters from the space to `~`. Any other
+// might be invisible, or look like one of those.
+fn quoted(name: Str) -> Text {
+  as_json = json.quote(name)
+  if as_json.bytes.all(byte => byte <= '~') { return as_json }
+  var text = ""
+  for unit in as_json.to_utf16() {
+    if unit <= '~' { text.push(u8(unit)) } else { text.add("\\u{unit.hex(4)}") }
+  }
+
+  text
 }
 
 // Writes "pin 1", or "pins 1, 2 and 3".

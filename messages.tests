@@ -183,6 +183,11 @@ fn is_legible(name: Str) -> Bool {
 
 test "two different names never look the same when quoted" (name: Text) { expect is_legible(name) }
 
+test "JSON's own escapes stay, and the rest begin just after `~`" {
+  expect quoted(" ~\"\\\n\r\t\u{8}\u{c}\u{1f}\u{7f}\u{ffff}\u{10000}")
+    == `" ~\"\\\n\r\t\b\f\u001f\u007f\uffff\ud800\udc00"`
+}
+
 test "every character is legible when quoted" {
   for block in 0..0x1100 {
     var name = ""

@@ -58,6 +58,7 @@ build_with "$shielded" 'a as :net("GND"), c as :spare'
 expect_refusal "$shielded" 'net "GND" has just one signal, aux.shield'
 expect_refusal "$shielded" 'aux.shield is marked as spare and as on net "GND"' \
   'a as :net("GND"), aux as :spare'
+expect_refusal "$good" 'net "GND\u00a0" has just one signal, a' 'a as :net("GND\u{a0}")'
 expect_refusal "$good" 'net " " has a blank name' 'a as :net(" "), b as :net(" ")'
 expect_refusal "$good" 'net "c" has the same name as a signal' 'a as :net("c"), b as :net("c")'
 expect_refusal "$good" "net \"C\" has the same name as a signal's label" \
