@@ -20,9 +20,6 @@ proof fn shared_label_is_miswire(map: PinMap, table: [Reading], row: Reading, na
   require is_shared_label(map, name)
 
   claim shows_miswire(map, rows_by_path(map, table), row.pin)
-
-  prove row_by_path(map, row) == row
-  prove reaches(map, rows_by_path(map, table), row.pin, name) and not is_own(map, row.pin, name)
 }
 
 proof fn miswired_if_shared(map: PinMap, table: [Reading], shared: Set<Text>, miswired: [Miswire]) {
@@ -35,10 +32,8 @@ proof fn miswired_if_shared(map: PinMap, table: [Reading], shared: Set<Text>, mi
 
   if shared.is_empty() { return }
   name = shared.key_at(0)
-  prove has_shared_label(map, table, name)
   if table.first_where(row => signal_of(row) == name) is some(row) {
     shared_label_is_miswire(map, table, row, name)
-    prove miswired.any(each => each.pin == row.pin)
   }
 }
 

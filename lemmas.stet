@@ -163,11 +163,6 @@ proof fn break_in_table(map: PinMap, table: [Reading], pin: Int, net: Str, names
       signal => is_on(map.marks, signal, net),
       signal => not names.has(signal),
     )
-    filter_same(
-      map.signals,
-      signal => is_on(map.marks, signal, net) and not names.has(signal),
-      signal => map.net_of(signal) == net and not reaches(map, table, pin, signal),
-    )
   }
 }
 

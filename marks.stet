@@ -233,6 +233,12 @@ fn alike_names(names: [Text]) -> Set<Text> {
   }
 
   spellings = names.group_by(name => fold(name))
+
+  // The prover finds this by itself, but only after a long search.
+  prove every key, group in spellings {
+    every name: Text { group.has(name) == (names.has(name) and folded(name) == key) }
+  }
+
   Set.of(names.filter(name => spellings[fold(name)].any(other => other != name)))
 }
 
