@@ -1,5 +1,8 @@
 # Notes
 
+## Open questions
+1. **Should a net's name be limited to the characters from the space to `~`?** "GND" with a no-break space after it is a net of its own, so on a bus it isn't refused, and a missing join can pass. A report doesn't quote a net's name either, so it can say `pin 4 should carry GND, but is wired to "GND"`. Refusing such names would stop both, but would rule out one such as "µC_GND", so they're accepted.
+
 ## Rules that must always hold
 1. An accepted map gives every pin from 1 to the connector's count exactly one signal, and leaves no signal out. Marks never excuse a shared or unassigned pin.
 2. A description with no mistake in it is accepted, if its rules are written as README.md allows.

@@ -164,7 +164,7 @@ In two cases, a signal's rows have to give its path:
 | `map.check(table)` | Returns a `Report`, which `is_empty()` for a good harness. It fails with `UnknownPin` if a row's pin isn't on the connector, and names the first such pin. |
 
 A table has a `Reading` for each pin and signal that have continuity, in any order. A signal that's empty, or has only spaces, tabs and line breaks, means the same as `none`. Any other name is compared exactly with the paths, labels and nets' names, with no trimming. So "NC" is a name, and never means `none`. A report has:
-- `open`: the pins that have no row, or any row whose signal is `none`. So a loose contact shows in a table that joins several runs. The pin's other rows still count toward shorts and miswires. A spare pin is never open.
+- `open`: the pins that have no row, or any row whose signal is `none`. So a table that joins several runs shows a loose contact only if a run recorded such a row. Otherwise a good run's rows hide it, so check each run by itself. The pin's other rows still count toward shorts and miswires. A spare pin is never open.
 - `shorts`: each group of pins that reach the same signal, unless they're all on one net. A shared label makes no short.
 - `miswired`: the pins that reach other signals and none of their own, or reach an extra one that no other pin off their net does. That includes a spare pin that reaches anything, and any pin that has a shared label.
 - `broken_nets`: the pins that reach some of their net's signals but not all. Those that lack the same signals share an entry.
@@ -181,7 +181,7 @@ These rules are about the data in maps, refusals and reports. Their printed text
 The package first walks your type, to collect its fields, rules and marks. **That walk is only tested,** so these rules are proved for whatever it collected.
 
 Rules and fields:
-- A rule is refused exactly when the walk found no range in it, or is a range on a bus's size that the bus doesn't meet. It's quoted as it was written. The ranges beside a bad rule still count.
+- A rule is refused exactly when the walk found no range in it, or it's a range on a bus's size that the bus doesn't meet. It's quoted as it was written. The ranges beside a bad rule still count.
 - Each signal or bus either gets its pins, or is refused as a bad field.
 - No pin is guessed. A signal's ranges have to allow just its pin, and a bus's have to allow just its pins, or just its first.
 - A field whose ranges do that is never a bad field, so long as the lowest number that they allow is from 0 to 2^56.
