@@ -9,6 +9,12 @@ test "a rule can have two bounds on one side, even if one doesn't fit in an Int"
   expect outcome<Capped>(1) == "1: power"
 }
 
+data Strict { power: u64 where 2 > it and it > 0 and it <= 0xffff_ffff_ffff_ffff }
+
+test "in such a rule, `>` leaves out its own number, on either side" {
+  expect outcome<Strict>(1) == "1: power"
+}
+
 data Written {
   a: u64
     where it == 0b1

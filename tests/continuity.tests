@@ -106,6 +106,14 @@ test "any other name is compared exactly" {
     == [`pin 1 should carry p, but is wired to "p "`, `pin 2 should carry n, but is wired to "NC"`]
 }
 
+test "a tester's word for an open pin is a name, so two pins that have it are shorted" {
+  expect pair_report([(1, "OPEN"), (2, "OPEN")]).lines() == [
+    "pins 1 and 2 are shorted",
+    `pin 1 should carry p, but is wired to "OPEN"`,
+    `pin 2 should carry n, but is wired to "OPEN"`,
+  ]
+}
+
 test "an empty cell is still rejected on a pin that the connector lacks" {
   expect pair_report([(3, "")]) fails UnknownPin { pin: 3 }
 }

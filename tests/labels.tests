@@ -141,6 +141,16 @@ test "any other unknown name on two pins is a short" {
   ]
 }
 
+data SharedWithSpare { data: [One; 2], data0: Three }
+
+SharedWithSpare is Signals { data0 as :spare }
+
+test "a label is shared even if its other signal is spare" {
+  expect report_for<SharedWithSpare>(3, [(1, "data[0]"), (2, "DATA1")]) == ["no faults"]
+  expect report_for<SharedWithSpare>(3, [(1, "DATA0"), (2, "DATA1")])
+    == [`pin 1 should carry data[0], but is wired to "DATA0"`, data0_is_shared]
+}
+
 data Split { b: [Three; 1] }
 
 // Every signal but sda has the label A_B0.

@@ -217,3 +217,19 @@ test "a signal counts toward its net, even if it has another mistake" {
 test "a mark that covers no signal makes no net" {
   expect outcome<(One, Aux<[Two; 0]>, Aux<()>)>(1) == "1: 0"
 }
+
+data Gap { a: [One; 2], b: Two, z: Int where it == 9, bare: Int } where b < z
+
+Gap is Signals { b as :net("A0") }
+
+test "a refusal gives rules, then fields, then nets, and then pins" {
+  expect outcome<Gap>(4).split_text("; ").list() == [
+    "Gap has the rule `b < z`, which isn't a range",
+    "bare needs a range rule that allows one pin number, such as `where it == 1`",
+    `net "A0" has just one signal, b`,
+    `net "A0" has the same name as a signal's label`,
+    "pin 2 is claimed by a[1] and b",
+    "the connector has no pin 9 for z",
+    "no signal is assigned to pins 3 and 4",
+  ]
+}

@@ -112,6 +112,40 @@ test "a pin can have a broken net along with other faults, and its line comes la
   ]
 }
 
+test "a good run hides an open pin that has no row in the run that it's joined to" {
+  loose: List<Row> = [(1, "GND"), (2, "GND"), (4, "GND")]
+  expect report_for(loose) == ["pin 3 is open"]
+  expect good_with(loose) == ["no faults"]
+}
+
+type ThirdPin = Int where it == 3
+
+data Channel<Pin> { ret: [Pin; 2] }
+data Stereo { left: Channel<GroundPin>, right: Channel<ThirdPin> }
+
+Channel<Pin: Signals> is Signals { ret as :net("RET") }
+
+test "a record that's used twice shares its nets between both uses" {
+  var rows = List<Row>()
+  for pin in [1, 2] { rows += [(pin, "left.ret[0]"), (pin, "left.ret[1]")] }
+  for pin in [3, 4] { rows += [(pin, "right.ret[0]"), (pin, "right.ret[1]")] }
+  expect "{pinouts.derive<Stereo>(4).check(readings(rows))}".lines() == [
+    "net RET is broken: pins 1 and 2 don't reach right.ret[0] and right.ret[1]",
+    "net RET is broken: pins 3 and 4 don't reach left.ret[0] and left.ret[1]",
+  ]
+}
+
+data Micro { ground: [GroundPin; 2], shield: [ThirdPin; 2] }
+
+Micro is Signals { ground as :net("GND"), shield as :net("µC_GND") }
+
+test "a net's name may have any characters, which are only escaped where they're quoted" {
+  map = pinouts.derive<Micro>(4)
+  expect "{map}".lines()[2] == "3: shield[0] (net µC_GND)"
+  expect "{map.check(readings([(1, "GND"), (2, "GND"), (3, "µC_GND"), (4, "µC_GND ")]))}"
+    == `pin 4 should carry µC_GND, but is wired to "\u00b5C_GND "`
+}
+
 type FromOne = Int where it == 1
 type FromHalfway = Int where it == 20_001
 data Planes { ground: [FromOne; 20_000], power: [FromHalfway; 20_000] }
