@@ -6,7 +6,9 @@ part pin_map
 part marks
 part walk
 part bounds
-part continuity
+part tables/report
+part tables/report_spec
+part tables/check
 part labels
 part faults
 part lemmas
