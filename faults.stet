@@ -70,8 +70,7 @@ fn pins_on_names(table: [Reading]) -> PinsOnName {
 
 // One row with no signal is enough, since a loose contact is only open in some runs.
 fn find_opens(map: PinMap, index: Index) -> List<Int> {
-  claim every pin: Int { result.has(pin) == shows_open(map, index.table, pin) }
-  claim rises(result)
+  claim lists_opens(map, index.table, result)
 
   found_open = Set.of(index.table.filter(row => row.reached() is none).map(row => row.pin))
   var pins = List<Int>()
@@ -128,12 +127,6 @@ type Shorts {
   names: Set<Text>,
 }
 
-spec fn is_real_short(map: PinMap, table: [Reading], pins: [Int]) -> Bool {
-  rises(pins) and any signal: Text {
-    shows_short(map, table, signal) and are_pins_on(map, table, signal, pins)
-  }
-}
-
 // Says that every signal that the name counts as shows a short.
 spec fn is_shorted(map: PinMap, table: [Reading], name: Str) -> Bool {
   every signal: Text {
@@ -141,23 +134,16 @@ spec fn is_shorted(map: PinMap, table: [Reading], name: Str) -> Bool {
   }
 }
 
-fn find_shorts(map: PinMap, index: Index, shared_labels: Set<Text>) -> Shorts {
+fn find_shorts(map: PinMap, index: Index, shared_labels: [SharedLabel]) -> Shorts {
   spec table = index.table
 
-  proved require every name, _ in index.pins_on {
-    shared_labels.has(name) == is_shared_label(map, name)
-  }
+  proved require lists_shared_labels(map, table, shared_labels)
 
-  claim every signal: Text {
-    if shows_short(map, table, signal) {
-      any pins in result.groups { are_pins_on(map, table, signal, pins) }
-    }
-  }
-
-  claim every pins in result.groups { is_real_short(map, table, pins) }
+  claim lists_shorts(map, table, result.groups)
   claim every name: Text { result.names.has(name) == is_shorted(map, table, name) }
-  claim rises(result.groups)
 
+  shared = Set.of(shared_labels.map(each => each.label))
+  proof shared_labels_in_index(map, index, shared_labels, shared)
   prove every signal: Text {
     if shows_short(map, table, signal) {
       index.pins_on.has(filed_under(map, index, signal)) and not map.nets.has(signal)
@@ -181,7 +167,7 @@ fn find_shorts(map: PinMap, index: Index, shared_labels: Set<Text>) -> Shorts {
     }
 
     // Two pins with a shared label may each have their own wire.
-    if shared_labels.has(name) { continue }
+    if shared.has(name) { continue }
     short = short_under(map, index, name, pins) else continue
     shorted.extend(short.signals)
     groups.push(take short.pins)
@@ -301,21 +287,20 @@ fn is_miswired(map: PinMap, pin: Int, names: Set<Text>, shorted: Set<Text>) -> B
 }
 
 fn find_miswires(map: PinMap, index: Index, shorted: Set<Text>) -> List<Miswire> {
+  proved require has_known_pins(map, index.table)
   proved require every name: Text { shorted.has(name) == is_shorted(map, index.table, name) }
 
-  claim every pin in 1..map.pin_count() + 1 {
-    if shows_miswire(map, index.table, pin) { result.any(each => each.pin == pin) }
-  }
-
-  claim every each in result {
-    shows_miswire(map, index.table, each.pin) and is_accurate(map, index.table, each)
-  }
-
-  claim rises(result.map(each => each.pin))
+  claim lists_miswires(map, index.table, result)
 
   var miswired = List<Miswire>()
   for at, path in map.signals {
-    invariant every each in miswired { each.pin <= at }
+    invariant rises(miswired.map(each => each.pin))
+    invariant every each in miswired {
+      each.pin <= at
+        and shows_miswire(map, index.table, each.pin)
+        and is_accurate(map, index.table, each)
+    }
+
     invariant every done in 1..at + 1 {
       if shows_miswire(map, index.table, done) { miswired.any(each => each.pin == done) }
     }
@@ -472,15 +457,7 @@ fn add_last_pin(edit pins_with: Map<NetPart, List<Int>>, part: NetPart, pin: Int
 
 // Pins that reach the same signals lack the same ones, so each list is worked out just once.
 fn find_broken_nets(map: PinMap, index: Index) -> List<BrokenNet> {
-  claim every pin: Int {
-    if shows_break(map, index.table, pin) { result.any(each => each.pins.has(pin)) }
-  }
-
-  claim every each in result {
-    are_broken_pins(map, index.table, each.net, each.missing, each.pins)
-  }
-
-  claim first_pins_rise(result.map(each => each.pins))
+  claim lists_broken_nets(map, index.table, result)
 
   pins_with = pins_by_part(map, index)
   prove every part, pins in pins_with {

@@ -32,11 +32,6 @@ spec fn has_only_map_names(map: PinMap, table: [Reading]) -> Bool {
   }
 }
 
-// The pin has a row with just this name, which stands for no path.
-spec fn is_unknown_on(map: PinMap, table: [Reading], pin: Int, name: Str) -> Bool {
-  has_row(table, pin, name) and owners_of(map, name).size != 1
-}
-
 spec fn row_by_path(map: PinMap, row: Reading) -> Reading {
   if signal_of(row) is some(name) and owners_of(map, name) is [path] {
     Reading { pin: row.pin, signal: path }
@@ -120,10 +115,6 @@ fn replace_labels(map: PinMap, table: [Reading], owners: OwnersByLabel) -> List<
   table.map(row => row.with_path(owners))
 }
 
-spec fn has_shared_label(map: PinMap, table: [Reading], name: Str) -> Bool {
-  is_shared_label(map, name) and any row in table { signal_of(row) == name }
-}
-
 fn shared_labels_in(map: PinMap, table: [Reading], owners: OwnersByLabel) -> Set<Text> {
   proved require lists_owners(map, table, owners)
 
@@ -141,27 +132,11 @@ fn shared_labels_in(map: PinMap, table: [Reading], owners: OwnersByLabel) -> Set
   labels
 }
 
-// Says that the list has just the table's shared labels, sorted, each with all its signals.
-spec fn lists_shared(map: PinMap, table: [Reading], shared: [SharedLabel]) -> Bool {
-  opaque
-  (every name: Text {
-    shared.any(each => each.label == name) == has_shared_label(map, table, name)
-  })
-    and (every each in shared { each.signals == owners_of(map, each.label) })
-    and rises(shared.map(each => each.label))
-}
-
-fn list_shared(
-  map: PinMap,
-  table: [Reading],
-  owners: OwnersByLabel,
-  labels: Set<Text>,
-) -> List<SharedLabel> {
+fn find_shared_labels(map: PinMap, table: [Reading], owners: OwnersByLabel) -> List<SharedLabel> {
   proved require lists_owners(map, table, owners)
-  proved require every name: Text { labels.has(name) == has_shared_label(map, table, name) }
 
-  claim lists_shared(map, table, result)
-  claim result.is_empty() == labels.is_empty()
+  claim lists_shared_labels(map, table, result)
 
-  in_order(labels).map(name => SharedLabel { label: name, signals: owners[name.bytes] })
+  labels = in_order(shared_labels_in(map, table, owners))
+  labels.map(name => SharedLabel { label: name, signals: owners[name.bytes] })
 }

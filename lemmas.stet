@@ -207,101 +207,3 @@ proof fn pins_of_break(map: PinMap, table: [Reading], part: NetPart, pins: [Int]
 
   prove pins.has(pins[0])
 }
-
-// Says that the pin has a fault of some kind.
-spec fn is_at_fault(map: PinMap, table: [Reading], pin: Int) -> Bool {
-  opaque
-  shows_open(map, table, pin)
-    or (any signal: Text {
-      shows_short(map, table, signal) and reaches(map, table, pin, signal)
-    })
-    or shows_miswire(map, table, pin)
-    or shows_break(map, table, pin)
-}
-
-proof fn wrong_signal_is_fault(map: PinMap, table: [Reading], pin: Int, signal: Str) {
-  require reaches(map, table, pin, signal), not is_own(map, pin, signal)
-
-  claim is_at_fault(map, table, pin)
-
-  // It's a short if a pin off this one's net has the signal too, and otherwise a miswire.
-  prove shows_short(map, table, signal) or shows_miswire(map, table, pin)
-}
-
-proof fn lacked_signal_is_fault(map: PinMap, table: [Reading], pin: Int, signal: Str) {
-  require is_own(map, pin, signal), not reaches(map, table, pin, signal)
-
-  claim is_at_fault(map, table, pin)
-
-  net_of_signal(map, signal)
-  if table.first_where(row => row.pin == pin and signal_of(row) is not none) is some(row)
-      and signal_of(row) is some(name) {
-    other = example_of(map, name)
-    prove reaches(map, table, pin, other)
-    if not is_own(map, pin, other) {
-      wrong_signal_is_fault(map, table, pin, other)
-    } else if map.net(pin) is some(net) {
-      prove lacked_by(map, table, pin, net).has(signal)
-      prove shows_break(map, table, pin)
-    }
-  } else {
-    prove shows_open(map, table, pin)
-  }
-}
-
-proof fn sound_pin_has_no_fault(map: PinMap, table: [Reading], pin: Int) {
-  require is_sound(map, table, pin)
-
-  claim not is_at_fault(map, table, pin)
-}
-
-proof fn mismatches_are_faults(map: PinMap, table: [Reading], pin: Int) {
-  claim every signal: Text {
-    if reaches(map, table, pin, signal) != is_own(map, pin, signal) { is_at_fault(map, table, pin) }
-  } by {
-    if is_own(map, pin, signal) { lacked_signal_is_fault(map, table, pin, signal) }
-  }
-}
-
-proof fn matches_if_faultless(map: PinMap, table: [Reading]) {
-  require every row in table { 1 <= row.pin <= map.pin_count() }
-
-  claim matches(map, table) == every pin: Int { not is_at_fault(map, table, pin) }
-
-  if every pin: Int { not is_at_fault(map, table, pin) } {
-    prove every pin: Int {
-      every signal: Text { reaches(map, table, pin, signal) == is_own(map, pin, signal) }
-    } by {
-      mismatches_are_faults(map, table, pin)
-    }
-  }
-}
-
-proof fn blames_faults(map: PinMap, table: [Reading], report: Report) {
-  require every pin: Int { report.open.has(pin) == shows_open(map, table, pin) }
-  require every signal: Text {
-    if shows_short(map, table, signal) {
-      any pins in report.shorts { are_pins_on(map, table, signal, pins) }
-    }
-  }
-
-  require every pins in report.shorts { is_real_short(map, table, pins) }
-  require every pin: Int {
-    report.miswired.any(each => each.pin == pin) == shows_miswire(map, table, pin)
-  }
-
-  require every pin: Int {
-    report.broken_nets.any(each => each.pins.has(pin)) == shows_break(map, table, pin)
-  }
-
-  require every each in report.broken_nets { not each.pins.is_empty() }
-  require report.shared_labels.is_empty() or not report.miswired.is_empty()
-
-  claim every pin: Int { report.blames(pin) == is_at_fault(map, table, pin) }
-  claim report.is_empty() == every pin: Int { not is_at_fault(map, table, pin) }
-
-  prove every pin: Int { report.blames(pin) == is_at_fault(map, table, pin) }
-
-  if report.miswired.first() is some(each) { prove report.blames(each.pin) }
-  if report.broken_nets.first() is some(each) { prove report.blames(each.pins[0]) }
-}

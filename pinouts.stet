@@ -8,7 +8,9 @@ part walk
 part bounds
 part tables/report
 part tables/report_spec
+part tables/rules_spec
 part tables/check
+part tables/rules_lemmas
 part labels
 part faults
 part lemmas

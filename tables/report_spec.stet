@@ -7,6 +7,10 @@ spec fn signal_of(row: Reading) -> Text? {
   if row.signal is some(signal) and not is_blank(signal) { signal } else { none }
 }
 
+spec fn has_known_pins(map: PinMap, table: [Reading]) -> Bool {
+  every row in table { 1 <= row.pin <= map.pin_count() }
+}
+
 // A row's name is a signal's path, a net's name, or one that the map doesn't know.
 spec fn has_row(table: [Reading], pin: Int, name: Str) -> Bool {
   any row in table { row.pin == pin and signal_of(row) == name }
@@ -58,26 +62,15 @@ spec fn reaches_outsider(map: PinMap, table: [Reading], pin: Int, signal: Str) -
   }
 }
 
-// Every pin reaches its own signals and no others, and only a spare one was ever found open.
-spec fn matches(map: PinMap, table: [Reading]) -> Bool {
-  (every pin: Int {
-    every signal: Text { reaches(map, table, pin, signal) == is_own(map, pin, signal) }
-  }) and every row in table { signal_of(row) is not none or map.is_spare(row.pin) }
-}
-
-// The pin reaches just its own signals, and no other pin off its net reaches those. It was never
-// found open, unless it's spare.
-spec fn is_sound(map: PinMap, table: [Reading], pin: Int) -> Bool {
-  (map.is_spare(pin) or not was_found_open(table, pin)) and every signal: Text {
-    reaches(map, table, pin, signal) == is_own(map, pin, signal)
-      and not (is_own(map, pin, signal) and reaches_outsider(map, table, pin, signal))
-  }
-}
-
 spec fn shows_open(map: PinMap, table: [Reading], pin: Int) -> Bool {
   1 <= pin <= map.pin_count()
     and not map.is_spare(pin)
     and (was_found_open(table, pin) or not is_wired(table, pin))
+}
+
+spec fn lists_opens(map: PinMap, table: [Reading], open: [Int]) -> Bool {
+  opaque
+  rises(open) and every pin: Int { open.has(pin) == shows_open(map, table, pin) }
 }
 
 // The signal reaches a pin that shouldn't carry it, and another that isn't on that pin's net.
@@ -92,6 +85,24 @@ spec fn shows_short(map: PinMap, table: [Reading], signal: Str) -> Bool {
 // Says that `pins` has every pin that reaches the signal, and no other.
 spec fn are_pins_on(map: PinMap, table: [Reading], signal: Str, pins: [Int]) -> Bool {
   every pin: Int { pins.has(pin) == reaches(map, table, pin, signal) }
+}
+
+spec fn is_real_short(map: PinMap, table: [Reading], pins: [Int]) -> Bool {
+  rises(pins) and any signal: Text {
+    shows_short(map, table, signal) and are_pins_on(map, table, signal, pins)
+  }
+}
+
+// Says that every short is listed with all its pins, and nothing else is.
+spec fn lists_shorts(map: PinMap, table: [Reading], shorts: [List<Int>]) -> Bool {
+  opaque
+  rises(shorts)
+    and (every pins in shorts { is_real_short(map, table, pins) })
+    and every signal: Text {
+      if shows_short(map, table, signal) {
+        any pins in shorts { are_pins_on(map, table, signal, pins) }
+      }
+    }
 }
 
 // The pin reaches a signal that isn't its own. Either it has none of its own, or no other pin off
@@ -111,6 +122,16 @@ spec fn is_accurate(map: PinMap, table: [Reading], miswire: Miswire) -> Bool {
     and rises(miswire.found)
     and every signal: Text {
       miswire.found.has(signal) == reaches(map, table, miswire.pin, signal)
+    }
+}
+
+// Says that every miswired pin is listed, and no other is.
+spec fn lists_miswires(map: PinMap, table: [Reading], miswired: [Miswire]) -> Bool {
+  opaque
+  rises(miswired.map(each => each.pin))
+    and (every each in miswired { is_accurate(map, table, each) })
+    and every pin: Int {
+      miswired.any(each => each.pin == pin) == shows_miswire(map, table, pin)
     }
 }
 
@@ -154,9 +175,39 @@ spec fn first_pins_rise(groups: [List<Int>]) -> Bool {
   }
 }
 
-spec fn Report.blames(self, pin: Int) -> Bool {
-  @open.has(pin)
-    or @shorts.any(pins => pins.has(pin))
-    or @miswired.any(each => each.pin == pin)
-    or @broken_nets.any(each => each.pins.has(pin))
+// Says that every pin where a net is broken is listed, along with those that lack the same signals.
+spec fn lists_broken_nets(map: PinMap, table: [Reading], broken_nets: [BrokenNet]) -> Bool {
+  opaque
+  first_pins_rise(broken_nets.map(each => each.pins))
+    and (every each in broken_nets {
+      are_broken_pins(map, table, each.net, each.missing, each.pins)
+    })
+    and every pin: Int {
+      if shows_break(map, table, pin) { broken_nets.any(each => each.pins.has(pin)) }
+    }
+}
+
+spec fn has_shared_label(map: PinMap, table: [Reading], name: Str) -> Bool {
+  is_shared_label(map, name) and any row in table { signal_of(row) == name }
+}
+
+// Says that the list has just the table's shared labels, sorted, each with all its signals.
+spec fn lists_shared_labels(map: PinMap, table: [Reading], shared: [SharedLabel]) -> Bool {
+  opaque
+  (every name: Text {
+    shared.any(each => each.label == name) == has_shared_label(map, table, name)
+  })
+    and (every each in shared { each.signals == owners_of(map, each.label) })
+    and rises(shared.map(each => each.label))
+}
+
+// Says that the pin has a fault of some kind.
+spec fn is_at_fault(map: PinMap, table: [Reading], pin: Int) -> Bool {
+  opaque
+  shows_open(map, table, pin)
+    or (any signal: Text {
+      shows_short(map, table, signal) and reaches(map, table, pin, signal)
+    })
+    or shows_miswire(map, table, pin)
+    or shows_break(map, table, pin)
 }
