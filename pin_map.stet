@@ -200,11 +200,6 @@ spec fn takes(field: Field, pin: Int) -> Bool {
 
 spec fn takers(fields: [Field], pin: Int) -> Int { fields.count(field => takes(field, pin)) }
 
-// Says that the items are in rising order, so none repeats.
-spec fn rises<T: Exact + Ordered>(items: [T]) -> Bool {
-  every at in 1..items.size { items[at - 1] < items[at] }
-}
-
 // The paths of the signals that claim the pin, in the order that they're declared.
 spec fn claimants(fields: [Field], pin: Int) -> [Text] {
   fields.filter(field => takes(field, pin)).map(field => field.signal_path(pin - field.first_pin))

@@ -6,17 +6,23 @@ part pin_map
 part marks
 part walk
 part bounds
+part mark_lemmas
+part ordering
+part messages
+
 part tables/report
+part tables/check
+part tables/labels
+part tables/index
+part tables/opens
+part tables/shorts
+part tables/miswires
+part tables/broken_nets
 part tables/report_spec
 part tables/rules_spec
-part tables/check
+part tables/label_lemmas
+part tables/fault_lemmas
 part tables/rules_lemmas
-part labels
-part faults
-part lemmas
-part mark_lemmas
-part label_lemmas
-part messages
 
 import json
 import type_parts { Array, End, Range, Refused, Rule }

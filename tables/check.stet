@@ -2,12 +2,6 @@
 
 part of pinouts
 
-fn Reading.reached(self) -> Str? {
-  claim result == signal_of(self)
-
-  if @signal is some(signal) and not names_nothing(signal) { signal } else { none }
-}
-
 // The rows may come in any order, and may repeat.
 pub fn PinMap.check(self, table: [Reading]) -> Report fails UnknownPin {
   spec rows = rows_by_path(self, table)

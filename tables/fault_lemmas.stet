@@ -1,6 +1,5 @@
 // The code finds faults in a table's two indexes, where a net's name is one entry. The claims
-// describe them by the signals that each pin reaches. These lemmas show that the two agree, and
-// then that every mismatch is a fault of some kind.
+// describe them by the signals that each pin reaches. These lemmas show that the two agree.
 
 part of pinouts
 
