@@ -23,7 +23,13 @@ spec fn reaches_part(map: PinMap, table: [Reading], pin: Int, part: NetPart) -> 
 }
 
 // Says that the list has just the pins below `end` that reach this part of their net, in order.
-spec fn are_pins_with(map: PinMap, table: [Reading], part: NetPart, end: Int, pins: [Int]) -> Bool {
+spec fn lists_pins_with_part(
+  map: PinMap,
+  table: [Reading],
+  part: NetPart,
+  end: Int,
+  pins: [Int],
+) -> Bool {
   not pins.is_empty() and rises(pins) and every pin: Int {
     pins.has(pin) == (1 <= pin < end and reaches_part(map, table, pin, part))
   }
@@ -36,7 +42,7 @@ fn find_broken_nets(map: PinMap, index: Index) -> List<BrokenNet> {
   pins_with = pins_by_part(map, index)
   prove every part, pins in pins_with {
     map.nets.has(part.net)
-      and are_broken_pins(map, index.table, part.net, rest_of_net(map, part), pins)
+      and lists_pins_lacking(map, index.table, part.net, rest_of_net(map, part), pins)
   } by {
     pins_of_break(map, index.table, part, pins)
   }
@@ -53,7 +59,10 @@ fn pins_by_part(map: PinMap, index: Index) -> Map<NetPart, List<Int>> {
     }
   }
 
-  claim every part, pins in result { are_pins_with(map, table, part, map.pin_count() + 1, pins) }
+  claim every part, pins in result {
+    lists_pins_with_part(map, table, part, map.pin_count() + 1, pins)
+  }
+
   claim first_pins_rise(result.values())
 
   var pins_with = Map<NetPart, List<Int>>()
@@ -70,7 +79,7 @@ fn pins_by_part(map: PinMap, index: Index) -> Map<NetPart, List<Int>> {
       }
     }
 
-    invariant every part, pins in pins_with { are_pins_with(map, table, part, pin, pins) }
+    invariant every part, pins in pins_with { lists_pins_with_part(map, table, part, pin, pins) }
 
     reached = part_reached(map, index, pin)
     prove every part: NetPart {

@@ -70,8 +70,8 @@ fn find_faults(map: PinMap, rows: [Reading], take shared_labels: List<SharedLabe
   shorts = find_shorts(map, index, shared_labels)
   Report {
     open: find_opens(map, index),
-    shorts: shorts.groups,
-    miswired: find_miswires(map, index, shorts.names),
+    shorts: shorts.pin_groups,
+    miswired: find_miswires(map, index, shorts.explained),
     broken_nets: find_broken_nets(map, index),
     shared_labels,
   }

@@ -38,28 +38,50 @@ spec fn is_indexed(index: Index, pin: Int, name: Str) -> Bool {
   index.pins_on.get(name) is some(pins) and pins.has(pin)
 }
 
-spec fn are_pins_of(map: PinMap, table: [Reading], signal: Str, pins: Set<Int>) -> Bool {
+spec fn is_set_of_pins_reaching(
+  map: PinMap,
+  table: [Reading],
+  signal: Str,
+  pins: Set<Int>,
+) -> Bool {
   every pin: Int { pins.has(pin) == reaches(map, table, pin, signal) }
 }
 
 proof fn short_in_table(map: PinMap, table: [Reading], name: Str, signal: Str, pins: Set<Int>) {
   require counts_as(map, name, signal), not is_shared_label(map, signal)
-  require are_pins_of(map, table, signal, pins)
+  require is_set_of_pins_reaching(map, table, signal, pins)
 
-  claim is_short(map, name, pins) == shows_short(map, table, signal)
+  claim are_wrongly_joined(map, name, pins) == shows_short(map, table, signal)
 
   prove every pin in pins { map.expects(pin, name) == is_own(map, pin, signal) }
   prove every pin in pins {
-    reaches_outsider(map, table, pin, signal) == is_spread(map, pins)
+    reaches_outsider(map, table, pin, signal) == are_kept_apart(map, pins)
   } by {
     outsider_in_set(map, pin, pins)
+  }
+}
+
+// A net's signals that have no rows of their own beyond `pins` all reach just those.
+proof fn net_signals_share_pins(map: PinMap, index: Index, net: Str, pins: Set<Int>) {
+  require map.nets.has(net), index.pins_on.get(net) is some(its_pins) and identical(its_pins, pins)
+
+  claim every signal: Text { map.nets[net].has(signal) == (map.net_of(signal) == net) }
+  claim every signal in map.nets[net] {
+    if index.is_only_on(signal, pins) {
+      is_set_of_pins_reaching(map, index.table, signal, pins)
+        and are_wrongly_joined(map, net, pins) == shows_short(map, index.table, signal)
+    }
+  } by {
+    signals_of_net(map, net)
+    pins_of_signal(map, index, signal)
+    if index.is_only_on(signal, pins) { short_in_table(map, index.table, net, signal, pins) }
   }
 }
 
 proof fn outsider_in_set(map: PinMap, pin: Int, pins: Set<Int>) {
   require pins.has(pin)
 
-  claim is_spread(map, pins) == any other in pins { not are_joined(map, pin, other) }
+  claim are_kept_apart(map, pins) == any other in pins { not are_joined(map, pin, other) }
 }
 
 // A signal that isn't a pin's own shows a short just if it also reaches a pin off that one's net.
@@ -69,12 +91,12 @@ proof fn short_at_pin(map: PinMap, table: [Reading], pin: Int, signal: Str) {
   claim shows_short(map, table, signal) == reaches_outsider(map, table, pin, signal)
 }
 
-spec fn are_names_on(table: [Reading], pin: Int, names: Set<Text>) -> Bool {
+spec fn is_set_of_names_on(table: [Reading], pin: Int, names: Set<Text>) -> Bool {
   every name: Text { names.has(name) == has_row(table, pin, name) }
 }
 
 proof fn reach_by_names(map: PinMap, table: [Reading], pin: Int, names: Set<Text>) {
-  require are_names_on(table, pin, names)
+  require is_set_of_names_on(table, pin, names)
 
   claim every signal: Text {
     reaches(map, table, pin, signal) == any name in names { counts_as(map, name, signal) }
@@ -84,7 +106,7 @@ proof fn reach_by_names(map: PinMap, table: [Reading], pin: Int, names: Set<Text
 }
 
 proof fn own_by_names(map: PinMap, table: [Reading], pin: Int, names: Set<Text>) {
-  require are_names_on(table, pin, names)
+  require is_set_of_names_on(table, pin, names)
 
   claim reaches_own(map, table, pin) == names.any(name => map.expects(pin, name))
 }
@@ -94,12 +116,12 @@ proof fn miswire_in_table(
   table: [Reading],
   pin: Int,
   names: Set<Text>,
-  shorted: Set<Text>,
+  explained: Set<Text>,
 ) {
-  require is_wired(table, pin), are_names_on(table, pin, names)
-  require every name: Text { shorted.has(name) == is_shorted(map, table, name) }
+  require is_wired(table, pin), is_set_of_names_on(table, pin, names)
+  require every name: Text { explained.has(name) == shorts_explain(map, table, name) }
 
-  claim shows_miswire(map, table, pin) == is_miswired(map, pin, names, shorted)
+  claim shows_miswire(map, table, pin) == is_miswired(map, pin, names, explained)
 
   reach_by_names(map, table, pin, names)
   own_by_names(map, table, pin, names)
@@ -122,7 +144,7 @@ proof fn miswire_in_table(
   }
 
   prove every name in names {
-    if not map.expects(pin, name) and not is_shorted(map, table, name) {
+    if not map.expects(pin, name) and not shorts_explain(map, table, name) {
       shows_miswire(map, table, pin)
     }
   }
@@ -131,18 +153,18 @@ proof fn miswire_in_table(
     if reaches(map, table, pin, signal)
         and not is_own(map, pin, signal)
         and not shows_short(map, table, signal) {
-      is_miswired(map, pin, names, shorted)
+      is_miswired(map, pin, names, explained)
     }
   } by {
     if names.keys().first_where(name => counts_as(map, name, signal)) is some(name) {
-      prove names.has(name) and not map.expects(pin, name) and not is_shorted(map, table, name)
+      prove names.has(name) and not map.expects(pin, name) and not shorts_explain(map, table, name)
     }
   }
 }
 
 // What a pin reaches of its own net, if it has no row with the net's name.
 proof fn break_in_table(map: PinMap, table: [Reading], pin: Int, net: Str, names: Set<Text>) {
-  require map.net(pin) == net, are_names_on(table, pin, names), map.nets.has(net)
+  require map.net(pin) == net, is_set_of_names_on(table, pin, names), map.nets.has(net)
 
   claim if names.has(net) { not shows_break(map, table, pin) }
   claim if not names.has(net) {
@@ -199,10 +221,10 @@ proof fn same_rest(map: PinMap, a: NetPart, b: NetPart) {
 }
 
 proof fn pins_of_break(map: PinMap, table: [Reading], part: NetPart, pins: [Int]) {
-  require are_pins_with(map, table, part, map.pin_count() + 1, pins)
+  require lists_pins_with_part(map, table, part, map.pin_count() + 1, pins)
 
   claim map.nets.has(part.net)
-  claim are_broken_pins(map, table, part.net, rest_of_net(map, part), pins)
+  claim lists_pins_lacking(map, table, part.net, rest_of_net(map, part), pins)
 
   prove pins.has(pins[0])
 }

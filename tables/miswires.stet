@@ -2,9 +2,11 @@
 
 part of pinouts
 
-fn find_miswires(map: PinMap, index: Index, shorted: Set<Text>) -> List<Miswire> {
+fn find_miswires(map: PinMap, index: Index, explained: Set<Text>) -> List<Miswire> {
   proved require has_known_pins(map, index.table)
-  proved require every name: Text { shorted.has(name) == is_shorted(map, index.table, name) }
+  proved require every name: Text {
+    explained.has(name) == shorts_explain(map, index.table, name)
+  }
 
   claim lists_miswires(map, index.table, result)
 
@@ -23,9 +25,9 @@ fn find_miswires(map: PinMap, index: Index, shorted: Set<Text>) -> List<Miswire>
 
     pin = at + 1
     names = index.names_on.get(pin) else continue
-    proof miswire_in_table(map, index.table, pin, names, shorted)
+    proof miswire_in_table(map, index.table, pin, names, explained)
     proof reach_by_names(map, index.table, pin, names)
-    if is_miswired(map, pin, names, shorted) {
+    if is_miswired(map, pin, names, explained) {
       miswired.push(Miswire {
         pin,
         expected: map.net(pin) else path,
@@ -40,9 +42,9 @@ fn find_miswires(map: PinMap, index: Index, shorted: Set<Text>) -> List<Miswire>
 
 // If a pin has a signal of its own, and each wrong one shows a short, the shorts explain them, and
 // its wire is in the right place.
-fn is_miswired(map: PinMap, pin: Int, names: Set<Text>, shorted: Set<Text>) -> Bool {
+fn is_miswired(map: PinMap, pin: Int, names: Set<Text>, explained: Set<Text>) -> Bool {
   not names.any(name => map.expects(pin, name))
-    or names.any(name => not map.expects(pin, name) and not shorted.has(name))
+    or names.any(name => not map.expects(pin, name) and not explained.has(name))
 }
 
 // Returns the signals that rows with these names count as, sorted.

@@ -83,13 +83,14 @@ spec fn shows_short(map: PinMap, table: [Reading], signal: Str) -> Bool {
 }
 
 // Says that `pins` has every pin that reaches the signal, and no other.
-spec fn are_pins_on(map: PinMap, table: [Reading], signal: Str, pins: [Int]) -> Bool {
+spec fn lists_pins_reaching(map: PinMap, table: [Reading], signal: Str, pins: [Int]) -> Bool {
   every pin: Int { pins.has(pin) == reaches(map, table, pin, signal) }
 }
 
-spec fn is_real_short(map: PinMap, table: [Reading], pins: [Int]) -> Bool {
+// Says that `pins` has just the pins that reach some signal that shows a short, in order.
+spec fn lists_pins_of_a_short(map: PinMap, table: [Reading], pins: [Int]) -> Bool {
   rises(pins) and any signal: Text {
-    shows_short(map, table, signal) and are_pins_on(map, table, signal, pins)
+    shows_short(map, table, signal) and lists_pins_reaching(map, table, signal, pins)
   }
 }
 
@@ -97,10 +98,10 @@ spec fn is_real_short(map: PinMap, table: [Reading], pins: [Int]) -> Bool {
 spec fn lists_shorts(map: PinMap, table: [Reading], shorts: [List<Int>]) -> Bool {
   opaque
   rises(shorts)
-    and (every pins in shorts { is_real_short(map, table, pins) })
+    and (every pins in shorts { lists_pins_of_a_short(map, table, pins) })
     and every signal: Text {
       if shows_short(map, table, signal) {
-        any pins in shorts { are_pins_on(map, table, signal, pins) }
+        any pins in shorts { lists_pins_reaching(map, table, signal, pins) }
       }
     }
 }
@@ -155,7 +156,7 @@ spec fn is_broken_at(map: PinMap, table: [Reading], pin: Int, net: Str, missing:
 }
 
 // Says that there are pins, which are in order, and are just those that lack these signals.
-spec fn are_broken_pins(
+spec fn lists_pins_lacking(
   map: PinMap,
   table: [Reading],
   net: Str,
@@ -180,7 +181,7 @@ spec fn lists_broken_nets(map: PinMap, table: [Reading], broken_nets: [BrokenNet
   opaque
   first_pins_rise(broken_nets.map(each => each.pins))
     and (every each in broken_nets {
-      are_broken_pins(map, table, each.net, each.missing, each.pins)
+      lists_pins_lacking(map, table, each.net, each.missing, each.pins)
     })
     and every pin: Int {
       if shows_break(map, table, pin) { broken_nets.any(each => each.pins.has(pin)) }

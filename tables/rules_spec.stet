@@ -91,7 +91,7 @@ spec fn takes_no_net_for_a_short(map: PinMap, report: Report) -> Bool {
 spec fn takes_no_shared_label_for_a_short(map: PinMap, table: [Reading], report: Report) -> Bool {
   every pins in report.shorts {
     any signal: Text {
-      not is_shared_label(map, signal) and are_pins_on(map, table, signal, pins)
+      not is_shared_label(map, signal) and lists_pins_reaching(map, table, signal, pins)
     }
   }
 }

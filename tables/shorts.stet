@@ -5,26 +5,37 @@ part of pinouts
 // Some signals, and the pins that they all reach.
 data Short { signals: List<Text>, pins: List<Int> }
 
-type Shorts {
-  groups: List<List<Int>>,
-  // The signals that show those shorts, and the nets whose signals all do.
-  names: Set<Text>,
+// Says that there are signals, which all show a short between just these pins.
+spec fn describes_short(map: PinMap, table: [Reading], short: Short) -> Bool {
+  not short.signals.is_empty() and rises(short.pins) and every signal in short.signals {
+    shows_short(map, table, signal) and lists_pins_reaching(map, table, signal, short.pins)
+  }
+}
+
+// What the rest of a report needs to know of all the shorts.
+type ShortSummary {
+  pin_groups: List<List<Int>>,
+  // The signals that show those shorts, and the nets whose signals all do. A short explains why a
+  // pin has such a name, so that needn't be a miswire too.
+  explained: Set<Text>,
 }
 
 // Says that every signal that the name counts as shows a short.
-spec fn is_shorted(map: PinMap, table: [Reading], name: Str) -> Bool {
+spec fn shorts_explain(map: PinMap, table: [Reading], name: Str) -> Bool {
   every signal: Text {
     if counts_as(map, name, signal) { shows_short(map, table, signal) }
   }
 }
 
-fn find_shorts(map: PinMap, index: Index, shared_labels: [SharedLabel]) -> Shorts {
+fn find_shorts(map: PinMap, index: Index, shared_labels: [SharedLabel]) -> ShortSummary {
   spec table = index.table
 
   proved require lists_shared_labels(map, table, shared_labels)
 
-  claim lists_shorts(map, table, result.groups)
-  claim every name: Text { result.names.has(name) == is_shorted(map, table, name) }
+  claim lists_shorts(map, table, result.pin_groups)
+  claim every name: Text {
+    result.explained.has(name) == shorts_explain(map, table, name)
+  }
 
   shared = Set.of(shared_labels.map(each => each.label))
   proof shared_labels_in_index(map, index, shared_labels, shared)
@@ -38,10 +49,10 @@ fn find_shorts(map: PinMap, index: Index, shared_labels: [SharedLabel]) -> Short
 
   var groups = List<List<Int>>(), shorted = Set<Text>()
   for name, pins in index.pins_on {
-    invariant every group in groups { is_real_short(map, table, group) }
+    invariant every group in groups { lists_pins_of_a_short(map, table, group) }
     invariant every signal in shorted {
       shows_short(map, table, signal)
-        and any group in groups { are_pins_on(map, table, signal, group) }
+        and any group in groups { lists_pins_reaching(map, table, signal, group) }
     }
 
     invariant every signal: Text {
@@ -60,12 +71,12 @@ fn find_shorts(map: PinMap, index: Index, shared_labels: [SharedLabel]) -> Short
   // A short shows up once for each signal that passes through it.
   sort_without_repeats(edit groups)
   prove every net, on_net in map.nets {
-    is_shorted(map, table, net) == on_net.all(signal => shorted.has(signal))
+    shorts_explain(map, table, net) == on_net.all(signal => shorted.has(signal))
   } by {
     signals_of_net(map, net)
   }
 
-  Shorts { groups, names: with_whole_nets(map, shorted) }
+  ShortSummary { pin_groups: groups, explained: with_whole_nets(map, shorted) }
 }
 
 // The name that a signal's short is looked for under. A net's signals that reach only the pins with
@@ -80,60 +91,57 @@ spec fn filed_under(map: PinMap, index: Index, signal: Str) -> Text {
   }
 }
 
+// Returns the short of the signals that are filed under this name, whose rows are for `pins`.
 fn short_under(map: PinMap, index: Index, name: Str, pins: Set<Int>) -> Short? {
   proved require index.pins_on.get(name) is some(its_pins) and identical(its_pins, pins)
   proved require not is_shared_label(map, name)
 
-  claim if result is some(short) {
-    not short.signals.is_empty() and rises(short.pins) and every signal in short.signals {
-      shows_short(map, index.table, signal) and are_pins_on(map, index.table, signal, short.pins)
-    }
-  }
-
+  claim if result is some(short) { describes_short(map, index.table, short) }
   claim every signal: Text {
     if filed_under(map, index, signal) == name and shows_short(map, index.table, signal) {
       result is some(short) and short.signals.has(signal)
     }
   }
 
+  // A net's name stands for its signals that reach no other pins, so they're all judged at once.
   if map.nets.get(name) is some(on_net) {
+    proof net_signals_share_pins(map, index, name, pins)
     signals = on_net.filter(signal => index.is_only_on(signal, pins))
-    proof signals_of_net(map, name)
-    prove every signal in signals {
-      are_pins_of(map, index.table, signal, pins)
-        and is_short(map, name, pins) == shows_short(map, index.table, signal)
-    } by {
-      pins_of_signal(map, index, signal)
-      short_in_table(map, index.table, name, signal, pins)
-    }
-
-    if signals.is_empty() or not is_short(map, name, pins) { return none }
+    if signals.is_empty() or not are_wrongly_joined(map, name, pins) { return none }
     return Short { signals, pins: in_order(pins) }
   }
 
+  // A net's signal also reaches each pin that has the net's name. If it reaches no others, it's
+  // filed under that name, and not its own.
   proof pins_of_signal(map, index, name)
   if map.net_of(name) is some(net) and index.pins_on.get(net) is some(net_pins) {
     if index.is_only_on(name, net_pins) { return none }
     all_pins = pins.union(net_pins)
     proof short_in_table(map, index.table, name, name, all_pins)
-    return short_of(map, name, all_pins)
+    return short_of_signal(map, name, all_pins)
   }
 
+  // Any other signal reaches just the pins that have its own name.
   proof short_in_table(map, index.table, name, name, pins)
-  short_of(map, name, pins)
+  short_of_signal(map, name, pins)
 }
 
-fn short_of(map: PinMap, signal: Str, pins: Set<Int>) -> Short? {
-  if is_short(map, signal, pins) { Short { signals: [signal], pins: in_order(pins) } } else { none }
+fn short_of_signal(map: PinMap, signal: Str, pins: Set<Int>) -> Short? {
+  if are_wrongly_joined(map, signal, pins) {
+    Short { signals: [signal], pins: in_order(pins) }
+  } else {
+    none
+  }
 }
 
-// `pins` are those that reach a signal, and `name` counts as that signal.
-fn is_short(map: PinMap, name: Str, pins: Set<Int>) -> Bool {
-  is_spread(map, pins) and pins.any(pin => not map.expects(pin, name))
+// `pins` are all those that reach some signal, and `name` counts as that signal.
+fn are_wrongly_joined(map: PinMap, name: Str, pins: Set<Int>) -> Bool {
+  are_kept_apart(map, pins) and pins.any(pin => not map.expects(pin, name))
 }
 
-// Returns whether there are several pins, which aren't all on one net.
-fn is_spread(map: PinMap, pins: Set<Int>) -> Bool {
+// Returns whether the map keeps some of these pins apart: there are several, and not all on one
+// net.
+fn are_kept_apart(map: PinMap, pins: Set<Int>) -> Bool {
   pins.size > 1
     and not (map.net(pins.key_at(0)) is some(net) and pins.all(pin => map.net(pin) == net))
 }
