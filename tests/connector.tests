@@ -1,14 +1,14 @@
 // These see only what a user of the package does.
 
-import pinouts
-import ./helpers { outcome }
+import pinouts { pin_map }
+import ./helpers { One, outcome }
 
 data Fan { ground: Int where it == 1, power: Int where it == 2, speed: Int where it == 3 }
 
 Fan is pinouts.Connector { pin_count = 3 }
 
 test "a connector's line gives it a map" {
-  expect "{pinouts.pin_map<Fan>()}" == "1: ground\n2: power\n3: speed"
+  expect "{pin_map<Fan>()}" == "1: ground\n2: power\n3: speed"
 }
 
 type Buzzer { drive: Int where it == 2, ground: Int where it == 1, part_number: Text = "" }
@@ -21,10 +21,9 @@ Buzzer is pinouts.Signals {
 Buzzer is pinouts.Connector { pin_count = 2 }
 
 test "a type can lend its private fields, and skip one that isn't a signal" {
-  expect "{pinouts.pin_map<Buzzer>()}" == "1: ground\n2: drive"
+  expect "{pin_map<Buzzer>()}" == "1: ground\n2: drive"
 }
 
-type One = Int where it == 1
 type OwnType = distinct u8 where it == 1
 
 test "a bare integer type isn't a connector" {

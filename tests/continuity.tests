@@ -1,4 +1,7 @@
-import pinouts { Miswire, Reading, Report, UnknownPin }
+// What a report says of a connector that has no marks, for a table of paths.
+
+import pinouts { Miswire, Reading, Report, UnknownPin, derive, pin_map }
+import ./helpers { One, Row, no_faults, report_lines, subset }
 
 type DataPin = Int where 2 <= it <= 3
 data Link { power: Int where it == 1, data: [DataPin; 2], ground: Int where it == 4 }
@@ -6,19 +9,17 @@ data Link { power: Int where it == 1, data: [DataPin; 2], ground: Int where it =
 Link is pinouts.Connector { pin_count = 4 }
 
 // Checks a table that's given as the signals that each pin reaches, starting from pin 1.
-fn report_for(reached: [[Str]]) -> Report {
+fn check_link(reached: [[Str]]) -> Report {
   var table = List<Reading>()
   for at, signals in reached {
     for signal in signals { table.push(Reading { pin: at + 1, signal }) }
   }
 
-  pinouts.pin_map<Link>().check(table)
+  pin_map<Link>().check(table)
 }
 
-const no_faults = Report { open: [], shorts: [], miswired: [] }
-
 test "a matching table gives an empty report" {
-  expect report_for([["power"], ["data[0]"], ["data[1]"], ["ground"]]).is_empty()
+  expect check_link([["power"], ["data[0]"], ["data[1]"], ["ground"]]).is_empty()
 }
 
 test "a pin with no row, or a row with no signal, is open" {
@@ -27,22 +28,22 @@ test "a pin with no row, or a row with no signal, is open" {
     Reading { pin: 3, signal: none },
     Reading { pin: 2, signal: "data[0]" },
   ]
-  expect pinouts.pin_map<Link>().check(table) == Report { ..no_faults, open: [1, 3] }
-  expect report_for([]) == Report { ..no_faults, open: [1, 2, 3, 4] }
+  expect pin_map<Link>().check(table) == Report { ..no_faults, open: [1, 3] }
+  expect check_link([]) == Report { ..no_faults, open: [1, 2, 3, 4] }
 }
 
 test "a short between neighbors is reported once, and not as a miswire" {
-  expect report_for([["power"], ["data[0]", "data[1]"], ["data[1]", "data[0]"], ["ground"]])
+  expect check_link([["power"], ["data[0]", "data[1]"], ["data[1]", "data[0]"], ["ground"]])
     == Report { ..no_faults, shorts: [[2, 3]] }
 }
 
 test "a short is reported between distant pins, even if only one side recorded it" {
-  expect report_for([["power"], ["data[0]"], ["data[1]"], ["ground", "power"]])
+  expect check_link([["power"], ["data[0]"], ["data[1]"], ["ground", "power"]])
     == Report { ..no_faults, shorts: [[1, 4]] }
 }
 
 test "swapped wires are both miswired" {
-  expect report_for([["power"], ["data[1]"], ["data[0]"], ["ground"]]) == Report {
+  expect check_link([["power"], ["data[1]"], ["data[0]"], ["ground"]]) == Report {
     ..no_faults,
     miswired: [
       Miswire { pin: 2, expected: "data[0]", found: ["data[1]"] },
@@ -52,7 +53,7 @@ test "swapped wires are both miswired" {
 }
 
 test "a second wire on a pin is a miswire, even if the map doesn't know its signal" {
-  expect report_for([["shield", "power"], ["data[0]"], ["data[1]", "ground"], []]) == Report {
+  expect check_link([["shield", "power"], ["data[0]"], ["data[1]", "ground"], []]) == Report {
     open: [4],
     shorts: [],
     miswired: [
@@ -63,7 +64,7 @@ test "a second wire on a pin is a miswire, even if the map doesn't know its sign
 }
 
 test "a pin can be both shorted and miswired" {
-  expect report_for([["power"], ["power"], ["data[1]"], ["ground"]]) == Report {
+  expect check_link([["power"], ["power"], ["data[1]"], ["ground"]]) == Report {
     open: [],
     shorts: [[1, 2]],
     miswired: [Miswire { pin: 2, expected: "data[0]", found: ["power"] }],
@@ -72,7 +73,7 @@ test "a pin can be both shorted and miswired" {
 
 test "a signal that's spelled any other way is a wrong one" {
   spelling = each("Power", "power ", " power", "power\r", "pow", "NC", "\u{a0}", "\u{200b}")
-  expect report_for([[spelling], ["data[0]"], ["data[1]"], ["ground"]])
+  expect check_link([[spelling], ["data[0]"], ["data[1]"], ["ground"]])
     == Report { ..no_faults, miswired: [Miswire { pin: 1, expected: "power", found: [spelling] }] }
 }
 
@@ -80,34 +81,32 @@ data Pair { p: Int where it == 1, n: Int where it == 2 }
 
 Pair is pinouts.Connector { pin_count = 2 }
 
-fn pair_report(rows: [(Int, Text?)]) -> Text {
-  "{pinouts.pin_map<Pair>().check(rows.map(((pin, signal)) => Reading { pin, signal }))}"
-}
+const pair = pin_map<Pair>()
 
 test "a pin that was open in one run is open, in any order of rows" {
-  var rows: List<(Int, Text?)> = [(1, "p"), (2, "n")]
+  var rows: List<Row> = [(1, "p"), (2, "n")]
   rows.insert(each(0..=2), (1, if each(false, true) { "" } else { none }))
-  expect pair_report(rows) == "pin 1 is open"
-  expect pair_report(rows.reversed()) == "pin 1 is open"
+  expect report_lines(pair, rows) == ["pin 1 is open"]
+  expect report_lines(pair, rows.reversed()) == ["pin 1 is open"]
 }
 
 test "an open pin's other rows still count toward shorts and miswires" {
-  expect pair_report([(1, "n"), (1, none), (2, "n")]).lines()
+  expect report_lines(pair, [(1, "n"), (1, none), (2, "n")])
     == ["pin 1 is open", "pins 1 and 2 are shorted", `pin 1 should carry p, but is wired to "n"`]
 }
 
 test "empty cells are open pins, and not a short" {
   blank = each("", "  ", "\t", "\r\n", " \t\n")
-  expect pair_report([(1, ""), (2, blank)]) == "pin 1 is open\npin 2 is open"
+  expect report_lines(pair, [(1, ""), (2, blank)]) == ["pin 1 is open", "pin 2 is open"]
 }
 
 test "any other name is compared exactly" {
-  expect pair_report([(1, "p "), (2, "NC")]).lines()
+  expect report_lines(pair, [(1, "p "), (2, "NC")])
     == [`pin 1 should carry p, but is wired to "p "`, `pin 2 should carry n, but is wired to "NC"`]
 }
 
 test "a tester's word for an open pin is a name, so two pins that have it are shorted" {
-  expect pair_report([(1, "OPEN"), (2, "OPEN")]).lines() == [
+  expect report_lines(pair, [(1, "OPEN"), (2, "OPEN")]) == [
     "pins 1 and 2 are shorted",
     `pin 1 should carry p, but is wired to "OPEN"`,
     `pin 2 should carry n, but is wired to "OPEN"`,
@@ -115,12 +114,12 @@ test "a tester's word for an open pin is a name, so two pins that have it are sh
 }
 
 test "an empty cell is still rejected on a pin that the connector lacks" {
-  expect pair_report([(3, "")]) fails UnknownPin { pin: 3 }
+  expect report_lines(pair, [(3, "")]) fails UnknownPin { pin: 3 }
 }
 
 test "a table with a pin that the connector lacks is rejected" {
   pin = each(Int.min_value(), 0, 5, Int.max_value())
-  expect pinouts.pin_map<Link>().check([Reading { pin, signal: none }]) fails UnknownPin { pin }
+  expect pin_map<Link>().check([Reading { pin, signal: none }]) fails UnknownPin { pin }
 }
 
 test "the pin that's named is the first that the connector lacks, among any other rows" {
@@ -131,7 +130,7 @@ test "the pin that's named is the first that the connector lacks, among any othe
     Reading { pin: 12, signal: none },
     Reading { pin: 4, signal: "ground" },
   ]
-  expect pinouts.pin_map<Link>().check(table) fails UnknownPin { pin: 9 }
+  expect pin_map<Link>().check(table) fails UnknownPin { pin: 9 }
 }
 
 data Jack { tip: Int where it == 1, ring: Int where it == 2, sleeve: Int where it == 3 }
@@ -164,16 +163,12 @@ fn plain_report(table: [Reading]) -> Report {
 }
 
 test "every table of three pins and four signals gets the plain report, in any order" {
-  map = pinouts.pin_map<Jack>()
+  map = pin_map<Jack>()
   names = ["tip", "ring", "sleeve", "shield"]
   rows = List.filled_by(12, at => Reading { pin: at / 4 + 1, signal: names[at % 4] })
   var empty_reports = 0
   for chosen in 0..1 << 12 {
-    var table = List<Reading>()
-    for at, row in rows {
-      if ((chosen >> at) & 1) == 1 { table.push(row) }
-    }
-
+    table = subset(rows, chosen)
     report = map.check(table)
     expect report == plain_report(table)
     expect map.check(table.reversed() + table) == report
@@ -202,11 +197,10 @@ test "a table that has open rows gets the plain report" (rows: List<(JackPin, Ce
     signal: if cell is :empty | :spaces { none } else { cell.signal() },
   })
 
-  expect pinouts.pin_map<Jack>().check(table) == plain_report(with_no_blanks)
+  expect pin_map<Jack>().check(table) == plain_report(with_no_blanks)
 }
 
-type FromOne = Int where it == 1
-data Backplane { lane: [FromOne; 10_000] }
+data Backplane { lane: [One; 10_000] }
 
 test "each fault on a large connector is found, and no other" {
   var table = List.filled_by(10_000, at => Reading { pin: at + 1, signal: "lane[{at}]" })
@@ -216,7 +210,7 @@ test "each fault on a large connector is found, and no other" {
   for pin in [9_000, 2, 300] { table.push(Reading { pin, signal: "lane[4999]" }) }
   table.push(Reading { pin: 12, signal: "lane[10]" })
 
-  expect pinouts.derive<Backplane>(10_000).check(table.reversed()) == Report {
+  expect derive<Backplane>(10_000).check(table.reversed()) == Report {
     open: [10_000],
     shorts: [[2, 300, 5_000, 9_000], [11, 12]],
     miswired: [

@@ -1,22 +1,15 @@
 // How spare pins and nets are described, and what a user is told about a mistake in that.
 
-import pinouts { BadNet, Connector, MarkConflict, Refusal, Signals }
-import ./helpers { outcome, refusal_of }
+import pinouts { BadNet, Connector, MarkConflict, Refusal, Signals, derive, pin_map }
+import ./helpers { Five, Four, One, Seven, Three, Two, no_mistakes, outcome, refusal_of }
 
-type One = Int where it == 1
-type Two = Int where it == 2
-type Three = Int where it == 3
-type Four = Int where it == 4
-type Five = Int where it == 5
-type Seven = Int where it == 7
+data Shielded<Pin> { shield: Pin }
 
-data Aux<Pin> { shield: Pin }
+Shielded<Pin: Signals> is Signals { shield as :net("GND") }
 
-Aux<Pin: Signals> is Signals { shield as :net("GND") }
+data PowerWith<Shield> { ground: [One; 2], sda: Three, aux: Shield, nc: Five }
 
-data Power<Shield> { ground: [One; 2], sda: Three, aux: Shield, nc: Five }
-
-Power<Shield: Signals> is Signals { ground as :net("GND"), nc as :spare }
+PowerWith<Shield: Signals> is Signals { ground as :net("GND"), nc as :spare }
 
 const power_map = """
   1: ground[0] (net GND)
@@ -26,10 +19,10 @@ const power_map = """
   5: nc (spare)
   """
 
-test "a map prints each pin's mark" { expect outcome<Power<Aux<Four>>>(5) == power_map }
+test "a map prints each pin's mark" { expect outcome<PowerWith<Shielded<Four>>>(5) == power_map }
 
 test "a caller can ask whether a pin is spare, and for its net" {
-  map = pinouts.derive<Power<Aux<Four>>>(5)
+  map = derive<PowerWith<Shielded<Four>>>(5)
   pin = each(Int.min_value(), 0, 1, 2, 3, 4, 5, 6, Int.max_value())
   expect map.is_spare(pin) == (pin == 5)
   expect map.net(pin) == if pin is 1 | 2 | 4 { "GND" } else { none }
@@ -44,7 +37,7 @@ Outer is Signals, Connector {
 }
 
 test "a mark covers every signal in its field, at any depth, and no other" {
-  expect "{pinouts.pin_map<Outer>()}".lines() == [
+  expect "{pin_map<Outer>()}".lines() == [
     "1: pair.0 (spare)",
     "2: pair.1.boxed (spare)",
     "3: pair.1.bus[0] (spare)",
@@ -53,17 +46,15 @@ test "a mark covers every signal in its field, at any depth, and no other" {
   ]
 }
 
-data Twice { ground: [One; 2], sda: Three, aux: Aux<Four>, nc: Five }
+data Twice { ground: [One; 2], sda: Three, aux: Shielded<Four>, nc: Five }
 
 Twice is Signals { ground as :net("GND"), aux as :net("GND"), nc as :spare }
 
 test "the same mark twice is fine" { expect outcome<Twice>(5) == power_map }
 
-data SpareAux { ground: [One; 2], sda: Three, aux: Aux<Four>, nc: Five }
+data SpareAux { ground: [One; 2], sda: Three, aux: Shielded<Four>, nc: Five }
 
 SpareAux is Signals { ground as :net("GND"), aux as :spare, nc as :spare }
-
-const no_mistakes = Refusal { bad_fields: [], shared: [], out_of_range: [], unassigned: [] }
 
 test "a signal with two different marks is refused" {
   expect refusal_of<SpareAux>(5) == Refusal {
@@ -83,14 +74,14 @@ data Unused<Held> { b: Held }
 Unused<Held: Signals> is Signals { b as :spare }
 
 test "each signal of a bus is named with all its different marks" {
-  expect outcome<Unused<OnNetSpare<Unused<Aux<[One; 2]>>>>>(2).split_text("; ").list() == [
+  expect outcome<Unused<OnNetSpare<Unused<Shielded<[One; 2]>>>>>(2).split_text("; ").list() == [
     `b.a.b.shield[0] is marked as spare, as on net "spare" and as on net "GND"`,
     `b.a.b.shield[1] is marked as spare, as on net "spare" and as on net "GND"`,
   ]
 }
 
 test "marks don't excuse a shared or unassigned pin" {
-  expect outcome<Power<Aux<One>>>(5)
+  expect outcome<PowerWith<Shielded<One>>>(5)
     == "pin 1 is claimed by ground[0] and aux.shield; no signal is assigned to pin 4"
   expect outcome<Unused<(One, One)>>(2)
     == "pin 1 is claimed by b.0 and b.1; no signal is assigned to pin 2"
@@ -101,19 +92,19 @@ data Misspelled { shield: Four }
 Misspelled is Signals { shield as :net("GDN") }
 
 test "a net with just one signal is refused, beside the other mistakes" {
-  expect refusal_of<Power<Misspelled>>(6) == Refusal {
+  expect refusal_of<PowerWith<Misspelled>>(6) == Refusal {
     ..no_mistakes,
     bad_nets: [BadNet { name: "GDN", problem: :one_signal("aux.shield") }],
     unassigned: [6],
   }
 
-  expect outcome<Power<Misspelled>>(6)
+  expect outcome<PowerWith<Misspelled>>(6)
     == `net "GDN" has just one signal, aux.shield; no signal is assigned to pin 6`
 }
 
 test "one signal isn't enough for a net, even if it's a bus or is marked twice" {
-  expect outcome<Aux<[One; 1]>>(1) == `net "GND" has just one signal, shield[0]`
-  expect outcome<Aux<Aux<One>>>(1) == `net "GND" has just one signal, shield.shield`
+  expect outcome<Shielded<[One; 1]>>(1) == `net "GND" has just one signal, shield[0]`
+  expect outcome<Shielded<Shielded<One>>>(1) == `net "GND" has just one signal, shield.shield`
 }
 
 data NamedSda<Sda> { ground: [One; 2], sda: Sda, shield: Four }
@@ -137,8 +128,8 @@ test "a net can't have a signal's path for its name, even if that signal has no 
 }
 
 test "a net can have the name of a bus or an inner record" {
-  expect pinouts.derive<NamedSda<[Three; 1]>>(4).net(1) == "sda"
-  expect pinouts.derive<NamedSda<Unused<Three>>>(4).net(1) == "sda"
+  expect derive<NamedSda<[Three; 1]>>(4).net(1) == "sda"
+  expect derive<NamedSda<Unused<Three>>>(4).net(1) == "sda"
 }
 
 data Unnamed { ground: [One; 2], shield: Three }
@@ -175,7 +166,7 @@ test "nets whose names differ only by case or spaces are refused, even on buses"
   expect outcome<Buses<MixedCase>>(4) == "net \"GND\" {differs}; net \"Gnd\" {differs}"
   expect outcome<Buses<SpaceAfter>>(4) == "net \"GND\" {differs}; net \"GND \" {differs}"
   expect outcome<Buses<SpaceInside>>(4) == "net \"GND\" {differs}; net \"G ND\" {differs}"
-  expect pinouts.derive<Buses<Analog>>(4).net(3) == "AGND"
+  expect derive<Buses<Analog>>(4).net(3) == "AGND"
 }
 
 data Spellings { a: [One; 2], gnd: Three, b: [Four; 2] }
@@ -201,7 +192,7 @@ Distinct is Signals {
 }
 
 test "any other difference between nets' names is enough" {
-  expect pinouts.derive<Distinct>(8).net(3) == "é.1"
+  expect derive<Distinct>(8).net(3) == "é.1"
 }
 
 data Grounded<Other> { ground: One, other: Other }
@@ -209,13 +200,13 @@ data Grounded<Other> { ground: One, other: Other }
 Grounded<Other: Signals> is Signals { ground as :net("GND") }
 
 test "a signal counts toward its net, even if it has another mistake" {
-  expect refusal_of<Grounded<Aux<Int>>>(2).bad_nets == []
-  expect refusal_of<Grounded<Unused<Aux<Two>>>>(2).bad_nets == []
-  expect refusal_of<[Aux<One>; 2]>(2).bad_nets == []
+  expect refusal_of<Grounded<Shielded<Int>>>(2).bad_nets == []
+  expect refusal_of<Grounded<Unused<Shielded<Two>>>>(2).bad_nets == []
+  expect refusal_of<[Shielded<One>; 2]>(2).bad_nets == []
 }
 
 test "a mark that covers no signal makes no net" {
-  expect outcome<(One, Aux<[Two; 0]>, Aux<()>)>(1) == "1: 0"
+  expect outcome<(One, Shielded<[Two; 0]>, Shielded<()>)>(1) == "1: 0"
 }
 
 data Gap { a: [One; 2], b: Two, z: Int where it == 9, bare: Int } where b < z

@@ -1,8 +1,9 @@
 // Compares reports with a slow model, which writes out a row for each signal that a net's name or a
 // label stands for, and then searches those rows for each question.
 
-import pinouts { BrokenNet, Connector, Miswire, Reading, Report, SharedLabel, Signals }
+import pinouts { BrokenNet, Connector, Miswire, Reading, Report, SharedLabel, Signals, pin_map }
 import random
+import ./helpers { no_faults, subset }
 
 data Aux { v: Int where it == 10 }
 
@@ -68,7 +69,7 @@ fn plain_report(table: [Reading]) -> Report {
     }
   }
 
-  var report = Report { open: [], shorts: [], miswired: [] }
+  var report = no_faults
   if table.any(row => row.signal == shared.label) { report.shared_labels.push(shared) }
   for signal in names.filter(name => name != shared.label) {
     group = pins.filter(pin => rows.has((pin, signal)))
@@ -137,7 +138,7 @@ fn with_labels(table: [Reading], chance: F64, edit rng: random.Rng) -> List<Read
 }
 
 test "a good table with rows lost and added gets the plain report, in any order" {
-  map = pinouts.pin_map<Mixed>()
+  map = pin_map<Mixed>()
   var rng = random.new(1)
   for _ in 0..10_000 {
     var table = good_table(edit rng)
@@ -168,11 +169,7 @@ test "every table for one net's pins and a neighbor gets the plain report" {
   }
 
   for chosen in 0..1 << rows.size {
-    var table = List<Reading>()
-    for at, row in rows {
-      if ((chosen >> at) & 1) == 1 { table.push(row) }
-    }
-
-    expect pinouts.pin_map<Mixed>().check(table) == plain_report(table)
+    table = subset(rows, chosen)
+    expect pin_map<Mixed>().check(table) == plain_report(table)
   }
 }

@@ -1,27 +1,12 @@
 // What a report says of pins that are joined on purpose.
 
-import pinouts { BrokenNet, Connector, Reading, Report, Signals }
+import pinouts { BrokenNet, Reading, Report, Signals, derive, pin_map }
+import ./helpers { GroundPin, One, Power, Row, Three, readings, report_lines }
 
-type GroundPin = Int where 1 <= it <= 2
-
-data Aux { shield: Int where it == 4 }
-data Power { ground: [GroundPin; 2], sda: Int where it == 3, aux: Aux, nc: Int where it == 5 }
-
-Aux is Signals { shield as :net("GND") }
-Power is Signals { ground as :net("GND"), nc as :spare }
-Power is Connector { pin_count = 5 }
-
-type Row = (Int, Text?)
-
+const power = pin_map<Power>()
 const good: List<Row> = [(1, "GND"), (2, "GND"), (3, "sda"), (4, "GND")]
 
-fn readings(rows: [Row]) -> List<Reading> { rows.map(((pin, signal)) => Reading { pin, signal }) }
-
-fn report_for(rows: [Row]) -> List<Text> {
-  "{pinouts.pin_map<Power>().check(readings(rows))}".lines().map(line => Text(line))
-}
-
-fn good_with(rows: [Row]) -> List<Text> { report_for(good + rows) }
+fn good_with(rows: [Row]) -> List<Text> { report_lines(power, good + rows) }
 
 test "a good table can have the net's name, or each of its signals" {
   expect good_with([]) == ["no faults"]
@@ -33,7 +18,7 @@ test "a good table can have the net's name, or each of its signals" {
     for signal in ["ground[0]", "ground[1]", "aux.shield"] { rows.push((pin, signal)) }
   }
 
-  expect report_for(rows) == ["no faults"]
+  expect report_lines(power, rows) == ["no faults"]
   expect good_with(rows) == ["no faults"]
 }
 
@@ -45,7 +30,7 @@ test "a spare pin can be wired beside a net" {
 
 test "a net's pin that was ever found open is open" {
   expect good_with([(2, none)]) == ["pin 2 is open"]
-  expect report_for([(1, "GND"), (2, "GND"), (3, "sda")]) == ["pin 4 is open"]
+  expect report_lines(power, [(1, "GND"), (2, "GND"), (3, "sda")]) == ["pin 4 is open"]
 }
 
 test "a short to a net lists the net's pins too" {
@@ -71,12 +56,12 @@ test "a net's name counts as its signals on any pin" {
 
 test "a net's name is compared exactly" {
   name = each("Gnd", "GND ", "ground")
-  expect report_for([(1, "GND"), (2, "GND"), (3, "sda"), (4, name)])
+  expect report_lines(power, [(1, "GND"), (2, "GND"), (3, "sda"), (4, name)])
     == ["pin 4 should carry GND, but is wired to \"{name}\""]
 }
 
 fn with_pin_3(name: Str) -> List<Text> {
-  report_for([(1, "GND"), (2, "GND"), (3, name), (4, "GND")])
+  report_lines(power, [(1, "GND"), (2, "GND"), (3, name), (4, "GND")])
 }
 
 test "a character that can't be seen, or isn't ASCII, is escaped in a report" {
@@ -91,18 +76,18 @@ test "a character that can't be seen, or isn't ASCII, is escaped in a report" {
 test "a missing jumper breaks the net" {
   var rows: List<Row> = [(3, "sda"), (4, "aux.shield")]
   for pin in [1, 2] { rows += [(pin, "ground[0]"), (pin, "ground[1]")] }
-  expect report_for(rows) == [
+  expect report_lines(power, rows) == [
     "net GND is broken: pins 1 and 2 don't reach aux.shield",
     "net GND is broken: pin 4 doesn't reach ground[0] and ground[1]",
   ]
-  expect pinouts.pin_map<Power>().check(readings(rows)).broken_nets == [
+  expect power.check(readings(rows)).broken_nets == [
     BrokenNet { net: "GND", pins: [1, 2], missing: ["aux.shield"] },
     BrokenNet { net: "GND", pins: [4], missing: ["ground[0]", "ground[1]"] },
   ]
 }
 
 test "a pin can have a broken net along with other faults, and its line comes last" {
-  expect report_for([(1, "GND"), (2, "ground[1]"), (2, none), (3, "GND"), (4, "sda")]) == [
+  expect report_lines(power, [(1, "GND"), (2, "ground[1]"), (2, none), (3, "GND"), (4, "sda")]) == [
     "pin 2 is open",
     "pins 1, 2 and 3 are shorted",
     "pins 1 and 3 are shorted",
@@ -114,14 +99,12 @@ test "a pin can have a broken net along with other faults, and its line comes la
 
 test "a good run hides an open pin that has no row in the run that it's joined to" {
   loose: List<Row> = [(1, "GND"), (2, "GND"), (4, "GND")]
-  expect report_for(loose) == ["pin 3 is open"]
+  expect report_lines(power, loose) == ["pin 3 is open"]
   expect good_with(loose) == ["no faults"]
 }
 
-type ThirdPin = Int where it == 3
-
 data Channel<Pin> { ret: [Pin; 2] }
-data Stereo { left: Channel<GroundPin>, right: Channel<ThirdPin> }
+data Stereo { left: Channel<GroundPin>, right: Channel<Three> }
 
 Channel<Pin: Signals> is Signals { ret as :net("RET") }
 
@@ -129,32 +112,31 @@ test "a record that's used twice shares its nets between both uses" {
   var rows = List<Row>()
   for pin in [1, 2] { rows += [(pin, "left.ret[0]"), (pin, "left.ret[1]")] }
   for pin in [3, 4] { rows += [(pin, "right.ret[0]"), (pin, "right.ret[1]")] }
-  expect "{pinouts.derive<Stereo>(4).check(readings(rows))}".lines() == [
+  expect report_lines(derive<Stereo>(4), rows) == [
     "net RET is broken: pins 1 and 2 don't reach right.ret[0] and right.ret[1]",
     "net RET is broken: pins 3 and 4 don't reach left.ret[0] and left.ret[1]",
   ]
 }
 
-data Micro { ground: [GroundPin; 2], shield: [ThirdPin; 2] }
+data Micro { ground: [GroundPin; 2], shield: [Three; 2] }
 
 Micro is Signals { ground as :net("GND"), shield as :net("µC_GND") }
 
 test "a net's name may have any characters, which are only escaped where they're quoted" {
-  map = pinouts.derive<Micro>(4)
+  map = derive<Micro>(4)
   expect "{map}".lines()[2] == "3: shield[0] (net µC_GND)"
-  expect "{map.check(readings([(1, "GND"), (2, "GND"), (3, "µC_GND"), (4, "µC_GND ")]))}"
-    == `pin 4 should carry µC_GND, but is wired to "\u00b5C_GND "`
+  expect report_lines(map, [(1, "GND"), (2, "GND"), (3, "µC_GND"), (4, "µC_GND ")])
+    == [`pin 4 should carry µC_GND, but is wired to "\u00b5C_GND "`]
 }
 
-type FromOne = Int where it == 1
 type FromHalfway = Int where it == 20_001
-data Planes { ground: [FromOne; 20_000], power: [FromHalfway; 20_000] }
+data Planes { ground: [One; 20_000], power: [FromHalfway; 20_000] }
 
 Planes is Signals { ground as :net("GND"), power as :net("VCC") }
 
 // With a row for each pair of a net's pins, these tables wouldn't fit in memory.
 test "large nets are checked by their names" {
-  map = pinouts.derive<Planes>(40_000)
+  map = derive<Planes>(40_000)
   pins = List.filled_by(40_000, at => at + 1)
   named = pins.map(pin => Reading { pin, signal: map.net(pin) })
   with_paths = named + pins.map(pin => Reading { pin, signal: map.signal(pin) })

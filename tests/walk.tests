@@ -1,9 +1,13 @@
-fn refusal_of<T: Signals>(pin_count: Size) -> Refusal {
-  _ = derive<T>(pin_count) catch refusal { return refusal }
-  panic("the type was accepted")
-}
+// Which pins and paths the walk finds in each shape of type, and what it refuses.
 
-const no_mistakes = Refusal { bad_fields: [], shared: [], out_of_range: [], unassigned: [] }
+import pinouts { BadField, BadRule, ClaimedPin, Refusal, Signals, derive }
+import ./helpers { Eight, Nine, One, Two, no_mistakes, refusal_of }
+
+// Returns the path on each pin of T's map.
+fn paths_of<T: Signals>(pin_count: Size) -> List<Text> {
+  map = derive<T>(pin_count)
+  List.filled_by(map.pin_count(), at => Text(map.signal(at + 1) else panic("a pin has no signal")))
+}
 
 fn no_single_pin(path: Str) -> BadField { BadField { path, problem: :no_single_pin } }
 
@@ -22,7 +26,7 @@ data Dock {
 }
 
 test "signals, buses and nested records get their pins" {
-  expect derive<Dock>(10).signals == [
+  expect paths_of<Dock>(10) == [
     "power", "ground", "lanes[0]", "lanes[1]", "lanes[2]", "lanes[3]", "usb.minus", "usb.plus",
     "select[0]", "select[1]",
   ]
@@ -48,15 +52,12 @@ test "a refusal names the fields on each shared pin, and lists each unassigned p
   }
 }
 
-type One = Int where it == 1
-type Two = Int where it == 2
-
 data Channel { clock: One, data: [LanePin; 4], pair: (Two, Usb) }
 data Card { channel: Channel }
 data Rack { card: Card }
 
 test "a path has every name from the connector down, at any depth" {
-  expect derive<Rack>(8).signals == [
+  expect paths_of<Rack>(8) == [
     "card.channel.clock", "card.channel.pair.0", "card.channel.data[0]", "card.channel.data[1]",
     "card.channel.data[2]", "card.channel.data[3]", "card.channel.pair.1.minus",
     "card.channel.pair.1.plus",
@@ -100,20 +101,18 @@ data Integers {
 }
 
 test "every integer type can be a signal" {
-  expect derive<Integers>(9).signals == ["a", "b", "c", "d", "e", "f", "g", "h", "i"]
+  expect paths_of<Integers>(9) == ["a", "b", "c", "d", "e", "f", "g", "h", "i"]
 }
 
 data Held { boxed: Box<One>, frozen: Frozen<Two> }
 
 test "a Box or a Frozen stands for what it holds" {
-  expect derive<Held>(2).signals == ["boxed", "frozen"]
+  expect paths_of<Held>(2) == ["boxed", "frozen"]
 }
 
 const clock_pin = 3
 type AtLeastFour = Int where it >= 4
-type Five = distinct Int where 4 < it < 6
-type Eight = Int where it == 8
-type Nine = Int where it == 9
+type DistinctFive = distinct Int where 4 < it < 6
 type Odd = Int where it % 2 == 1
 
 data Spellings {
@@ -121,7 +120,7 @@ data Spellings {
   open: i8 where it > 1 and it < 3,
   named: u64 where it == clock_pin,
   narrowed: AtLeastFour where it <= 4,
-  own_type: Five,
+  own_type: DistinctFive,
   by_record: i32,
   hex: Int where it == 0x7,
   pair: (Eight, Nine),
@@ -129,7 +128,7 @@ data Spellings {
 } where by_record == 6
 
 test "a rule can be written in any way that makes a range" {
-  expect derive<Spellings>(10).signals == [
+  expect paths_of<Spellings>(10) == [
     "closed", "open", "named", "narrowed", "own_type", "by_record", "hex", "pair.0", "pair.1",
     "size",
   ]
@@ -320,7 +319,7 @@ data Narrow { empty: [One; 0], single: [One; 1] }
 data Unplaced { empty: [Int; 0] }
 
 test "an array of no items takes no pins, but still needs a rule" {
-  expect derive<Narrow>(1).signals == ["single[0]"]
+  expect paths_of<Narrow>(1) == ["single[0]"]
   expect refusal_of<Unplaced>(0).bad_fields
     == [BadField { path: "empty", problem: :no_run_of_pins(0) }]
 }
