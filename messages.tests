@@ -1,3 +1,5 @@
+import ./tests/helpers { One, Power, Two, no_faults, no_mistakes, outcome, report_lines }
+
 test "a map prints a line for each pin" {
   expect "{PinMap { signals: ["power", "data[0]"] }}" == "1: power\n2: data[0]"
 }
@@ -30,13 +32,28 @@ test "a refusal's messages name every field and pin" {
 
 test "a refusal prints on one line" {
   refusal = Refusal {
-    bad_fields: [],
+    ..no_mistakes,
     shared: [ClaimedPin { pin: 1, signals: ["a", "b"] }],
-    out_of_range: [],
     unassigned: [2],
   }
 
   expect "{refusal}" == "pin 1 is claimed by a and b; no signal is assigned to pin 2"
+}
+
+data Gap { a: [One; 2], b: Two, z: Int where it == 9, bare: Int } where b < z
+
+Gap is Signals { b as :net("A0") }
+
+test "a refusal gives rules, then fields, then nets, and then pins" {
+  expect outcome<Gap>(4).split_text("; ").list() == [
+    "Gap has the rule `b < z`, which isn't a range",
+    "bare needs a range rule that allows one pin number, such as `where it == 1`",
+    `net "A0" has just one signal, b`,
+    `net "A0" has the same name as a signal's label`,
+    "pin 2 is claimed by a[1] and b",
+    "the connector has no pin 9 for z",
+    "no signal is assigned to pins 3 and 4",
+  ]
 }
 
 test "a report prints a line for each fault" {
@@ -53,7 +70,7 @@ test "a report prints a line for each fault" {
     `pin 4 should carry ground, but is wired to "ground\r" and "shield"`,
   ]
 
-  expect "{Report { open: [], shorts: [], miswired: [] }}" == "no faults"
+  expect "{no_faults}" == "no faults"
   expect "{UnknownPin { pin: 12 }}" == "the table has pin 12, which the connector doesn't"
 }
 
@@ -146,26 +163,35 @@ test "a report's text leaves out no pin or signal" (
 
 test "a long list of unassigned pins isn't cut short" {
   unassigned = List.filled_by(1_000, at => at + 1)
-  refusal = Refusal { bad_fields: [], shared: [], out_of_range: [], unassigned }
+  refusal = Refusal { ..no_mistakes, unassigned }
   expect numbers_in("{refusal}") == unassigned
+}
+
+fn with_pin_3(name: Str) -> List<Text> {
+  report_lines(pin_map<Power>(), [(1, "GND"), (2, "GND"), (3, name), (4, "GND")])
+}
+
+test "a character that can't be seen, or isn't ASCII, is escaped in a report" {
+  start = "pin 3 should carry sda, but is wired to "
+  expect with_pin_3("sda\u{a0}") == [start + `"sda\u00a0"`]
+  expect with_pin_3("sda\u{200b}") == [start + `"sda\u200b"`]
+  expect with_pin_3("\u{feff}sda") == [start + `"\ufeffsda"`]
+  expect with_pin_3("µC") == [start + `"\u00b5C"`]
+  expect with_pin_3("\u{1f50c}") == [start + `"\ud83d\udd0c"`]
 }
 
 // Returns how the name is quoted by each message that quotes one.
 fn quotings_of(name: Str) -> List<Text> {
   report = Report {
-    open: [],
-    shorts: [],
+    ..no_faults,
     miswired: [Miswire { pin: 1, expected: "a", found: [name] }],
     shared_labels: [SharedLabel { label: name, signals: ["a", "b"] }],
   }
 
   refusal = Refusal {
-    bad_fields: [],
+    ..no_mistakes,
     conflicts: [MarkConflict { signal: "a", marks: [:spare, :net(name)] }],
     bad_nets: [BadNet { name, problem: :name_is_like_another }],
-    shared: [],
-    out_of_range: [],
-    unassigned: [],
   }
 
   ("{report}".lines().map(line => Text(line)) + refusal.messages()).map(line => {

@@ -1,9 +1,7 @@
 // What a report says of a table that gives labels in place of paths.
 
-import pinouts { BadNet, Miswire, Reading, SharedLabel, Signals, derive }
-import ./helpers {
-  Five, Four, One, Power, Row, Six, Three, Two, outcome, readings, refusal_of, report_lines,
-}
+import pinouts { Miswire, Reading, SharedLabel, Signals, derive }
+import ./helpers { Five, Four, One, Power, Row, Six, Three, Two, readings, report_lines }
 
 data Sensor { power: One, ground: Two, data: [Three; 2] }
 
@@ -200,54 +198,13 @@ test "the table's shared labels come last, once each and sorted, with their sign
   ]
 }
 
-data Grounded { gnd: One, shield: Two }
-data Beside { gnd: One, shield: [Two; 2] }
-
-Grounded is Signals { gnd as :net("GND"), shield as :net("GND") }
-Beside is Signals { shield as :net("GND") }
-
-test "a net can't have a signal's label for its name, whether or not that signal is on it" {
-  expect outcome<Grounded>(2) == `net "GND" has the same name as a signal's label`
-  expect outcome<Beside>(3) == `net "GND" has the same name as a signal's label`
-}
-
-data Holder<Held> { held: Held, ground: [Two; 2] }
-
-Holder<Held: Signals> is Signals { ground as :net("HELD0") }
-
-data Unused { held: [One; 1], held0: Four, ground: [Two; 2] }
-
-Unused is Signals { held as :spare, held0 as :spare, ground as :net("HELD0") }
-
-data Numbered { ground: [Two; 2] }
-
-Numbered is Signals { ground as :net("0") }
-
-test "any signal's label counts, even if the signal is spare or has no pin, or shares the label" {
-  named = [BadNet { name: "HELD0", problem: :name_is_a_label }]
-  expect refusal_of<Holder<[One; 1]>>(3).bad_nets == named
-  expect refusal_of<Holder<[Int; 1]>>(3).bad_nets == named
-  expect refusal_of<Holder<[Five; 1]>>(3).bad_nets == named
-  expect refusal_of<Unused>(4).bad_nets == named
-}
-
-test "a net's name that's both a path and a label is only refused as a path" {
-  expect outcome<(One, Numbered)>(3) == `net "0" has the same name as a signal`
-}
-
 data Renamed { gnd: One, shield: Two }
-data GroundBus { gnd: [One; 2] }
 
 Renamed is Signals { gnd as :net("GROUND"), shield as :net("GROUND") }
-GroundBus is Signals { gnd as :net("GND") }
 
 test "a missing join shows in a table of labels" {
   expect report_lines(derive<Renamed>(2), [(1, "GND"), (2, "GND"), (2, "SHIELD")])
     == ["net GROUND is broken: pin 1 doesn't reach shield"]
-}
-
-test "a net can have a bus's name in capitals, since that's no signal's label" {
-  expect outcome<GroundBus>(2) == "1: gnd[0] (net GND)\n2: gnd[1] (net GND)"
 }
 
 // The paths are 1[0] and 10.

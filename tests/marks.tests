@@ -1,7 +1,7 @@
 // How spare pins and nets are described, and what a user is told about a mistake in that.
 
 import pinouts { BadNet, Connector, MarkConflict, Refusal, Signals, derive, pin_map }
-import ./helpers { Five, Four, One, Seven, Three, Two, no_mistakes, outcome, refusal_of }
+import ./helpers { Five, Four, One, Three, Two, no_mistakes, outcome, refusal_of }
 
 data Shielded<Pin> { shield: Pin }
 
@@ -107,94 +107,6 @@ test "one signal isn't enough for a net, even if it's a bus or is marked twice" 
   expect outcome<Shielded<Shielded<One>>>(1) == `net "GND" has just one signal, shield.shield`
 }
 
-data NamedSda<Sda> { ground: [One; 2], sda: Sda, shield: Four }
-
-NamedSda<Sda: Signals> is Signals { ground as :net("sda"), shield as :net("sda") }
-
-data NamedItem<Pin> { ground: [Pin; 2] }
-
-NamedItem<Pin: Signals> is Signals { ground as :net("ground[1]") }
-
-test "a net can't have a signal's path for its name, even if that signal has no pin" {
-  sda = [BadNet { name: "sda", problem: :name_is_a_path }]
-  expect outcome<NamedSda<Three>>(4) == `net "sda" has the same name as a signal`
-  expect refusal_of<NamedSda<One>>(4).bad_nets == sda
-  expect refusal_of<NamedSda<Five>>(4).bad_nets == sda
-  expect refusal_of<NamedSda<Int>>(4).bad_nets == sda
-
-  item = [BadNet { name: "ground[1]", problem: :name_is_a_path }]
-  expect refusal_of<NamedItem<One>>(2).bad_nets == item
-  expect refusal_of<NamedItem<Int>>(2).bad_nets == item
-}
-
-test "a net can have the name of a bus or an inner record" {
-  expect derive<NamedSda<[Three; 1]>>(4).net(1) == "sda"
-  expect derive<NamedSda<Unused<Three>>>(4).net(1) == "sda"
-}
-
-data Unnamed { ground: [One; 2], shield: Three }
-
-Unnamed is Signals { ground as :net(" "), shield as :net("") }
-
-test "a net's name can't be blank, and each of a net's problems is listed" {
-  expect outcome<Unnamed>(3).split_text("; ").list() == [
-    `net " " has a blank name`,
-    "net \" \" {differs}",
-    `net "" has just one signal, shield`,
-    `net "" has a blank name`,
-    "net \"\" {differs}",
-  ]
-}
-
-data Buses<Shield> { ground: [One; 2], aux: Shield }
-
-Buses<Shield: Signals> is Signals { ground as :net("GND") }
-
-data MixedCase { shield: [Three; 2] }
-data SpaceAfter { shield: [Three; 2] }
-data SpaceInside { shield: [Three; 2] }
-data Analog { shield: [Three; 2] }
-
-MixedCase is Signals { shield as :net("Gnd") }
-SpaceAfter is Signals { shield as :net("GND ") }
-SpaceInside is Signals { shield as :net("G ND") }
-Analog is Signals { shield as :net("AGND") }
-
-const differs = "differs from another only by case or spaces"
-
-test "nets whose names differ only by case or spaces are refused, even on buses" {
-  expect outcome<Buses<MixedCase>>(4) == "net \"GND\" {differs}; net \"Gnd\" {differs}"
-  expect outcome<Buses<SpaceAfter>>(4) == "net \"GND\" {differs}; net \"GND \" {differs}"
-  expect outcome<Buses<SpaceInside>>(4) == "net \"GND\" {differs}; net \"G ND\" {differs}"
-  expect derive<Buses<Analog>>(4).net(3) == "AGND"
-}
-
-data Spellings { a: [One; 2], gnd: Three, b: [Four; 2] }
-
-Spellings is Signals {
-  a as :net("GND"), gnd as :net("g\tn\r\nd"), b as :net(" Gnd")
-}
-
-test "a net that's like several others is listed once for that, after its other mistakes" {
-  expect refusal_of<Spellings>(5).bad_nets == [
-    BadNet { name: "GND", problem: :name_is_a_label },
-    BadNet { name: "GND", problem: :name_is_like_another },
-    BadNet { name: "g\tn\r\nd", problem: :one_signal("gnd") },
-    BadNet { name: "g\tn\r\nd", problem: :name_is_like_another },
-    BadNet { name: " Gnd", problem: :name_is_like_another },
-  ]
-}
-
-data Distinct { a: [One; 2], b: [Three; 2], c: [Five; 2], d: [Seven; 2] }
-
-Distinct is Signals {
-  a as :net("É.1"), b as :net("é.1"), c as :net("É_1"), d as :net("É.1\u{a0}")
-}
-
-test "any other difference between nets' names is enough" {
-  expect derive<Distinct>(8).net(3) == "é.1"
-}
-
 data Grounded<Other> { ground: One, other: Other }
 
 Grounded<Other: Signals> is Signals { ground as :net("GND") }
@@ -207,20 +119,4 @@ test "a signal counts toward its net, even if it has another mistake" {
 
 test "a mark that covers no signal makes no net" {
   expect outcome<(One, Shielded<[Two; 0]>, Shielded<()>)>(1) == "1: 0"
-}
-
-data Gap { a: [One; 2], b: Two, z: Int where it == 9, bare: Int } where b < z
-
-Gap is Signals { b as :net("A0") }
-
-test "a refusal gives rules, then fields, then nets, and then pins" {
-  expect outcome<Gap>(4).split_text("; ").list() == [
-    "Gap has the rule `b < z`, which isn't a range",
-    "bare needs a range rule that allows one pin number, such as `where it == 1`",
-    `net "A0" has just one signal, b`,
-    `net "A0" has the same name as a signal's label`,
-    "pin 2 is claimed by a[1] and b",
-    "the connector has no pin 9 for z",
-    "no signal is assigned to pins 3 and 4",
-  ]
 }

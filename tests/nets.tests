@@ -60,19 +60,6 @@ test "a net's name is compared exactly" {
     == ["pin 4 should carry GND, but is wired to \"{name}\""]
 }
 
-fn with_pin_3(name: Str) -> List<Text> {
-  report_lines(power, [(1, "GND"), (2, "GND"), (3, name), (4, "GND")])
-}
-
-test "a character that can't be seen, or isn't ASCII, is escaped in a report" {
-  start = "pin 3 should carry sda, but is wired to "
-  expect with_pin_3("sda\u{a0}") == [start + `"sda\u00a0"`]
-  expect with_pin_3("sda\u{200b}") == [start + `"sda\u200b"`]
-  expect with_pin_3("\u{feff}sda") == [start + `"\ufeffsda"`]
-  expect with_pin_3("µC") == [start + `"\u00b5C"`]
-  expect with_pin_3("\u{1f50c}") == [start + `"\ud83d\udd0c"`]
-}
-
 test "a missing jumper breaks the net" {
   var rows: List<Row> = [(3, "sda"), (4, "aux.shield")]
   for pin in [1, 2] { rows += [(pin, "ground[0]"), (pin, "ground[1]")] }
