@@ -66,7 +66,7 @@ proof fn net_name_fits(
 ) {
   require marks_fit(fields, bad_fields, markings), covers(markings, :net(net), signal)
 
-  claim not is_blank(net) and not is_path(fields, bad_fields, net)
+  claim not is_blank_spec(net) and not is_path(fields, bad_fields, net)
   claim not is_label(fields, bad_fields, net) and not is_like_a_net(markings, net)
 
   prove not is_bad_net(fields, bad_fields, markings, BadNet { name: net, problem: :blank_name })

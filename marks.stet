@@ -69,18 +69,8 @@ spec fn has_path(field: Field, name: Str) -> Bool {
 
 spec fn is_label(fields: [Field], bad_fields: [BadField], name: Str) -> Bool {
   any path: Text {
-    is_path(fields, bad_fields, path) and label(path) == name.bytes
+    is_path(fields, bad_fields, path) and label_of_spec(path) == name.bytes
   }
-}
-
-// Says that the names differ, but only by the case of a to z, or by spaces, tabs and line breaks.
-spec fn are_alike(name: Str, other: Str) -> Bool { name != other and folded(name) == folded(other) }
-
-spec fn folded(name: Str) -> [u8] {
-  opaque
-  name.bytes
-    .filter(byte => byte != ' ' and byte != '\t' and byte != '\n' and byte != '\r')
-    .map(byte => if 'a' <= byte <= 'z' { byte - 'a' + 'A' } else { byte })
 }
 
 spec fn is_like_a_net(markings: [Marking], name: Str) -> Bool {
@@ -98,7 +88,7 @@ spec fn is_bad_net(
     :one_signal(path) => every each in markings {
       if each.mark == :net(bad.name) { each.signal == path }
     }
-    :blank_name => is_blank(bad.name)
+    :blank_name => is_blank_spec(bad.name)
     :name_is_a_path => is_path(fields, bad_fields, bad.name)
     :name_is_a_label =>
       is_label(fields, bad_fields, bad.name) and not is_path(fields, bad_fields, bad.name)
@@ -193,7 +183,7 @@ data Clashes { with_path: Bool, with_label: Bool, with_net: Bool }
 spec fn has_problem(signals: Set<Text>, bad: BadNet, clashes: Clashes) -> Bool {
   match bad.problem {
     :one_signal(path) => every signal in signals { signal == path }
-    :blank_name => is_blank(bad.name)
+    :blank_name => is_blank_spec(bad.name)
     :name_is_a_path => clashes.with_path
     :name_is_a_label => clashes.with_label and not clashes.with_path
     :name_is_like_another => clashes.with_net
@@ -212,7 +202,7 @@ fn net_problems(name: Str, signals: Set<Text>, clashes: Clashes) -> List<BadNet>
     problems.push(BadNet { name, problem: :one_signal(signals.key_at(0)) })
   }
 
-  if names_nothing(name) { problems.push(BadNet { name, problem: :blank_name }) }
+  if is_blank(name) { problems.push(BadNet { name, problem: :blank_name }) }
   if clashes.with_path {
     problems.push(BadNet { name, problem: :name_is_a_path })
   } else if clashes.with_label {
@@ -232,23 +222,16 @@ fn alike_names(names: [Text]) -> Set<Text> {
     result.has(name) == any other in names { are_alike(name, other) }
   }
 
-  spellings = names.group_by(name => fold(name))
+  spellings = names.group_by(name => folded(name))
 
   // The prover finds this by itself, but only after a long search.
   prove every key, group in spellings {
-    every name: Text { group.has(name) == (names.has(name) and folded(name) == key) }
+    every name: Text {
+      group.has(name) == (names.has(name) and folded_spec(name) == key)
+    }
   }
 
-  Set.of(names.filter(name => spellings[fold(name)].any(other => other != name)))
-}
-
-fn fold(name: Str) -> List<u8> {
-  claim result == folded(name)
-
-  name.bytes.filter_map(byte => match byte {
-    ' ' | '\t' | '\n' | '\r' => none
-    else => byte.upper_ascii()
-  })
+  Set.of(names.filter(name => spellings[folded(name)].any(other => other != name)))
 }
 
 fn signals_by_net(markings: [Marking]) -> Map<Text, Set<Text>> {

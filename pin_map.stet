@@ -10,13 +10,15 @@ pub type PinMap {
   nets: Map<Text, List<Text>> = Map(),
 }
   // A table couldn't tell a signal with a blank path from an open pin.
-  claim every signal in @signals { not is_blank(signal) }
+  claim every signal in @signals { not is_blank_spec(signal) }
 
   // Nor could it tell a net from an open pin or a signal, if it had such a name.
-  claim every net, _ in @nets { not is_blank(net) and not @signals.has(net) }
+  claim every net, _ in @nets { not is_blank_spec(net) and not @signals.has(net) }
 
   // A row for one wire must never count for a whole net, or a missing join could pass.
-  claim every net, _ in @nets { not has_label(@signals, net) }
+  claim every net, _ in @nets {
+    every signal in @signals { label_of_spec(signal) != net.bytes }
+  }
 
   // A slip of the shift key or the space bar must never split a net in two.
   claim every net, _ in @nets {
@@ -24,10 +26,6 @@ pub type PinMap {
   }
 
   claim lists_nets(@signals, @marks, @nets)
-
-spec fn has_label(signals: [Text], name: Str) -> Bool {
-  any signal in signals { label(signal) == name.bytes }
-}
 
 // Says that only these signals have marks, and that `nets` has just their nets, each with its
 // signals in order.
@@ -46,16 +44,16 @@ spec fn is_on(marks: Map<Text, Mark>, signal: Str, net: Str) -> Bool {
 
 // Says that the name can't be taken for an open pin, a signal or another net.
 spec fn can_name_net(signals: [Text], marks: Map<Text, Mark>, net: Str) -> Bool {
-  not is_blank(net)
+  not is_blank_spec(net)
     and not signals.has(net)
-    and not has_label(signals, net)
+    and (every signal in signals { label_of_spec(signal) != net.bytes })
     and every _, mark in marks {
       if mark is :net(other) { not are_alike(net, other) }
     }
 }
 
 fn PinMap.with_marks(take signals: List<Text>, take marks: Map<Text, Mark>) -> PinMap {
-  proved require every signal in signals { not is_blank(signal) }
+  proved require every signal in signals { not is_blank_spec(signal) }
   proved require every _, mark in marks {
     if mark is :net(net) { can_name_net(signals, marks, net) }
   }
@@ -78,17 +76,6 @@ fn PinMap.with_marks(take signals: List<Text>, take marks: Map<Text, Mark>) -> P
   }
 
   PinMap { signals, marks, nets }
-}
-
-// Says that the name is empty, or has only spaces, tabs and line breaks.
-spec fn is_blank(name: Str) -> Bool {
-  every byte in name.bytes { byte == ' ' or byte == '\t' or byte == '\n' or byte == '\r' }
-}
-
-fn names_nothing(name: Str) -> Bool {
-  claim result == is_blank(name)
-
-  name.bytes.all(byte => byte is ' ' | '\t' | '\n' | '\r')
 }
 
 pub fn PinMap.pin_count(self) -> Size { @signals.size }
@@ -173,7 +160,7 @@ type SignalsByPin = Map<Int, List<Text>>
 
 // One signal, or a bus of them.
 type Field { path: Text, first_pin: Size, bus_size: Size? = none }
-  claim @bus_size is not none or not is_blank(@path)
+  claim @bus_size is not none or not is_blank_spec(@path)
 
 fn Field.signal_path(self, item: Int) -> Text {
   claim if @bus_size is none { result == @path }
@@ -181,13 +168,9 @@ fn Field.signal_path(self, item: Int) -> Text {
     result.bytes == @path.bytes + ['['] + signed_decimal(item) + [']']
   }
 
-  claim not is_blank(result)
+  claim not is_blank_spec(result)
 
   item_path(@path, @bus_size, item)
-}
-
-fn item_path(path: Str, bus_size: Size?, item: Int) -> Text {
-  if bus_size is none { path } else { "{path}[{item}]" }
 }
 
 // A signal takes one pin, and a bus takes one for each item.
@@ -390,7 +373,7 @@ fn missing_pins(claimed: SignalsByPin, pin_count: Size) -> List<Int> {
 
 spec fn has_no_blank(claimed: SignalsByPin) -> Bool {
   every _, signals in claimed {
-    every signal in signals { not is_blank(signal) }
+    every signal in signals { not is_blank_spec(signal) }
   }
 }
 

@@ -7,6 +7,7 @@ part marks
 part walk
 part bounds
 part mark_lemmas
+part names
 part ordering
 part messages
 

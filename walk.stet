@@ -232,14 +232,14 @@ fn Findings.add_number(edit self, at: Position) {
   claim every first_pin: Size {
     if starts_at(at, first_pin)
         and allows(at.rules, first_pin)
-        and (at.bus_size is not none or not is_blank(at.path)) {
+        and (at.bus_size is not none or not is_blank_spec(at.path)) {
       @bad_fields == old @bad_fields
     }
   }
 
   claim @bad_rules == old @bad_rules
 
-  if at.bus_size is none and names_nothing(at.path) { return @add_bad_field(at, :not_a_record) }
+  if at.bus_size is none and is_blank(at.path) { return @add_bad_field(at, :not_a_record) }
   (low, high) = tightest_ends(at.rules)
   proof ends_of_run(at.rules, low, high, 1)
   proof ends_of_run(at.rules, low, high, at.bus_size else 1)
@@ -327,10 +327,4 @@ fn rules_on(name: Str, rules: [RangeRule]) -> List<RangeRule> {
   rules
     .filter(rule => rule.range.part == name)
     .map(rule => RangeRule { ..rule, range: Range { ..rule.range, part: "" } })
-}
-
-fn child_path(parent: Str, name: Str) -> Text {
-  claim result.bytes == if parent == "" { name.bytes } else { parent.bytes + ['.'] + name.bytes }
-
-  if parent.is_empty() { name } else { "{parent}.{name}" }
 }

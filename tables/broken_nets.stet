@@ -12,14 +12,14 @@ spec fn is_net_part(map: PinMap, part: NetPart) -> Bool {
 }
 
 // The net's other signals, in pin order.
-spec fn rest_of_net(map: PinMap, part: NetPart) -> [Text] {
+spec fn rest_of_net_spec(map: PinMap, part: NetPart) -> [Text] {
   opaque
   (map.nets.get(part.net) else []).filter(signal => not part.signals.has(signal))
 }
 
 spec fn reaches_part(map: PinMap, table: [Reading], pin: Int, part: NetPart) -> Bool {
   opaque
-  is_net_part(map, part) and is_broken_at(map, table, pin, part.net, rest_of_net(map, part))
+  is_net_part(map, part) and is_broken_at(map, table, pin, part.net, rest_of_net_spec(map, part))
 }
 
 // Says that the list has just the pins below `end` that reach this part of their net, in order.
@@ -42,12 +42,12 @@ fn find_broken_nets(map: PinMap, index: Index) -> List<BrokenNet> {
   pins_with = pins_by_part(map, index)
   prove every part, pins in pins_with {
     map.nets.has(part.net)
-      and lists_pins_lacking(map, index.table, part.net, rest_of_net(map, part), pins)
+      and lists_pins_lacking(map, index.table, part.net, rest_of_net_spec(map, part), pins)
   } by {
     pins_of_break(map, index.table, part, pins)
   }
 
-  pins_with.map((part, pins) => BrokenNet { net: part.net, pins, missing: map.left_out_of(part) })
+  pins_with.map((part, pins) => BrokenNet { net: part.net, pins, missing: rest_of_net(map, part) })
 }
 
 fn pins_by_part(map: PinMap, index: Index) -> Map<NetPart, List<Int>> {
@@ -130,11 +130,11 @@ fn add_last_pin(edit pins_with: Map<NetPart, List<Int>>, part: NetPart, pin: Int
   pins_with.get_or_insert(part, []).push(pin)
 }
 
-fn PinMap.left_out_of(self, part: NetPart) -> List<Text> {
-  require @nets.has(part.net)
+fn rest_of_net(map: PinMap, part: NetPart) -> List<Text> {
+  require map.nets.has(part.net)
 
-  claim result == rest_of_net(self, part)
+  claim result == rest_of_net_spec(map, part)
 
   reached = Set.of(part.signals)
-  @nets[part.net].filter(signal => not reached.has(signal))
+  map.nets[part.net].filter(signal => not reached.has(signal))
 }

@@ -4,7 +4,7 @@ part of pinouts
 
 // The rows may come in any order, and may repeat.
 pub fn PinMap.check(self, table: [Reading]) -> Report fails UnknownPin {
-  spec rows = rows_by_path(self, table)
+  spec rows = rows_by_path_spec(self, table)
 
   // These say when a table is rejected.
   claim fails == any row in table { row.pin < 1 or row.pin > @pin_count() }
@@ -46,7 +46,7 @@ pub fn PinMap.check(self, table: [Reading]) -> Report fails UnknownPin {
   proof replacing_labels_keeps(self, table)
   report = if table.any(row => @may_have_label(row)) {
     owners = @owners_by_label()
-    find_faults(self, replace_labels(self, table, owners), find_shared_labels(self, table, owners))
+    find_faults(self, rows_by_path(self, table, owners), find_shared_labels(self, table, owners))
   } else {
     // A table with no labels is neither copied nor slowed down by working out the map's.
     find_faults(self, table, [])

@@ -126,8 +126,8 @@ proof fn miswire_in_table(
   reach_by_names(map, table, pin, names)
   own_by_names(map, table, pin, names)
   if not reaches_own(map, table, pin) {
-    if table.first_where(row => row.pin == pin and signal_of(row) is not none) is some(row)
-        and signal_of(row) is some(name) {
+    if table.first_where(row => row.pin == pin and name_of_spec(row) is not none) is some(row)
+        and name_of_spec(row) is some(name) {
       prove names.has(name) and reaches(map, table, pin, example_of(map, name))
     }
 
@@ -213,7 +213,7 @@ proof fn only_one_part(map: PinMap, table: [Reading], pin: Int, a: NetPart, b: N
 
 proof fn same_rest(map: PinMap, a: NetPart, b: NetPart) {
   require is_net_part(map, a), is_net_part(map, b), a.net == b.net
-  require rest_of_net(map, a) == rest_of_net(map, b)
+  require rest_of_net_spec(map, a) == rest_of_net_spec(map, b)
 
   claim a == b
 
@@ -224,7 +224,7 @@ proof fn pins_of_break(map: PinMap, table: [Reading], part: NetPart, pins: [Int]
   require lists_pins_with_part(map, table, part, map.pin_count() + 1, pins)
 
   claim map.nets.has(part.net)
-  claim lists_pins_lacking(map, table, part.net, rest_of_net(map, part), pins)
+  claim lists_pins_lacking(map, table, part.net, rest_of_net_spec(map, part), pins)
 
   prove pins.has(pins[0])
 }

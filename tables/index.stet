@@ -12,7 +12,7 @@ type Index { table: [Reading], names_on: NamesOnPin, pins_on: PinsOnName }
   }
 
   claim every row in @table {
-    if signal_of(row) is some(name) { @pins_on.has(name) }
+    if name_of_spec(row) is some(name) { @pins_on.has(name) }
   }
 
   claim every _, pins in @pins_on { not pins.is_empty() }
@@ -36,7 +36,7 @@ fn names_on_pins(table: [Reading]) -> NamesOnPin {
       every name: Text { names.has(name) == has_row(table[..at], pin, name) }
     }
 
-    if row.reached() is some(name) { names_on.get_or_insert(row.pin, Set()).add(name) }
+    if name_of(row) is some(name) { names_on.get_or_insert(row.pin, Set()).add(name) }
   }
 
   names_on
@@ -44,7 +44,7 @@ fn names_on_pins(table: [Reading]) -> NamesOnPin {
 
 fn pins_on_names(table: [Reading]) -> PinsOnName {
   claim every row in table {
-    if signal_of(row) is some(name) { result.has(name) }
+    if name_of_spec(row) is some(name) { result.has(name) }
   }
 
   claim every _, pins in result { not pins.is_empty() }
@@ -55,14 +55,14 @@ fn pins_on_names(table: [Reading]) -> PinsOnName {
   var pins_on = PinsOnName()
   for at, row in table {
     invariant every done in table[..at] {
-      if signal_of(done) is some(name) { pins_on.has(name) }
+      if name_of_spec(done) is some(name) { pins_on.has(name) }
     }
 
     invariant every name, pins in pins_on {
       every pin: Int { pins.has(pin) == has_row(table[..at], pin, name) }
     }
 
-    if row.reached() is some(name) { pins_on.get_or_insert(name, Set()).add(row.pin) }
+    if name_of(row) is some(name) { pins_on.get_or_insert(name, Set()).add(row.pin) }
   }
 
   pins_on
@@ -83,10 +83,4 @@ fn PinMap.expects(self, pin: Int, name: Str) -> Bool {
     some(net) => name == net or @net_of(name) == net
     none => @signal(pin) == name and not @is_spare(pin)
   }
-}
-
-fn Reading.reached(self) -> Str? {
-  claim result == signal_of(self)
-
-  if @signal is some(signal) and not names_nothing(signal) { signal } else { none }
 }

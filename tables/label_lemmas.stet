@@ -3,7 +3,7 @@
 part of pinouts
 
 proof fn replacing_labels_keeps(map: PinMap, table: [Reading]) {
-  spec rows = rows_by_path(map, table)
+  spec rows = rows_by_path_spec(map, table)
 
   claim if has_known_pins(map, table) { has_known_pins(map, rows) }
   claim every pin: Int { was_found_open(rows, pin) == was_found_open(table, pin) }
@@ -16,10 +16,10 @@ proof fn replacing_labels_keeps(map: PinMap, table: [Reading]) {
 }
 
 proof fn shared_label_is_miswire(map: PinMap, table: [Reading], row: Reading, name: Str) {
-  require table.has(row), signal_of(row) == name
+  require table.has(row), name_of_spec(row) == name
   require is_shared_label(map, name)
 
-  claim shows_miswire(map, rows_by_path(map, table), row.pin)
+  claim shows_miswire(map, rows_by_path_spec(map, table), row.pin)
 }
 
 proof fn shared_labels_in_index(map: PinMap, index: Index, listed: [SharedLabel], set: Set<Text>) {
@@ -32,7 +32,7 @@ proof fn shared_labels_in_index(map: PinMap, index: Index, listed: [SharedLabel]
 }
 
 proof fn other_name_is_as_recorded(map: PinMap, table: [Reading], pin: Int, name: Str) {
-  require reaches(map, rows_by_path(map, table), pin, name), not map.signals.has(name)
+  require reaches(map, rows_by_path_spec(map, table), pin, name), not map.signals.has(name)
 
   claim is_unknown_on(map, table, pin, name)
 }

@@ -2,16 +2,6 @@
 
 part of pinouts
 
-// The path with no square brackets, an underscore for each dot, and capitals for a to z.
-spec fn label(path: Str) -> [u8] {
-  opaque
-  path.bytes.filter(byte => byte != '[' and byte != ']').map(label_byte)
-}
-
-spec fn label_byte(byte: u8) -> u8 {
-  if byte == '.' { '_' } else if 'a' <= byte <= 'z' { byte - 'a' + 'A' } else { byte }
-}
-
 // The signals that have this label, in pin order. A path keeps its meaning, so it's no one's label.
 spec fn owners_of(map: PinMap, name: Str) -> [Text] {
   opaque
@@ -19,7 +9,11 @@ spec fn owners_of(map: PinMap, name: Str) -> [Text] {
   claim every path in result { map.signals.has(path) }
   claim if is_map_name(map, name) { result.is_empty() }
 
-  if map.signals.has(name) { [] } else { map.signals.filter(path => label(path) == name.bytes) }
+  if map.signals.has(name) {
+    []
+  } else {
+    map.signals.filter(path => label_of_spec(path) == name.bytes)
+  }
 }
 
 spec fn is_shared_label(map: PinMap, name: Str) -> Bool { owners_of(map, name).size > 1 }
@@ -28,12 +22,12 @@ spec fn is_map_name(map: PinMap, name: Str) -> Bool { map.signals.has(name) or m
 
 spec fn has_only_map_names(map: PinMap, table: [Reading]) -> Bool {
   every row in table {
-    if signal_of(row) is some(name) { is_map_name(map, name) }
+    if name_of_spec(row) is some(name) { is_map_name(map, name) }
   }
 }
 
-spec fn row_by_path(map: PinMap, row: Reading) -> Reading {
-  if signal_of(row) is some(name) and owners_of(map, name) is [path] {
+spec fn row_by_path_spec(map: PinMap, row: Reading) -> Reading {
+  if name_of_spec(row) is some(name) and owners_of(map, name) is [path] {
     Reading { pin: row.pin, signal: path }
   } else {
     row
@@ -41,32 +35,20 @@ spec fn row_by_path(map: PinMap, row: Reading) -> Reading {
 }
 
 // The table with a path in place of each label that stands for one.
-spec fn rows_by_path(map: PinMap, table: [Reading]) -> [Reading] {
+spec fn rows_by_path_spec(map: PinMap, table: [Reading]) -> [Reading] {
   opaque
 
   // A table of paths, nets' names and rows with no signal is judged just as it was recorded.
   claim if has_only_map_names(map, table) { result == table }
 
-  table.map(row => row_by_path(map, row))
-}
-
-fn label_of(path: Str) -> List<u8> {
-  claim result == label(path)
-
-  path.bytes.filter_map(byte => match byte {
-    '[' | ']' => none
-    '.' => '_'
-    else => byte.upper_ascii()
-  })
+  table.map(row => row_by_path_spec(map, row))
 }
 
 // Returns whether the row's name is spelled like a label, and isn't a net's.
 fn PinMap.may_have_label(self, row: Reading) -> Bool {
-  claim if signal_of(row) is some(name) { result or owners_of(self, name).is_empty() }
+  claim if name_of_spec(row) is some(name) { result or owners_of(self, name).is_empty() }
 
-  row.reached() is some(name)
-    and not name.bytes.any(byte => byte is 'a'..='z' | '.' | '[' | ']')
-    and not @nets.has(name)
+  name_of(row) is some(name) and is_spelled_like_label(name) and not @nets.has(name)
 }
 
 // The paths of the signals that have each label, in pin order.
@@ -75,7 +57,7 @@ type OwnersByLabel = Map<List<u8>, List<Text>>
 // Says that `owners` is right about every name that the table has.
 spec fn lists_owners(map: PinMap, table: [Reading], owners: OwnersByLabel) -> Bool {
   every row in table {
-    if signal_of(row) is some(name) { (owners.get(name.bytes) else []) == owners_of(map, name) }
+    if name_of_spec(row) is some(name) { (owners.get(name.bytes) else []) == owners_of(map, name) }
   }
 }
 
@@ -98,21 +80,21 @@ fn PinMap.owners_by_label(self) -> OwnersByLabel {
 }
 
 // If a shared label stood for either signal, swapping their wires wouldn't show in a table.
-fn Reading.with_path(self, owners: OwnersByLabel) -> Reading {
-  if @reached() is some(name) and owners.get(name.bytes) is some([path]) {
-    Reading { pin: @pin, signal: path }
+fn row_by_path(row: Reading, owners: OwnersByLabel) -> Reading {
+  if name_of(row) is some(name) and owners.get(name.bytes) is some([path]) {
+    Reading { pin: row.pin, signal: path }
   } else {
-    self
+    row
   }
 }
 
-fn replace_labels(map: PinMap, table: [Reading], owners: OwnersByLabel) -> List<Reading> {
+fn rows_by_path(map: PinMap, table: [Reading], owners: OwnersByLabel) -> List<Reading> {
   proved require lists_owners(map, table, owners)
 
-  claim result == rows_by_path(map, table)
+  claim result == rows_by_path_spec(map, table)
 
-  prove every row in table { row.with_path(owners) == row_by_path(map, row) }
-  table.map(row => row.with_path(owners))
+  prove every row in table { row_by_path(row, owners) == row_by_path_spec(map, row) }
+  table.map(row => row_by_path(row, owners))
 }
 
 fn shared_labels_in(map: PinMap, table: [Reading], owners: OwnersByLabel) -> Set<Text> {
@@ -124,7 +106,7 @@ fn shared_labels_in(map: PinMap, table: [Reading], owners: OwnersByLabel) -> Set
   for at, row in table {
     invariant every name: Text { labels.has(name) == has_shared_label(map, table[..at], name) }
 
-    if row.reached() is some(name) and owners.get(name.bytes) is some([_, _, ..]) {
+    if name_of(row) is some(name) and owners.get(name.bytes) is some([_, _, ..]) {
       labels.add(name)
     }
   }

@@ -6,7 +6,7 @@ part of pinouts
 fn find_opens(map: PinMap, index: Index) -> List<Int> {
   claim lists_opens(map, index.table, result)
 
-  found_open = Set.of(index.table.filter(row => row.reached() is none).map(row => row.pin))
+  found_open = Set.of(index.table.filter(row => name_of(row) is none).map(row => row.pin))
   var pins = List<Int>()
   for pin in 1..map.pin_count() + 1 {
     // The prover finds this by itself, but only after a long search.

@@ -2,18 +2,13 @@
 
 part of pinouts
 
-// A blank signal means the same as none.
-spec fn signal_of(row: Reading) -> Text? {
-  if row.signal is some(signal) and not is_blank(signal) { signal } else { none }
-}
-
 spec fn has_known_pins(map: PinMap, table: [Reading]) -> Bool {
   every row in table { 1 <= row.pin <= map.pin_count() }
 }
 
 // A row's name is a signal's path, a net's name, or one that the map doesn't know.
 spec fn has_row(table: [Reading], pin: Int, name: Str) -> Bool {
-  any row in table { row.pin == pin and signal_of(row) == name }
+  any row in table { row.pin == pin and name_of_spec(row) == name }
 }
 
 // A net's name counts as each of the net's signals, and any other name as itself.
@@ -23,16 +18,16 @@ spec fn counts_as(map: PinMap, name: Str, signal: Str) -> Bool {
 
 spec fn reaches(map: PinMap, table: [Reading], pin: Int, signal: Str) -> Bool {
   any row in table {
-    row.pin == pin and signal_of(row) is some(name) and counts_as(map, name, signal)
+    row.pin == pin and name_of_spec(row) is some(name) and counts_as(map, name, signal)
   }
 }
 
 spec fn is_wired(table: [Reading], pin: Int) -> Bool {
-  any row in table { row.pin == pin and signal_of(row) is not none }
+  any row in table { row.pin == pin and name_of_spec(row) is not none }
 }
 
 spec fn was_found_open(table: [Reading], pin: Int) -> Bool {
-  any row in table { row.pin == pin and signal_of(row) is none }
+  any row in table { row.pin == pin and name_of_spec(row) is none }
 }
 
 // A spare pin has no signal of its own, and a net's pin has all of that net's.
@@ -189,7 +184,7 @@ spec fn lists_broken_nets(map: PinMap, table: [Reading], broken_nets: [BrokenNet
 }
 
 spec fn has_shared_label(map: PinMap, table: [Reading], name: Str) -> Bool {
-  is_shared_label(map, name) and any row in table { signal_of(row) == name }
+  is_shared_label(map, name) and any row in table { name_of_spec(row) == name }
 }
 
 // Says that the list has just the table's shared labels, sorted, each with all its signals.

@@ -4,7 +4,7 @@
 part of pinouts
 
 proof fn rules_follow(map: PinMap, table: [Reading], report: Report) {
-  spec rows = rows_by_path(map, table)
+  spec rows = rows_by_path_spec(map, table)
 
   require has_known_pins(map, table)
   require lists_opens(map, rows, report.open), lists_shorts(map, rows, report.shorts)
@@ -25,11 +25,11 @@ proof fn rules_follow(map: PinMap, table: [Reading], report: Report) {
 
   replacing_labels_keeps(map, table)
   prove every row in table {
-    if signal_of(row) is some(name) and is_shared_label(map, name) {
+    if name_of_spec(row) is some(name) and is_shared_label(map, name) {
       shows_miswire(map, rows, row.pin)
     }
   } by {
-    if signal_of(row) is some(name) { shared_label_is_miswire(map, table, row, name) }
+    if name_of_spec(row) is some(name) { shared_label_is_miswire(map, table, row, name) }
   }
 
   if report.shared_labels.first() is some(each) { prove has_shared_label(map, table, each.label) }
@@ -73,8 +73,8 @@ proof fn lacked_signal_is_fault(map: PinMap, table: [Reading], pin: Int, signal:
   claim is_at_fault(map, table, pin)
 
   net_of_signal(map, signal)
-  if table.first_where(row => row.pin == pin and signal_of(row) is not none) is some(row)
-      and signal_of(row) is some(name) {
+  if table.first_where(row => row.pin == pin and name_of_spec(row) is not none) is some(row)
+      and name_of_spec(row) is some(name) {
     other = example_of(map, name)
     prove reaches(map, table, pin, other)
     if not is_own(map, pin, other) {

@@ -6,7 +6,7 @@ part of pinouts
 spec fn matches(map: PinMap, table: [Reading]) -> Bool {
   (every pin: Int {
     every signal: Text { reaches(map, table, pin, signal) == is_own(map, pin, signal) }
-  }) and every row in table { signal_of(row) is not none or map.is_spare(row.pin) }
+  }) and every row in table { name_of_spec(row) is not none or map.is_spare(row.pin) }
 }
 
 spec fn Report.blames(self, pin: Int) -> Bool {
@@ -41,7 +41,7 @@ spec fn blames_missing_joins(map: PinMap, table: [Reading], report: Report) -> B
 // A label that could be either of two wires never passes, whatever else its pin reaches.
 spec fn blames_shared_labels(map: PinMap, table: [Reading], report: Report) -> Bool {
   every row in table {
-    if signal_of(row) is some(name) and is_shared_label(map, name) {
+    if name_of_spec(row) is some(name) and is_shared_label(map, name) {
       report.miswired.any(each => each.pin == row.pin)
     }
   }
@@ -66,14 +66,14 @@ spec fn blames_no_sound_pin(map: PinMap, table: [Reading], report: Report) -> Bo
 // No other row can hide that the tester once found a pin open.
 spec fn hides_no_open_pin(map: PinMap, table: [Reading], report: Report) -> Bool {
   every row in table {
-    if signal_of(row) is none and not map.is_spare(row.pin) { report.open.has(row.pin) }
+    if name_of_spec(row) is none and not map.is_spare(row.pin) { report.open.has(row.pin) }
   }
 }
 
 // Nobody is sent looking for a bridge or a wire at a pin that only had empty cells.
 spec fn takes_no_blank_for_a_wire(table: [Reading], report: Report) -> Bool {
   every pin: Int {
-    if table.all(row => row.pin != pin or is_blank(row.signal else "")) {
+    if table.all(row => row.pin != pin or is_blank_spec(row.signal else "")) {
       not report.shorts.any(pins => pins.has(pin))
         and not report.miswired.any(each => each.pin == pin)
     }
