@@ -3,26 +3,19 @@
 
 part of pinouts
 
-proof fn bad_net_in_set(
-  fields: [Field],
-  bad_fields: [BadField],
-  markings: [Marking],
-  bad: BadNet,
-  signals: Set<Text>,
-  clashes: Clashes,
-) {
-  require any each in markings { each.mark == :net(bad.name) }
+proof fn bad_net_in_set(found: Findings, bad: BadNet, signals: Set<Text>, clashes: Clashes) {
+  require any each in found.markings { each.mark == :net(bad.name) }
   require every signal: Text {
-    signals.has(signal) == covers(markings, :net(bad.name), signal)
+    signals.has(signal) == covers(found.markings, :net(bad.name), signal)
   }
 
-  require clashes.with_path == is_path(fields, bad_fields, bad.name)
-  require clashes.with_label == is_label(fields, bad_fields, bad.name)
-  require clashes.with_net == is_like_a_net(markings, bad.name)
+  require clashes.with_path == is_path(found, bad.name)
+  require clashes.with_label == is_label(found, bad.name)
+  require clashes.with_net == is_like_a_net(found.markings, bad.name)
 
-  claim is_bad_net(fields, bad_fields, markings, bad) == has_problem(signals, bad, clashes)
+  claim is_bad_net(found, bad) == has_problem(signals, bad, clashes)
 
-  prove every each in markings {
+  prove every each in found.markings {
     if each.mark == :net(bad.name) { signals.has(each.signal) }
   }
 }
@@ -39,49 +32,29 @@ proof fn like_a_net_in_list(markings: [Marking], nets: [Text], name: Str) {
   }
 }
 
-proof fn fit_by_lists(
-  fields: [Field],
-  bad_fields: [BadField],
-  markings: [Marking],
-  conflicts: [MarkConflict],
-  bad_nets: [BadNet],
-) {
-  require lists_conflicts(markings, conflicts)
-  require every bad: BadNet {
-    bad_nets.has(bad) == is_bad_net(fields, bad_fields, markings, bad)
-  }
+proof fn fit_by_lists(found: Findings, conflicts: [MarkConflict], bad_nets: [BadNet]) {
+  require lists_conflicts(found.markings, conflicts)
+  require every bad: BadNet { bad_nets.has(bad) == is_bad_net(found, bad) }
 
-  claim marks_fit(fields, bad_fields, markings) == (conflicts.is_empty() and bad_nets.is_empty())
+  claim marks_fit(found) == (conflicts.is_empty() and bad_nets.is_empty())
 
-  if conflicts.first() is some(each) { prove has_conflict(markings, each.signal) }
-  if bad_nets.first() is some(bad) { prove is_bad_net(fields, bad_fields, markings, bad) }
+  if conflicts.first() is some(each) { prove has_conflict(found.markings, each.signal) }
+  if bad_nets.first() is some(bad) { prove is_bad_net(found, bad) }
 }
 
-proof fn net_name_fits(
-  fields: [Field],
-  bad_fields: [BadField],
-  markings: [Marking],
-  net: Text,
-  signal: Str,
-) {
-  require marks_fit(fields, bad_fields, markings), covers(markings, :net(net), signal)
+proof fn net_name_fits(found: Findings, net: Text, signal: Str) {
+  require marks_fit(found), covers(found.markings, :net(net), signal)
 
-  claim not is_blank_spec(net) and not is_path(fields, bad_fields, net)
-  claim not is_label(fields, bad_fields, net) and not is_like_a_net(markings, net)
+  claim not is_blank_spec(net) and not is_path(found, net)
+  claim not is_label(found, net) and not is_like_a_net(found.markings, net)
 
-  prove not is_bad_net(fields, bad_fields, markings, BadNet { name: net, problem: :blank_name })
-  prove not is_bad_net(fields, bad_fields, markings, BadNet { name: net, problem: :name_is_a_path })
-  prove not is_bad_net(fields, bad_fields, markings, BadNet {
-    name: net,
-    problem: :name_is_a_label,
-  })
+  prove not is_bad_net(found, BadNet { name: net, problem: :blank_name })
+  prove not is_bad_net(found, BadNet { name: net, problem: :name_is_a_path })
+  prove not is_bad_net(found, BadNet { name: net, problem: :name_is_a_label })
 
-  prove not is_bad_net(fields, bad_fields, markings, BadNet {
-    name: net,
-    problem: :name_is_like_another,
-  })
+  prove not is_bad_net(found, BadNet { name: net, problem: :name_is_like_another })
 }
 
-proof fn claimant_is_path(fields: [Field], bad_fields: [BadField], pin: Int) {
-  claim every signal in claimants(fields, pin) { is_path(fields, bad_fields, signal) }
+proof fn claimant_is_path(found: Findings, pin: Int) {
+  claim every signal in claimants(found.fields, pin) { is_path(found, signal) }
 }

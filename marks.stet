@@ -58,19 +58,17 @@ spec fn lists_conflicts(markings: [Marking], conflicts: [MarkConflict]) -> Bool 
   }) and every each in conflicts { are_marks_on(markings, each.signal, each.marks) }
 }
 
-spec fn is_path(fields: [Field], bad_fields: [BadField], name: Str) -> Bool {
-  (any field in fields { has_path(field, name) })
-    or any field in bad_fields { field.signal_paths().has(name) }
+spec fn is_path(found: Findings, name: Str) -> Bool {
+  (any field in found.fields { has_path(field, name) })
+    or any field in found.bad_fields { field.signal_paths().has(name) }
 }
 
 spec fn has_path(field: Field, name: Str) -> Bool {
   any item in 0..(field.bus_size else 1) { field.signal_path(item) == name }
 }
 
-spec fn is_label(fields: [Field], bad_fields: [BadField], name: Str) -> Bool {
-  any path: Text {
-    is_path(fields, bad_fields, path) and label_of_spec(path) == name.bytes
-  }
+spec fn is_label(found: Findings, name: Str) -> Bool {
+  any path: Text { is_path(found, path) and label_of_spec(path) == name.bytes }
 }
 
 spec fn is_like_a_net(markings: [Marking], name: Str) -> Bool {
@@ -78,28 +76,22 @@ spec fn is_like_a_net(markings: [Marking], name: Str) -> Bool {
   any each in markings { each.mark is :net(other) and are_alike(name, other) }
 }
 
-spec fn is_bad_net(
-  fields: [Field],
-  bad_fields: [BadField],
-  markings: [Marking],
-  bad: BadNet,
-) -> Bool {
-  (any each in markings { each.mark == :net(bad.name) }) and match bad.problem {
-    :one_signal(path) => every each in markings {
+spec fn is_bad_net(found: Findings, bad: BadNet) -> Bool {
+  (any each in found.markings { each.mark == :net(bad.name) }) and match bad.problem {
+    :one_signal(path) => every each in found.markings {
       if each.mark == :net(bad.name) { each.signal == path }
     }
     :blank_name => is_blank_spec(bad.name)
-    :name_is_a_path => is_path(fields, bad_fields, bad.name)
-    :name_is_a_label =>
-      is_label(fields, bad_fields, bad.name) and not is_path(fields, bad_fields, bad.name)
-    :name_is_like_another => is_like_a_net(markings, bad.name)
+    :name_is_a_path => is_path(found, bad.name)
+    :name_is_a_label => is_label(found, bad.name) and not is_path(found, bad.name)
+    :name_is_like_another => is_like_a_net(found.markings, bad.name)
   }
 }
 
-spec fn marks_fit(fields: [Field], bad_fields: [BadField], markings: [Marking]) -> Bool {
+spec fn marks_fit(found: Findings) -> Bool {
   opaque
-  (every signal: Text { not has_conflict(markings, signal) })
-    and every bad: BadNet { not is_bad_net(fields, bad_fields, markings, bad) }
+  (every signal: Text { not has_conflict(found.markings, signal) })
+    and every bad: BadNet { not is_bad_net(found, bad) }
 }
 
 fn find_conflicts(markings: [Marking]) -> List<MarkConflict> {
@@ -128,32 +120,29 @@ fn marks_by_signal(markings: [Marking]) -> Map<Text, List<Mark>> {
   marks_on
 }
 
-fn find_bad_nets(fields: [Field], bad_fields: [BadField], markings: [Marking]) -> List<BadNet> {
-  claim every bad: BadNet {
-    result.has(bad) == is_bad_net(fields, bad_fields, markings, bad)
-  }
+fn find_bad_nets(found: Findings) -> List<BadNet> {
+  claim every bad: BadNet { result.has(bad) == is_bad_net(found, bad) }
 
-  nets = signals_by_net(markings)
+  nets = signals_by_net(found.markings)
   prove every bad: BadNet {
-    if is_bad_net(fields, bad_fields, markings, bad) { nets.has(bad.name) }
+    if is_bad_net(found, bad) { nets.has(bad.name) }
   }
 
   if nets.is_empty() { return [] }
 
-  paths = all_paths(fields, bad_fields)
+  paths = all_paths(found)
   labels = Set.of(paths.map(label_of))
-  prove every name: Text { labels.has(name.bytes) == is_label(fields, bad_fields, name) }
+  prove every name: Text { labels.has(name.bytes) == is_label(found, name) }
 
   alike = alike_names(nets.keys())
-  prove every name, _ in nets { alike.has(name) == is_like_a_net(markings, name) } by {
-    like_a_net_in_list(markings, nets.keys(), name)
+  prove every name, _ in nets { alike.has(name) == is_like_a_net(found.markings, name) } by {
+    like_a_net_in_list(found.markings, nets.keys(), name)
   }
 
   var bad_nets = List<BadNet>()
   for name, signals in nets {
     invariant every bad: BadNet {
-      bad_nets.has(bad)
-        == (not _rest.has(bad.name) and is_bad_net(fields, bad_fields, markings, bad))
+      bad_nets.has(bad) == (not _rest.has(bad.name) and is_bad_net(found, bad))
     }
 
     clashes = Clashes {
@@ -164,11 +153,9 @@ fn find_bad_nets(fields: [Field], bad_fields: [BadField], markings: [Marking]) -
 
     problems = net_problems(name, signals, clashes)
     prove every bad: BadNet {
-      if bad.name == name {
-        problems.has(bad) == is_bad_net(fields, bad_fields, markings, bad)
-      }
+      if bad.name == name { problems.has(bad) == is_bad_net(found, bad) }
     } by {
-      bad_net_in_set(fields, bad_fields, markings, bad, signals, clashes)
+      bad_net_in_set(found, bad, signals, clashes)
     }
 
     bad_nets += problems
@@ -263,12 +250,16 @@ fn signals_by_net(markings: [Marking]) -> Map<Text, Set<Text>> {
 }
 
 // Returns the path of every signal, whether or not it has a pin.
-fn all_paths(fields: [Field], bad_fields: [BadField]) -> Set<Text> {
-  claim every name: Text { result.has(name) == is_path(fields, bad_fields, name) }
+fn all_paths(found: Findings) -> Set<Text> {
+  claim every name: Text { result.has(name) == is_path(found, name) }
 
-  var paths = Set.of(bad_fields.flat_map(field => field.signal_paths()))
-  for at, field in fields {
-    invariant every name: Text { paths.has(name) == is_path(fields[..at], bad_fields, name) }
+  var paths = Set.of(found.bad_fields.flat_map(field => field.signal_paths()))
+  for at, field in found.fields {
+    invariant every name: Text {
+      paths.has(name)
+        == (found.bad_fields.any(bad => bad.signal_paths().has(name))
+          or found.fields[..at].any(done => has_path(done, name)))
+    }
 
     paths.extend(List.filled_by(field.bus_size else 1, item => field.signal_path(item)))
   }

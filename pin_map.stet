@@ -185,6 +185,8 @@ spec fn takers(fields: [Field], pin: Int) -> Int { fields.count(field => takes(f
 
 // The paths of the signals that claim the pin, in the order that they're declared.
 spec fn claimants(fields: [Field], pin: Int) -> [Text] {
+  claim result.size == takers(fields, pin)
+
   fields.filter(field => takes(field, pin)).map(field => field.signal_path(pin - field.first_pin))
 }
 
@@ -194,33 +196,20 @@ spec fn pins_rise(claimed: [ClaimedPin]) -> Bool {
   }
 }
 
-// Says that `signals` has the path of each signal that claims the pin, and no more than that many.
-spec fn names_all(fields: [Field], pin: Int, signals: [Text]) -> Bool {
-  signals.size == takers(fields, pin) and every field in fields {
-    if takes(field, pin) { signals.has(field.signal_path(pin - field.first_pin)) }
-  }
-}
-
-fn lay_out(
-  fields: [Field],
-  bad_rules: [BadRule],
-  bad_fields: [BadField],
-  pin_count: Size,
-  markings: [Marking] = [],
-) -> PinMap fails Refusal {
+fn lay_out(found: Findings, pin_count: Size) -> PinMap fails Refusal {
   claim succeeds
-    == (bad_rules.is_empty()
-      and bad_fields.is_empty()
-      and marks_fit(fields, bad_fields, markings)
+    == (found.bad_rules.is_empty()
+      and found.bad_fields.is_empty()
+      and marks_fit(found)
       and every pin: Int {
-        takers(fields, pin) == if 1 <= pin <= pin_count { 1 } else { 0 }
+        takers(found.fields, pin) == if 1 <= pin <= pin_count { 1 } else { 0 }
       })
 
   claim if succeeds { result.pin_count() == pin_count }
 
   // Each signal is on the pin that it asked for, so a bus is consecutive and in item order.
   claim if succeeds {
-    every field in fields {
+    every field in found.fields {
       every item in 0..(field.bus_size else 1) {
         result.signal(field.first_pin + item) == field.signal_path(item)
       }
@@ -230,51 +219,43 @@ fn lay_out(
   // Each pin has the mark that covers its signal, and no other.
   claim if succeeds {
     every at, signal in result.signals {
-      result.is_spare(at + 1) == covers(markings, :spare, signal) and every net: Text {
-        (result.net(at + 1) == net) == covers(markings, :net(net), signal)
+      result.is_spare(at + 1) == covers(found.markings, :spare, signal) and every net: Text {
+        (result.net(at + 1) == net) == covers(found.markings, :net(net), signal)
       }
     }
   }
 
-  claim if fails Refusal(refusal) { lists_conflicts(markings, refusal.conflicts) }
+  claim if fails Refusal(refusal) { lists_conflicts(found.markings, refusal.conflicts) }
   claim if fails Refusal(refusal) {
-    every bad: BadNet {
-      refusal.bad_nets.has(bad) == is_bad_net(fields, bad_fields, markings, bad)
-    }
+    every bad: BadNet { refusal.bad_nets.has(bad) == is_bad_net(found, bad) }
   }
 
   claim if fails Refusal(refusal) {
-    refusal.bad_rules == bad_rules and refusal.bad_fields == bad_fields
+    refusal.bad_rules == found.bad_rules and refusal.bad_fields == found.bad_fields
   }
 
   claim if fails Refusal(refusal) {
     every pin: Int {
-      refusal.unassigned.has(pin) == (1 <= pin <= pin_count and takers(fields, pin) == 0)
+      refusal.unassigned.has(pin) == (1 <= pin <= pin_count and takers(found.fields, pin) == 0)
     }
   }
 
   claim if fails Refusal(refusal) {
     every pin: Int {
-      refusal.shared.any(each => each.pin == pin) == (takers(fields, pin) > 1)
+      refusal.shared.any(each => each.pin == pin) == (takers(found.fields, pin) > 1)
     }
   }
 
   claim if fails Refusal(refusal) {
     every pin: Int {
       refusal.out_of_range.any(each => each.pin == pin)
-        == (not (1 <= pin <= pin_count) and takers(fields, pin) > 0)
+        == (not (1 <= pin <= pin_count) and takers(found.fields, pin) > 0)
     }
   }
 
   claim if fails Refusal(refusal) {
     every each in refusal.shared + refusal.out_of_range {
-      names_all(fields, each.pin, each.signals)
-    }
-  }
-
-  claim if fails Refusal(refusal) {
-    every each in refusal.shared + refusal.out_of_range {
-      each.signals == claimants(fields, each.pin)
+      each.signals == claimants(found.fields, each.pin)
     }
   }
 
@@ -282,24 +263,24 @@ fn lay_out(
     pins_rise(refusal.shared) and pins_rise(refusal.out_of_range) and rises(refusal.unassigned)
   }
 
-  claimed = signals_by_pin(fields)
+  claimed = signals_by_pin(found.fields)
   refusal = Refusal {
-    bad_rules,
-    bad_fields,
-    conflicts: find_conflicts(markings),
-    bad_nets: find_bad_nets(fields, bad_fields, markings),
+    bad_rules: found.bad_rules,
+    bad_fields: found.bad_fields,
+    conflicts: find_conflicts(found.markings),
+    bad_nets: find_bad_nets(found),
     shared: shared_pins(claimed),
     out_of_range: out_of_range_pins(claimed, pin_count),
     unassigned: missing_pins(claimed, pin_count),
   }
 
   // A pin is only listed as shared if it really is, so a good description isn't refused.
-  prove if refusal.shared.first() is some(each) { takers(fields, each.pin) > 1 }
-  proof fit_by_lists(fields, bad_fields, markings, refusal.conflicts, refusal.bad_nets)
+  prove if refusal.shared.first() is some(each) { takers(found.fields, each.pin) > 1 }
+  proof fit_by_lists(found, refusal.conflicts, refusal.bad_nets)
   if not refusal.is_empty() { fail refusal }
 
   prove every pin, signals in claimed { 1 <= pin <= pin_count and signals.size == 1 }
-  prove every field in fields {
+  prove every field in found.fields {
     every item in 0..(field.bus_size else 1) {
       takes(field, field.first_pin + item)
         and claimed.get(field.first_pin + item) is some(signals)
@@ -308,15 +289,15 @@ fn lay_out(
   }
 
   signals = List.filled_by(pin_count, at => claimed[at + 1][0])
-  prove every at, signal in signals { is_path(fields, bad_fields, signal) } by {
-    claimant_is_path(fields, bad_fields, at + 1)
+  prove every at, signal in signals { is_path(found, signal) } by {
+    claimant_is_path(found, at + 1)
   }
 
-  marks = marks_of(signals, markings)
+  marks = marks_of(signals, found.markings)
   prove every signal, mark in marks {
     if mark is :net(net) { can_name_net(signals, marks, net) }
   } by {
-    if mark is :net(net) { net_name_fits(fields, bad_fields, markings, net, signal) }
+    if mark is :net(net) { net_name_fits(found, net, signal) }
   }
 
   PinMap.with_marks(signals, marks)
@@ -379,14 +360,12 @@ spec fn has_no_blank(claimed: SignalsByPin) -> Bool {
 
 fn signals_by_pin(fields: [Field]) -> SignalsByPin {
   claim every pin: Int { result.has(pin) == (takers(fields, pin) > 0) }
-  claim every pin, signals in result { names_all(fields, pin, signals) }
   claim every pin, signals in result { signals == claimants(fields, pin) }
   claim has_no_blank(result)
 
   var claimed = SignalsByPin()
   for at, field in fields {
     invariant every pin: Int { claimed.has(pin) == (takers(fields[..at], pin) > 0) }
-    invariant every pin, signals in claimed { names_all(fields[..at], pin, signals) }
     invariant every pin, signals in claimed { signals == claimants(fields[..at], pin) }
     invariant has_no_blank(claimed)
 

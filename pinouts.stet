@@ -47,7 +47,7 @@ pub fn pin_map<C: Connector>() -> PinMap { C.map }
 pub fn derive<T: Signals>(pin_count: Size) -> PinMap fails Refusal {
   var found = Findings {}
   T.find_fields(Position {}, edit found)
-  lay_out(found.fields, found.bad_rules, found.bad_fields, pin_count, found.markings)
+  lay_out(found, pin_count)
 }
 
 fn derive_or_stop_build<T: Signals>(pin_count: Size) -> PinMap fails Refused {
