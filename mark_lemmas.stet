@@ -3,20 +3,16 @@
 
 part of pinouts
 
-proof fn bad_net_in_set(found: Findings, bad: BadNet, signals: Set<Text>, clashes: Clashes) {
-  require any each in found.markings { each.mark == :net(bad.name) }
-  require every signal: Text {
-    signals.has(signal) == covers(found.markings, :net(bad.name), signal)
+proof fn lone_signal_in_set(markings: [Marking], net: Text, signals: Set<Text>) {
+  require not signals.is_empty()
+  require every signal: Text { signals.has(signal) == covers(markings, :net(net), signal) }
+
+  claim every signal: Text {
+    is_alone_on(markings, net, signal) == (signals.size == 1 and signals.key_at(0) == signal)
   }
 
-  require clashes.with_path == is_path(found, bad.name)
-  require clashes.with_label == is_label(found, bad.name)
-  require clashes.with_net == is_like_a_net(found.markings, bad.name)
-
-  claim is_bad_net(found, bad) == has_problem(signals, bad, clashes)
-
-  prove every each in found.markings {
-    if each.mark == :net(bad.name) { signals.has(each.signal) }
+  prove every each in markings {
+    if each.mark == :net(net) { signals.has(each.signal) }
   }
 }
 
@@ -42,17 +38,26 @@ proof fn fit_by_lists(found: Findings, conflicts: [MarkConflict], bad_nets: [Bad
   if bad_nets.first() is some(bad) { prove is_bad_net(found, bad) }
 }
 
-proof fn net_name_fits(found: Findings, net: Text, signal: Str) {
-  require marks_fit(found), covers(found.markings, :net(net), signal)
+proof fn net_names_fit(
+  found: Findings,
+  signals: [Text],
+  marks: Map<Text, Mark>,
+  nets: Map<Text, List<Text>>,
+) {
+  require marks_fit(found), lists_nets(signals, marks, nets)
+  require every signal in signals { is_path(found, signal) }
+  require every signal, mark in marks { covers(found.markings, mark, signal) }
 
-  claim not is_blank_spec(net) and not is_path(found, net)
-  claim not is_label(found, net) and not is_like_a_net(found.markings, net)
+  claim are_unmistakable(signals, nets)
 
-  prove not is_bad_net(found, BadNet { name: net, problem: :blank_name })
-  prove not is_bad_net(found, BadNet { name: net, problem: :name_is_a_path })
-  prove not is_bad_net(found, BadNet { name: net, problem: :name_is_a_label })
+  unfold marks_fit(found)
+  prove every name, on_net in nets { covers(found.markings, :net(name), on_net[0]) }
 
-  prove not is_bad_net(found, BadNet { name: net, problem: :name_is_like_another })
+  // The prover has to be told which problems the claim rests on.
+  problems: [NetProblem] = [:blank_name, :name_is_a_path, :name_is_a_label, :name_is_like_another]
+  prove every name, _ in nets {
+    every problem in problems { not is_bad_net(found, BadNet { name, problem }) }
+  }
 }
 
 proof fn claimant_is_path(found: Findings, pin: Int) {

@@ -59,6 +59,7 @@ spec fn lists_conflicts(markings: [Marking], conflicts: [MarkConflict]) -> Bool 
 }
 
 spec fn is_path(found: Findings, name: Str) -> Bool {
+  opaque
   (any field in found.fields { has_path(field, name) })
     or any field in found.bad_fields { field.signal_paths().has(name) }
 }
@@ -68,6 +69,7 @@ spec fn has_path(field: Field, name: Str) -> Bool {
 }
 
 spec fn is_label(found: Findings, name: Str) -> Bool {
+  opaque
   any path: Text { is_path(found, path) and label_of_spec(path) == name.bytes }
 }
 
@@ -76,11 +78,17 @@ spec fn is_like_a_net(markings: [Marking], name: Str) -> Bool {
   any each in markings { each.mark is :net(other) and are_alike(name, other) }
 }
 
+// Says that the net has no signal but this one.
+spec fn is_alone_on(markings: [Marking], net: Str, signal: Str) -> Bool {
+  opaque
+  every each in markings {
+    if each.mark == :net(net) { each.signal == signal }
+  }
+}
+
 spec fn is_bad_net(found: Findings, bad: BadNet) -> Bool {
   (any each in found.markings { each.mark == :net(bad.name) }) and match bad.problem {
-    :one_signal(path) => every each in found.markings {
-      if each.mark == :net(bad.name) { each.signal == path }
-    }
+    :one_signal(path) => is_alone_on(found.markings, bad.name, path)
     :blank_name => is_blank_spec(bad.name)
     :name_is_a_path => is_path(found, bad.name)
     :name_is_a_label => is_label(found, bad.name) and not is_path(found, bad.name)
@@ -145,62 +153,22 @@ fn find_bad_nets(found: Findings) -> List<BadNet> {
       bad_nets.has(bad) == (not _rest.has(bad.name) and is_bad_net(found, bad))
     }
 
-    clashes = Clashes {
-      with_path: paths.has(name),
-      with_label: labels.has(name.bytes),
-      with_net: alike.has(name),
-    }
+    var problems = List<NetProblem>()
+    if signals.size == 1 { problems.push(:one_signal(signals.key_at(0))) }
+    if is_blank(name) { problems.push(:blank_name) }
+    if paths.has(name) { problems.push(:name_is_a_path) }
+    if labels.has(name.bytes) and not paths.has(name) { problems.push(:name_is_a_label) }
+    if alike.has(name) { problems.push(:name_is_like_another) }
 
-    problems = net_problems(name, signals, clashes)
+    proof lone_signal_in_set(found.markings, name, signals)
     prove every bad: BadNet {
-      if bad.name == name { problems.has(bad) == is_bad_net(found, bad) }
-    } by {
-      bad_net_in_set(found, bad, signals, clashes)
+      if bad.name == name { problems.has(bad.problem) == is_bad_net(found, bad) }
     }
 
-    bad_nets += problems
+    bad_nets += problems.map(problem => BadNet { name, problem })
   }
 
   bad_nets
-}
-
-// The other names in a description that a net's could be taken for.
-data Clashes { with_path: Bool, with_label: Bool, with_net: Bool }
-
-spec fn has_problem(signals: Set<Text>, bad: BadNet, clashes: Clashes) -> Bool {
-  match bad.problem {
-    :one_signal(path) => every signal in signals { signal == path }
-    :blank_name => is_blank_spec(bad.name)
-    :name_is_a_path => clashes.with_path
-    :name_is_a_label => clashes.with_label and not clashes.with_path
-    :name_is_like_another => clashes.with_net
-  }
-}
-
-fn net_problems(name: Str, signals: Set<Text>, clashes: Clashes) -> List<BadNet> {
-  proved require not signals.is_empty()
-
-  claim every bad: BadNet {
-    result.has(bad) == (bad.name == name and has_problem(signals, bad, clashes))
-  }
-
-  var problems = List<BadNet>()
-  if signals.size == 1 {
-    problems.push(BadNet { name, problem: :one_signal(signals.key_at(0)) })
-  }
-
-  if is_blank(name) { problems.push(BadNet { name, problem: :blank_name }) }
-  if clashes.with_path {
-    problems.push(BadNet { name, problem: :name_is_a_path })
-  } else if clashes.with_label {
-    problems.push(BadNet { name, problem: :name_is_a_label })
-  }
-
-  if clashes.with_net {
-    problems.push(BadNet { name, problem: :name_is_like_another })
-  }
-
-  problems
 }
 
 // Returns the names that differ from another only by case or spaces.

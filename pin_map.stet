@@ -11,21 +11,21 @@ pub type PinMap {
 }
   // A table couldn't tell a signal with a blank path from an open pin.
   claim every signal in @signals { not is_blank_spec(signal) }
-
-  // Nor could it tell a net from an open pin or a signal, if it had such a name.
-  claim every net, _ in @nets { not is_blank_spec(net) and not @signals.has(net) }
-
-  // A row for one wire must never count for a whole net, or a missing join could pass.
-  claim every net, _ in @nets {
-    every signal in @signals { label_of_spec(signal) != net.bytes }
-  }
-
-  // A slip of the shift key or the space bar must never split a net in two.
-  claim every net, _ in @nets {
-    every other, _ in @nets { not are_alike(net, other) }
-  }
-
+  claim are_unmistakable(@signals, @nets)
   claim lists_nets(@signals, @marks, @nets)
+
+// Says that no net's name can be mistaken for anything else.
+spec fn are_unmistakable(signals: [Text], nets: Map<Text, List<Text>>) -> Bool {
+  every net, _ in nets {
+    // A table couldn't tell the net from an open pin or a signal.
+    not is_blank_spec(net)
+      and not signals.has(net)
+      // A row for one wire must never count for a whole net, or a missing join could pass.
+      and (every signal in signals { label_of_spec(signal) != net.bytes })
+      // A slip of the shift key or the space bar must never split a net in two.
+      and every other, _ in nets { not are_alike(net, other) }
+  }
+}
 
 // Says that only these signals have marks, and that `nets` has just their nets, each with its
 // signals in order.
@@ -42,25 +42,11 @@ spec fn is_on(marks: Map<Text, Mark>, signal: Str, net: Str) -> Bool {
   marks.get(signal) is some(:net(name)) and name == net
 }
 
-// Says that the name can't be taken for an open pin, a signal or another net.
-spec fn can_name_net(signals: [Text], marks: Map<Text, Mark>, net: Str) -> Bool {
-  not is_blank_spec(net)
-    and not signals.has(net)
-    and (every signal in signals { label_of_spec(signal) != net.bytes })
-    and every _, mark in marks {
-      if mark is :net(other) { not are_alike(net, other) }
-    }
-}
-
-fn PinMap.with_marks(take signals: List<Text>, take marks: Map<Text, Mark>) -> PinMap {
-  proved require every signal in signals { not is_blank_spec(signal) }
-  proved require every _, mark in marks {
-    if mark is :net(net) { can_name_net(signals, marks, net) }
-  }
-
+// Returns the paths of each net's signals, in the order given.
+fn nets_of(signals: [Text], marks: Map<Text, Mark>) -> Map<Text, List<Text>> {
   proved require every signal, _ in marks { signals.has(signal) }
 
-  claim result.signals == old signals and identical(result.marks, old marks)
+  claim lists_nets(signals, marks, result)
 
   var nets = Map<Text, List<Text>>()
   for at, signal in signals {
@@ -75,7 +61,7 @@ fn PinMap.with_marks(take signals: List<Text>, take marks: Map<Text, Mark>) -> P
     if marks.get(signal) is some(:net(name)) { nets.get_or_insert(name, []).push(signal) }
   }
 
-  PinMap { signals, marks, nets }
+  nets
 }
 
 pub fn PinMap.pin_count(self) -> Size { @signals.size }
@@ -294,13 +280,9 @@ fn lay_out(found: Findings, pin_count: Size) -> PinMap fails Refusal {
   }
 
   marks = marks_of(signals, found.markings)
-  prove every signal, mark in marks {
-    if mark is :net(net) { can_name_net(signals, marks, net) }
-  } by {
-    if mark is :net(net) { net_name_fits(found, net, signal) }
-  }
-
-  PinMap.with_marks(signals, marks)
+  nets = nets_of(signals, marks)
+  proof net_names_fit(found, signals, marks, nets)
+  PinMap { signals, marks, nets }
 }
 
 fn shared_pins(claimed: SignalsByPin) -> List<ClaimedPin> {
