@@ -3,13 +3,17 @@
 pub module
 
 part pin_map
-part marks
-part walk
-part bounds
-part mark_lemmas
 part names
 part ordering
 part messages
+
+part descriptions/refusal
+part descriptions/walk
+part descriptions/rule_text
+part descriptions/layout
+part descriptions/marks
+part descriptions/bad_nets
+part descriptions/mark_lemmas
 
 part tables/report
 part tables/check
