@@ -9,6 +9,8 @@ part messages
 
 part descriptions/refusal
 part descriptions/walk
+part descriptions/findings
+part descriptions/ranges
 part descriptions/rule_text
 part descriptions/layout
 part descriptions/marks

@@ -2,21 +2,6 @@
 
 part of pinouts
 
-// One signal, or a bus of them.
-type Field { path: Text, first_pin: Size, bus_size: Size? = none }
-  claim @bus_size is not none or not is_blank_spec(@path)
-
-fn Field.signal_path(self, item: Int) -> Text {
-  claim if @bus_size is none { result == @path }
-  claim if @bus_size is not none {
-    result.bytes == @path.bytes + ['['] + signed_decimal(item) + [']']
-  }
-
-  claim not is_blank_spec(result)
-
-  item_path(@path, @bus_size, item)
-}
-
 // A signal takes one pin, and a bus takes one for each item.
 spec fn takes(field: Field, pin: Int) -> Bool {
   match field.bus_size {

@@ -2,9 +2,6 @@
 
 part of pinouts
 
-// One mark that covers one signal.
-data Marking { signal: Text, mark: Mark }
-
 spec fn covers(markings: [Marking], mark: Mark, signal: Str) -> Bool {
   any each in markings { each.signal == signal and each.mark == mark }
 }

@@ -1,15 +1,18 @@
-// Reads a range from a rule's source. Stet gives none for a rule that has two bounds on one side,
-// if one doesn't fit in an Int, as in `it == 1 and it <= 0xffff_ffff_ffff_ffff`.
+// Reads ranges from a rule's text. Stet gives none for a rule that has two bounds on one side, if
+// one doesn't fit in an Int, as in `it == 1 and it <= 0xffff_ffff_ffff_ffff`.
 
 part of pinouts
 
-// What a type's rules can be about: the word that they use for it, and its `part` in a Range.
+// What a type's rules can be about. A named type's say `it`, and a record's name its fields.
+type RuleScope = whole_value | fields(names: List<Str>)
+
+// What one rule is about: the word that it uses for that, and its `part` in a Range.
 data Subject { word: Str, part: Str }
 
 // A rule that's read from its source is repeated for each of its bounds, which all apply together.
-fn with_written_ranges(rules: [Rule], subjects: [Subject]) -> List<Rule> {
+fn with_ranges_from_text(rules: [Rule], scope: RuleScope) -> List<Rule> {
   rules.flat_map(rule => {
-    if rule.range is none and written_ranges(rule.source, subjects) is some(ranges) {
+    if rule.range is none and ranges_in_text(rule.source, scope) is some(ranges) {
       ranges.map(range => Rule { ..rule, range })
     } else {
       [rule]
@@ -19,9 +22,16 @@ fn with_written_ranges(rules: [Rule], subjects: [Subject]) -> List<Rule> {
 
 // Returns none unless all that the source does is compare one subject with numbers that are written
 // out. The source has only a constant's name, so a bound that names one can't be read.
-fn written_ranges(source: Str, subjects: [Subject]) -> List<Range>? {
+fn ranges_in_text(source: Str, scope: RuleScope) -> List<Range>? {
   words = source.words().list()
-  subject = try subjects.first_where(each => words.has(each.word))
+  subject = match scope {
+    :whole_value => Subject { word: "it", part: "" }
+    :fields(names) => {
+      name = try names.first_where(each => words.has(each))
+      Subject { word: name, part: name }
+    }
+  }
+
   var ranges = List<Range>()
   for chain in words.split_where(word => word == "and") {
     if chain.size < 3 or chain.size % 2 == 0 { return none }
@@ -33,10 +43,11 @@ fn written_ranges(source: Str, subjects: [Subject]) -> List<Range>? {
   ranges
 }
 
+// Returns none unless one side is the subject, and the other is a number.
 fn compared(subject: Subject, left: Str, operator: Str, right: Str) -> Range? {
   is_on_left = left == subject.word
   if not is_on_left and right != subject.word { return none }
-  end = try written_end(if is_on_left { right } else { left }, operator is "<" | ">")
+  end = try end_in_text(if is_on_left { right } else { left }, operator is "<" | ">")
   open_ended = Range { part: subject.part, unit: :number, low: none, high: none }
   match (operator, is_on_left) {
     ("==", _) => Range { ..open_ended, low: end, high: end }
@@ -47,7 +58,7 @@ fn compared(subject: Subject, left: Str, operator: Str, right: Str) -> Range? {
 }
 
 // Returns none if the word isn't an integer, such as -1 or 0xff_ff.
-fn written_end(word: Str, is_open: Bool) -> End? {
+fn end_in_text(word: Str, is_open: Bool) -> End? {
   unsigned = word.trim_prefix("-")
   (radix, prefix) = match unsigned.bytes {
     ['0', 'x', ..] => (16, "0x")
