@@ -205,62 +205,88 @@ fn Writer.tuple(edit self, prefix: Str, depth: Int) -> Text {
   "({first}, {second})"
 }
 
+// The parts of a record that's being written.
+type Draft {
+  fields: List<Text> = [],
+  rules: List<Text> = [],
+  // What its line for `Signals` says.
+  notes: List<Text> = [],
+  // The buses whose sizes the record will put a range on.
+  bus_sizes: Map<Text, Int> = Map(),
+}
+
 fn Writer.record(edit self, prefix: Str, depth: Int) -> Text {
-  var fields = List<Text>(), rules = List<Text>()
+  var draft = Draft {}
   field_count = 1 + @rng.below(names.size)
   field_names = @rng.sample(names, field_count)
-  var bus_sizes = Map<Text, Int>(), notes = List<Text>()
   outer_marks = @covering.size
   for name in field_names {
-    @covering.truncate(outer_marks)
     if @pick_mark() is some(mark) {
       @covering.push(mark)
-      notes.push(if mark == "spare" { "{name} as :spare" } else { "{name} as :net(\"{mark}\")" })
+      draft.add_note(name, mark)
     }
 
-    if @wants_stray() {
-      pins_before = @paths.size
-      fields.push("{name}: {@bus("{prefix}{name}")}")
-      bus_sizes[name] = @paths.size - pins_before
-      continue
-    }
-
-    if @rng.chance(0.6) {
-      var field = "{name}: {@field_type("{prefix}{name}", depth)}"
-      if @wants_stray() { field.add(" where {@stray_rule("it", "{prefix}{name}")}") }
-      fields.push(field)
-      continue
-    }
-
-    pin = @assign("{prefix}{name}")
-    integer = @integer()
-    match @rng.below(3) {
-      0 => fields.push("{name}: {integer} where {@integer_rule(integer, "it", pin, pin)}")
-      1 => {
-        fields.push("{name}: {integer}")
-        rules.push(@integer_rule(integer, name, pin, pin))
-      }
-      else => {
-        fields.push("{name}: {@ranged(pin, pin + 2)}")
-        rules.push("{name} <= {pin}")
-      }
-    }
+    @add_field(edit draft, name, "{prefix}{name}", depth)
+    @covering.truncate(outer_marks)
   }
 
-  @covering.truncate(outer_marks)
   own_path = if prefix.is_empty() { @next_name() } else { Text(prefix.trim_suffix(".")) }
-  for name, size in bus_sizes { rules.push(@size_rule(name, own_path, size)) }
+  @add_doubtful_rules(edit draft, field_names, own_path)
+  @declare_record(draft)
+}
+
+fn Draft.add_note(edit self, name: Str, mark: Str) {
+  @notes.push(if mark == "spare" { "{name} as :spare" } else { "{name} as :net(\"{mark}\")" })
+}
+
+fn Writer.add_field(edit self, edit draft: Draft, name: Str, path: Str, depth: Int) {
+  if @wants_stray() {
+    pins_before = @paths.size
+    draft.fields.push("{name}: {@bus(path)}")
+    draft.bus_sizes[name] = @paths.size - pins_before
+  } else if @rng.chance(0.6) {
+    var field = "{name}: {@field_type(path, depth)}"
+    if @wants_stray() { field.add(" where {@stray_rule("it", path)}") }
+    draft.fields.push(field)
+  } else {
+    @add_signal(edit draft, name, path)
+  }
+}
+
+// Adds one signal, whose pin is given on the field, on the record, or partly on each.
+fn Writer.add_signal(edit self, edit draft: Draft, name: Str, path: Str) {
+  pin = @assign(path)
+  integer = @integer()
+  match @rng.below(3) {
+    0 => draft.fields.push("{name}: {integer} where {@integer_rule(integer, "it", pin, pin)}")
+    1 => {
+      draft.fields.push("{name}: {integer}")
+      draft.rules.push(@integer_rule(integer, name, pin, pin))
+    }
+    else => {
+      draft.fields.push("{name}: {@ranged(pin, pin + 2)}")
+      draft.rules.push("{name} <= {pin}")
+    }
+  }
+}
+
+// Adds the rules that may get the record at `path` refused: strays, and ranges on buses' sizes.
+fn Writer.add_doubtful_rules(edit self, edit draft: Draft, field_names: [Text], path: Str) {
+  for name, size in draft.bus_sizes { draft.rules.push(@size_rule(name, path, size)) }
   for name in field_names {
     if @wants_stray() {
-      rules.insert(@rng.below(rules.size + 1), @stray_rule(name, own_path))
+      draft.rules.insert(@rng.below(draft.rules.size + 1), @stray_rule(name, path))
     }
   }
+}
 
-  @rng.shuffle(edit fields)
-  where_clause = if rules.is_empty() { "" } else { " where {rules.join(", ")}" }
-  record = @declare("data", "\{ {fields.join(", ")} }{where_clause}")
-  if not notes.is_empty() {
-    @declarations.push("{record} is pinouts.Signals \{ {notes.join(", ")} }")
+// Declares the record with its fields in any order, and returns its name.
+fn Writer.declare_record(edit self, take draft: Draft) -> Text {
+  @rng.shuffle(edit draft.fields)
+  where_clause = if draft.rules.is_empty() { "" } else { " where {draft.rules.join(", ")}" }
+  record = @declare("data", "\{ {draft.fields.join(", ")} }{where_clause}")
+  if not draft.notes.is_empty() {
+    @declarations.push("{record} is pinouts.Signals \{ {draft.notes.join(", ")} }")
   }
 
   record
@@ -305,13 +331,13 @@ fn main() -> u8 {
     )
     prints.add("  Console.print(\"\{pinouts.pin_map<{connector}>()}\")\n")
     for at, path in writer.paths {
-      label = match writer.marks[at].first() {
+      mark_suffix = match writer.marks[at].first() {
         none => ""
         some("spare") => " (spare)"
         some(net) => " (net {net})"
       }
 
-      expected.push("{at + 1}: {path}{label}")
+      expected.push("{at + 1}: {path}{mark_suffix}")
     }
   }
 
