@@ -40,12 +40,11 @@ Fields and their rules:
 Marks and nets:
 - A mark that covers no signal, as on an array of no items, makes no net.
 - A signal counts toward its net even if it has another mistake, such as a second mark or no pin. A field inside a bus's records counts as a bus, as in `ports.shield[0]`.
-- A net's name may have any characters, and may be the name of a bus or an inner record.
+- A net may have the name of a bus or an inner record, since those aren't signals' paths.
 - A net with several mistakes is listed once for each, and being like another net comes last. Two blank names are alike too. A name that's both a path and a label is only refused as a path.
 
 Tables:
 - A short is reported between any pins, whatever their numbers, since a type doesn't say where its pins sit.
-- Reading a tester's own file is left to the caller.
 - A label that two signals share counts as neither, even if they're on one net, or one is spare.
 - A row that repeats counts once.
 - A pin can be open, shorted, miswired and on a broken net at once.
