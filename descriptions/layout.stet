@@ -118,10 +118,6 @@ fn lay_out(found: Findings, pin_count: Size) -> PinMap fails Refusal {
   }
 
   signals = List.filled_by(pin_count, at => claimed[at + 1][0])
-  prove every at, signal in signals { is_path(found, signal) } by {
-    claimant_is_path(found, at + 1)
-  }
-
   marks = marks_of(signals, found.markings)
   nets = nets_of(signals, marks)
   proof net_names_fit(found, signals, marks, nets)

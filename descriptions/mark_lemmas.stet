@@ -35,7 +35,6 @@ proof fn fit_by_lists(found: Findings, conflicts: [MarkConflict], bad_nets: [Bad
   claim marks_fit(found) == (conflicts.is_empty() and bad_nets.is_empty())
 
   if conflicts.first() is some(each) { prove has_conflict(found.markings, each.signal) }
-  if bad_nets.first() is some(bad) { prove is_bad_net(found, bad) }
 }
 
 proof fn net_names_fit(
@@ -50,16 +49,9 @@ proof fn net_names_fit(
 
   claim are_unmistakable(signals, nets)
 
-  unfold marks_fit(found)
-  prove every name, on_net in nets { covers(found.markings, :net(name), on_net[0]) }
-
   // The prover has to be told which problems the claim rests on.
   problems: [NetProblem] = [:blank_name, :name_is_a_path, :name_is_a_label, :name_is_like_another]
   prove every name, _ in nets {
     every problem in problems { not is_bad_net(found, BadNet { name, problem }) }
   }
-}
-
-proof fn claimant_is_path(found: Findings, pin: Int) {
-  claim every signal in claimants(found.fields, pin) { is_path(found, signal) }
 }

@@ -72,8 +72,6 @@ proof fn net_signals_share_pins(map: PinMap, index: Index, net: Str, pins: Set<I
         and are_wrongly_joined(map, net, pins) == shows_short(map, index.table, signal)
     }
   } by {
-    signals_of_net(map, net)
-    pins_of_signal(map, index, signal)
     if index.is_only_on(signal, pins) { short_in_table(map, index.table, net, signal, pins) }
   }
 }

@@ -124,9 +124,4 @@ proof fn blames_faults(map: PinMap, table: [Reading], report: Report) {
 
   claim every pin: Int { report.blames(pin) == is_at_fault(map, table, pin) }
   claim report.is_empty() == every pin: Int { not is_at_fault(map, table, pin) }
-
-  prove every pin: Int { report.blames(pin) == is_at_fault(map, table, pin) }
-
-  if report.miswired.first() is some(each) { prove report.blames(each.pin) }
-  if report.broken_nets.first() is some(each) { prove report.blames(each.pins[0]) }
 }
