@@ -11,6 +11,7 @@ pub type PinMap {
 }
   // A table couldn't tell a signal with a blank path from an open pin.
   claim every signal in @signals { not is_blank_spec(signal) }
+
   claim are_unmistakable(@signals, @nets)
   claim lists_nets(@signals, @marks, @nets)
 

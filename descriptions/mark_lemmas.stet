@@ -26,6 +26,12 @@ proof fn like_a_net_in_list(markings: [Marking], nets: [Text], name: Str) {
   prove every each in markings {
     if each.mark is :net(other) { nets.has(other) }
   }
+
+  // The prover manages without these, but only after a long search.
+  unfold is_like_a_net(markings, name)
+  prove every net in nets {
+    any each in markings { each.mark is :net(other) and other == net }
+  }
 }
 
 proof fn fit_by_lists(found: Findings, conflicts: [MarkConflict], bad_nets: [BadNet]) {

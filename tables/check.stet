@@ -28,7 +28,7 @@ pub fn PinMap.check(self, table: [Reading]) -> Report fails UnknownPin {
   claim if succeeds { blames_shared_labels(self, table, result) }
   claim if succeeds { blames_no_sound_pin(self, rows, result) }
 
-  // Rule 7: a pin that was found open is reported as open, and not as something else.
+  // Rule 7: a row with no signal makes its pin open, and is never taken for a wire.
   claim if succeeds { hides_no_open_pin(self, table, result) }
   claim if succeeds { takes_no_blank_for_a_wire(table, result) }
 

@@ -197,7 +197,8 @@ spec fn lists_shared_labels(map: PinMap, table: [Reading], shared: [SharedLabel]
     and rises(shared.map(each => each.label))
 }
 
-// Says that the pin has a fault of some kind.
+// Says that the pin has a fault of some kind. A report blames just these pins, and a table matches
+// the map just if there are none, which is how its rules follow from its definition.
 spec fn is_at_fault(map: PinMap, table: [Reading], pin: Int) -> Bool {
   opaque
   shows_open(map, table, pin)

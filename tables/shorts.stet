@@ -70,6 +70,14 @@ fn find_shorts(map: PinMap, index: Index, shared_labels: [SharedLabel]) -> Short
 
   // A short shows up once for each signal that passes through it.
   sort_without_repeats(edit groups)
+
+  // The prover finds this by itself, but only after a long search.
+  prove every signal: Text {
+    if shows_short(map, table, signal) {
+      any group in groups { lists_pins_reaching(map, table, signal, group) }
+    }
+  }
+
   prove every net, on_net in map.nets {
     shorts_explain(map, table, net) == on_net.all(signal => shorted.has(signal))
   } by {
